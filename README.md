@@ -1,0 +1,3 @@
+# Floodplain
+
+A crop rotation planner for fields that flood, which runs in the terminal.
