@@ -1,0 +1,142 @@
+// What the farmer enters: his crops, his fields and the order of things on each. It has no planned
+// dates, since the schedule works those out.
+import time { YearMonth }
+import unicode
+import ./calendar { Period }
+import ./season { Season }
+
+pub type Name = Text where not it.is_blank() and not it.chars.any(char => char.is_unsafe_to_print())
+
+// These ranges are far beyond any farm's. They catch slips and keep the arithmetic exact.
+pub type Hundredths = Decimal(2)
+pub type Hectares = Hundredths where 0.01 <= it <= 100_000
+pub type Metres = Hundredths where -10_000 <= it <= 10_000
+pub type TonnesPerHectare = Hundredths where 0 <= it <= 1000
+pub type Length = Int where 1 <= it <= 1200  // in months
+pub type Gap = Int where 0 <= it <= 1200     // in months
+pub type Years = Int where 1 <= it <= 100
+
+// Related crops. The gap is the whole months wanted between one's harvest and the next's sowing.
+pub data Family { name: Name, gap_months: Gap }
+
+// `months` counts both the month of sowing and the month of harvest.
+pub data Crop { name: Name, family: Name, windows: Season, months: Length, feed: TonnesPerHectare }
+
+pub type Step = sow(Name) | rest(Length)
+
+// A crop that was sown before the plan starts. It may still be in the ground then.
+pub data Past { crop: Name, sown: YearMonth, harvested: YearMonth }
+  where calendar.month(sown) <= calendar.month(harvested), "it's harvested before it's sown"
+
+pub fn Past.period(self) -> Period {
+  Period { start: calendar.month(@sown), end: calendar.month(@harvested) + 1 }
+}
+
+pub type Field {
+  pub name: Name,
+  pub area: Hectares,
+  pub height: Metres,
+  pub readonly past: List<Past> = [],
+  pub lane: List<Step> = [],
+}
+  // Past plantings are in order, and no two share a month.
+  claim every j in 0..@past.size {
+    every i in 0..j { @past[i].period().end <= @past[j].period().start }
+  }
+
+pub data Plan {
+  start: YearMonth,
+  years: Years = 4,
+  winter: Season = season.of("Nov-Feb"),
+  families: List<Family> = [],
+  crops: List<Crop> = [],
+  fields: List<Field> = [],
+}
+
+// Why something that the farmer entered can't be accepted, in words for him.
+pub data Refusal { message: Text }
+
+pub fn Field.new(name: Name, area: Hectares, height: Metres) -> Field {
+  Field { name, area, height }
+}
+
+// Records a past planting in its place by date, and returns its position.
+pub fn Field.add_past(edit self, planting: Past) -> Size {
+  claim fails == any other in old @past { overlaps(other.period(), planting.period()) }
+  claim if succeeds {
+    @past == (old @past)[..result] + [planting] + (old @past)[result..]
+  }
+
+  period = planting.period()
+  if @past.first_where(other => overlaps(other.period(), period)) is some(other) {
+    fail Refusal { message: "{@name} already had {other.crop} in {other.period()}." }
+  }
+
+  position = @past.find_where(other => other.period().start > period.start) else @past.size
+  @past.insert(position, planting)
+  position
+}
+
+fn overlaps(a: Period, b: Period) -> Bool { a.start < b.end and b.start < a.end }
+
+pub fn Field.remove_past(edit self, position: Size) { @past.remove(position) }
+
+// The months that the plan covers. It ends with a December, so that its last year is a whole one.
+pub fn Plan.period(self) -> Period {
+  Period { start: calendar.month(@start), end: calendar.january(@start.year + @years) }
+}
+
+pub fn Plan.crop(self, name: Str) -> read Crop {
+  @crops.first_where(crop => crop.name == name) else panic("a checked plan has every crop it names")
+}
+
+pub fn Plan.family(self, name: Str) -> read Family {
+  @families.first_where(family => family.name == name)
+    else panic("a checked plan has every family it names")
+}
+
+// Fails unless the parts of the plan agree. Every plan that's read or changed has to pass this.
+pub fn Plan.check(self) {
+  check_distinct("families", @families.map(family => family.name))
+  check_distinct("crops", @crops.map(crop => crop.name))
+  check_distinct("fields", @fields.map(field => field.name))
+
+  for crop in @crops {
+    if not @families.any(family => family.name == crop.family) {
+      fail Refusal { message: "{crop.name} needs the family {crop.family}." }
+    }
+  }
+
+  for field in @fields { @check_field(field) }
+}
+
+fn Plan.check_field(self, field: Field) {
+  for planting in field.past {
+    @check_crop_exists(planting.crop, field)
+    if planting.sown >= @start {
+      fail Refusal {
+        message: "A past planting has to be sown before the plan starts, and {planting.crop} on "
+          + "{field.name} isn't.",
+      }
+    }
+  }
+
+  for step in field.lane {
+    if step is :sow(name) { @check_crop_exists(name, field) }
+  }
+}
+
+fn Plan.check_crop_exists(self, name: Str, field: Field) {
+  if not @crops.any(crop => crop.name == name) {
+    fail Refusal { message: "{field.name} needs the crop {name}." }
+  }
+}
+
+fn check_distinct(kind: Str, names: [Name]) {
+  var seen = Set<Text>()
+  for name in names {
+    if not seen.add(unicode.name_key(name)) {
+      fail Refusal { message: "Two {kind} can't both be called {name}." }
+    }
+  }
+}
