@@ -1,0 +1,75 @@
+// Farms for the tests of other modules.
+import time { YearMonth }
+import ./calendar { Month, MonthOfYear }
+import ./plan { Crop, Family, Field, Past, Plan, Step }
+import ./season
+
+pub fn date(text: Str) -> YearMonth { calendar.parse_date(text) else panic("that isn't a date") }
+pub fn month(text: Str) -> Month { calendar.month(date(text)) }
+
+// A generated farm is described by small numbers, so that its crops, dates and heights often meet.
+pub type Small = Int where 0 <= it < 3
+pub type Short = Int where 1 <= it <= 14
+
+pub data CropSketch {
+  family: Small,
+  window: MonthOfYear,
+  other: MonthOfYear,
+  months: Short,
+  feed: Small,
+}
+
+pub type StepSketch = sow(Small) | rest(Short)
+pub data PastSketch { crop: Small, months_ago: Short, months: Short }
+pub data FieldSketch { area: Short, height: Small, past: List<PastSketch>, lane: List<StepSketch> }
+
+pub data Sketch {
+  start: MonthOfYear,
+  more_years: Small,
+  gaps: [Short; 3],
+  crops: [CropSketch; 3],
+  fields: [FieldSketch; 2],
+}
+
+pub fn Sketch.farm(self) -> Plan {
+  start = YearMonth { year: 2027, month: @start + 1 }
+  Plan {
+    start,
+    years: 1 + @more_years,
+    families: List.filled_by(3, i => Family { name: "Family {i}", gap_months: 2 * (@gaps[i] - 1) }),
+    crops: List.filled_by(3, i => @crops[i].crop("Crop {i}")),
+    fields: List.filled_by(2, i => @fields[i].field("Field {i}", start)),
+  }
+}
+
+fn CropSketch.crop(self, name: Text) -> Crop {
+  Crop {
+    name,
+    family: "Family {@family}",
+    windows: season.Season.read("{@window + 1}, {@other + 1}") else panic("those are months"),
+    months: @months,
+    feed: plan.Hundredths.units(@feed * 333),
+  }
+}
+
+fn FieldSketch.field(self, name: Text, start: YearMonth) -> Field {
+  var field =
+    Field.new(name, plan.Hundredths.units(@area * 77), plan.Hundredths.units(@height * 100))
+  for sketch in @past {
+    sown = start.plus_months(-2 * sketch.months_ago) else panic("it's a recent date")
+    harvested = sown.plus_months(sketch.months - 1) else panic("it's a recent date")
+
+    // One that overlaps another is refused, as it would be for the farmer.
+    _ = field.add_past(Past { crop: "Crop {sketch.crop}", sown, harvested }) catch _ { continue }
+  }
+
+  field.lane = @lane.map(sketch => sketch.step())
+  field
+}
+
+fn StepSketch.step(self) -> Step {
+  match self {
+    :sow(crop) => :sow("Crop {crop}")
+    :rest(months) => :rest(months)
+  }
+}

@@ -1,0 +1,76 @@
+// Gives dates to the steps of a field's lane.
+import ./calendar { Month, Period }
+import ./plan { Crop, Field, Plan, Step }
+
+// A past planting or a step of the lane, with its dates. A rest has no crop.
+pub data Slot { period: Period, crop: Crop? }
+
+// Returns a slot for each of the field's past plantings, and then one for each step of its lane.
+pub fn fit(farm: Plan, field: Field) -> List<Slot> {
+  claim result.size == field.past.size + field.lane.size
+  claim every i in 0..field.past.size {
+    result[i].period == field.past[i].period() and result[i].crop == farm.crop(field.past[i].crop)
+  }
+
+  // Each step takes the first dates that it can, once the plan has begun and the field is free.
+  claim every i in field.past.size..result.size {
+    is_first_fit(result[i], farm, field.lane[i - field.past.size], free_from(farm, result, i))
+  }
+
+  // A field never carries two things at once.
+  claim every j in 0..result.size {
+    every i in 0..j { result[i].period.end <= result[j].period.start }
+  }
+
+  var slots = field.past.map(past => Slot { period: past.period(), crop: farm.crop(past.crop) })
+  var free = farm.period().start
+  if slots.last() is some(latest) { free = max(free, latest.period.end) }
+
+  for done, step in field.lane {
+    invariant slots.size == field.past.size + done and free == free_from(farm, slots, slots.size)
+    invariant every i in field.past.size..slots.size {
+      is_first_fit(slots[i], farm, field.lane[i - field.past.size], free_from(farm, slots, i))
+    }
+
+    slot = place(farm, step, free)
+    free = slot.period.end
+    slots.push(slot)
+  }
+
+  slots
+}
+
+fn place(farm: Plan, step: Step, free: Month) -> Slot {
+  claim is_first_fit(result, farm, step, free)
+
+  match step {
+    :rest(months) => Slot { period: Period { start: free, end: free + months }, crop: none }
+    :sow(name) => {
+      crop = farm.crop(name)
+      start = crop.windows.first_from(free)
+      Slot { period: Period { start, end: start + crop.months }, crop }
+    }
+  }
+}
+
+// The first month of the plan in which the slot before this position is over.
+spec fn free_from(farm: Plan, slots: [Slot], position: Int) -> Int {
+  start = calendar.month(farm.start)
+  if 0 < position <= slots.size { max(start, slots[position - 1].period.end) } else { start }
+}
+
+spec fn is_first_fit(slot: Slot, farm: Plan, step: Step, free: Int) -> Bool {
+  Period { start, end } = slot.period
+  match step {
+    :rest(months) => slot.crop is none and start == free and end == start + months
+    :sow(name) => slot.crop is some(crop)
+      and crop.name == name
+      and farm.crops.has(crop)
+      and free <= start
+      and crop.windows.has(start)
+      and (every at: Month {
+        if free <= at < start { not crop.windows.has(at) }
+      })
+      and end == start + crop.months
+  }
+}

@@ -1,0 +1,65 @@
+import time { YearMonth }
+import ./farms { Sketch }
+import ./sample
+
+// Returns the dates of a lane on the sample's field at this position.
+fn dates(position: Size, lane: List<Step>) -> List<Text> {
+  farm = sample.farm(2027)
+  var field = copy farm.fields[position]
+  field.lane = lane
+  fit(farm, field)[field.past.size..].map(slot => "{slot.period}")
+}
+
+test "a lane begins when the plan does, and not when its last crop was harvested" {
+  expect dates(1, [:sow("Beans")]) == ["Feb 2027 - Sep 2027"]
+  expect dates(1, [:rest(1)]) == ["Jan 2027"]
+}
+
+test "a lane waits for a past planting that's still in the ground" {
+  expect dates(0, [:sow("Kale")]) == ["May 2028 - Dec 2028"]
+  expect dates(0, [:sow("Beans")]) == ["Oct 2027 - May 2028"]
+}
+
+test "a crop can follow in the month after a harvest, but not in the same month" {
+  expect dates(1, [:sow("Barley"), :sow("Wheat")])[1] == "Sep 2027 - Jul 2028"
+  expect dates(1, [:sow("Maize"), :sow("Wheat")])[1] == "Oct 2027 - Aug 2028"
+  expect dates(1, [:sow("Fodder beet"), :sow("Wheat")])[1] == "Sep 2028 - Jul 2029"
+}
+
+test "a rest can push a crop later in its window, or into the next one" {
+  expect dates(1, [:rest(3), :sow("Barley")])[1] == "Apr 2027 - Sep 2027"
+  expect dates(1, [:rest(4), :sow("Barley")])[1] == "Mar 2028 - Aug 2028"
+}
+
+test "the dates agree with a farmer who walks through the calendar" (sketch: Sketch) {
+  farm = sketch.farm()
+  farm.check()
+
+  field = farm.fields[0]
+  var today = farm.start, expected = List<Text>()
+  while field.past.any(past => past.harvested >= today) { today = after(today, 1) }
+  for step in sketch.fields[0].lane {
+    months = match step {
+      :rest(length) => length
+      :sow(number) => {
+        crop = sketch.crops[number]
+        while today.month != crop.window + 1 and today.month != crop.other + 1 {
+          today = after(today, 1)
+        }
+
+        crop.months
+      }
+    }
+
+    expected.push(
+      "{Period { start: calendar.month(today), end: calendar.month(after(today, months)) }}"
+    )
+    today = after(today, months)
+  }
+
+  expect fit(farm, field)[field.past.size..].map(slot => "{slot.period}") == expected
+}
+
+fn after(date: YearMonth, months: Int) -> YearMonth {
+  date.plus_months(months) else panic("a generated lane isn't that long")
+}
