@@ -1,0 +1,44 @@
+// Finds the months in which a field has no crop.
+import ./calendar { Month, Period }
+import ./plan { Plan }
+import ./schedule { Slot }
+import ./season { Season }
+
+// A rest leaves the ground bare, and so does waiting for a sowing window.
+pub fn is_bare(slots: [Slot], at: Month) -> Bool {
+  not slots.any(slot => slot.crop is not none and slot.period.has(at))
+}
+
+// Returns each run of bare months in the plan.
+pub fn bare_spells(farm: Plan, slots: [Slot]) -> List<Period> {
+  spells(slots, farm.period(), season.of("Jan-Dec"))
+}
+
+// Returns each run of bare winter months in the plan.
+pub fn bare_winters(farm: Plan, slots: [Slot]) -> List<Period> {
+  spells(slots, farm.period(), farm.winter)
+}
+
+fn spells(slots: [Slot], period: Period, during: Season) -> List<Period> {
+  claim every at: Month {
+    result.any(spell => spell.has(at)) == (period.has(at) and during.has(at) and is_bare(slots, at))
+  }
+
+  var found = List<Period>()
+  for month in period.start..period.end {
+    invariant every spell in found { spell.start < spell.end <= month }
+    invariant every at: Month {
+      found.any(spell => spell.has(at))
+        == (period.start <= at < month and during.has(at) and is_bare(slots, at))
+    }
+
+    if not during.has(month) or not is_bare(slots, month) { continue }
+    if found.last() is some(latest) and latest.end == month {
+      found[found.size - 1].end += 1
+    } else {
+      found.push(Period { start: month, end: month + 1 })
+    }
+  }
+
+  found
+}
