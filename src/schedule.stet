@@ -5,6 +5,13 @@ import ./plan { Crop, Field, Plan, Step }
 // A past planting or a step of the lane, with its dates. A rest has no crop.
 pub data Slot { period: Period, crop: Crop? }
 
+pub data Timeline { field: read Field, slots: List<Slot> }
+
+// Returns a timeline for each of the farm's fields.
+pub fn timelines(farm: Plan) -> List<Timeline> {
+  farm.fields.map(field => Timeline { field, slots: fit(farm, field) })
+}
+
 // Returns a slot for each of the field's past plantings, and then one for each step of its lane.
 pub fn fit(farm: Plan, field: Field) -> List<Slot> {
   claim result.size == field.past.size + field.lane.size
