@@ -1,0 +1,91 @@
+// The plan in words, field by field, for printing.
+import unicode
+import ./cover
+import ./feed
+import ./gaps
+import ./plan { Field, Hundredths, Plan }
+import ./schedule { Timeline }
+
+const page_width = 78
+
+// What's said of one slot, on paper and on the screen. Only `feed` may be empty.
+pub data Line { number: Text, what: Text, dates: Text, feed: Text, repeat: gaps.Repeat? }
+
+pub fn line(farm: Plan, timeline: Timeline, position: Size) -> Line {
+  slot = timeline.slots[position]
+  step = position - timeline.field.past.size
+  Line {
+    number: if step < 0 { "past" } else { "{step + 1}" },
+    what: if slot.crop is some(crop) { crop.name } else { "Rest" },
+    dates: "{slot.period}",
+    feed: if slot.crop is none { "" } else { feed.amount(feed.harvest(timeline.field, slot)) },
+    // It's too late to do anything about a past planting's own gap.
+    repeat: if step < 0 { none } else { gaps.repeat_at(farm, timeline.slots, position) },
+  }
+}
+
+pub fn number(value: Hundredths) -> Text { value.text().without_trailing_zeros() }
+
+pub fn heading(field: Field) -> Text {
+  "{field.name}: {number(field.area)} ha, {number(field.height)} m high"
+}
+
+pub fn text(farm: Plan) -> Text {
+  timelines = schedule.timelines(farm)
+  years = feed.years(farm, timelines)
+  var out = "Crop rotation, {farm.period()}\nWinter is {farm.winter}.\n"
+  for timeline in timelines {
+    out.add(underlined(heading(timeline.field)) + plantings(farm, timeline))
+    out.add(paragraph("Bare", cover.bare_spells(farm, timeline.slots).map(spell => "{spell}")))
+    winters = cover.bare_winters(farm, timeline.slots)
+    out.add(paragraph("Bare in winter", winters.map(spell => "{spell}")))
+    out.add(
+      paragraph(
+        "Feed",
+        years.map(year => "{year}: {feed.amount(feed.from_field(farm, timeline, year))}"),
+      )
+    )
+  }
+
+  totals: List<List<Text>> = years.map(year => {
+    ["{year}", feed.amount(feed.from_farm(farm, timelines, year))]
+  })
+
+  out + underlined("Feed from the whole farm") + unicode.format_table(totals, [:left, :right])
+}
+
+fn underlined(title: Str) -> Text { "\n{title}\n{"=".repeat(unicode.display_width(title))}\n" }
+
+fn plantings(farm: Plan, timeline: Timeline) -> Text {
+  lines = List.filled_by(timeline.slots.size, position => line(farm, timeline, position))
+  if lines.is_empty() { return "Nothing is planned.\n\n" }
+
+  cells: List<List<Text>> = lines.map(each => [each.number, each.what, each.dates, each.feed])
+  table = unicode.format_table(cells, [:right, :left, :left, :right])
+  var out = ""
+  for position, row in table.lines() {
+    out.add("{row}\n")
+    if lines[position].repeat is some(repeat) { out.add("      ! Too soon: {repeat}\n") }
+  }
+
+  out + "\n"
+}
+
+// Lists the items after a label, and breaks lines only between them.
+fn paragraph(label: Str, items: [Text]) -> Text {
+  margin = 16
+  var out = "{label}:".pad_end(margin), column = margin
+  if items.is_empty() { out.add("never") }
+  for i, item in items {
+    if i > 0 {
+      fits = column + item.size + 3 <= page_width
+      out.add(if fits { ", " } else { ",\n{" ".repeat(margin)}" })
+      column = if fits { column + 2 } else { margin }
+    }
+
+    out.add(item)
+    column += item.size
+  }
+
+  out + "\n"
+}

@@ -1,0 +1,51 @@
+import ./farms { Sketch }
+import ./sample
+
+test "the plan prints field by field, and then the totals" {
+  var farm = Plan { ..sample.farm(2027), years: 2 }
+  farm.fields = [farm.fields[1], Field.new("Salt Marsh", 2.25, -0.5)]
+  farm.fields[0].lane = [:sow("Barley"), :rest(2), :sow("Beans"), :sow("Wheat")]
+  expect text(farm) == """
+    Crop rotation, Jan 2027 - Dec 2028
+    Winter is Nov-Feb.
+
+    Church Piece: 4.5 ha, 9 m high
+    ==============================
+    past  Beans   Feb 2026 - Sep 2026     18 t
+       1  Barley  Mar 2027 - Aug 2027  24.75 t
+       2  Rest    Sep 2027 - Oct 2027
+       3  Beans   Nov 2027 - Jun 2028     18 t
+          ! Too soon: 13 months after Beans (Sep 2026); the gap for Legumes is 36
+       4  Wheat   Sep 2028 - Jul 2029     36 t
+
+    Bare:           Jan 2027 - Feb 2027, Sep 2027 - Oct 2027, Jul 2028 - Aug 2028
+    Bare in winter: Jan 2027 - Feb 2027
+    Feed:           2027: 24.75 t, 2028: 18 t, Later: 36 t
+
+    Salt Marsh: 2.25 ha, -0.5 m high
+    ================================
+    Nothing is planned.
+
+    Bare:           Jan 2027 - Dec 2028
+    Bare in winter: Jan 2027 - Feb 2027, Nov 2027 - Feb 2028, Nov 2028 - Dec 2028
+    Feed:           2027: 0 t, 2028: 0 t, Later: 0 t
+
+    Feed from the whole farm
+    ========================
+    2027   24.75 t
+    2028      18 t
+    Later     36 t
+
+    """
+}
+
+test "a past planting isn't blamed for its own gap" {
+  var farm = sample.farm(2027)
+  (sown, harvested) = (farms.date("Oct 2026"), farms.date("Dec 2026"))
+  _ = farm.fields[1].add_past(plan.Past { crop: "Beans", sown, harvested })
+  expect line(farm, schedule.timelines(farm)[1], 1).repeat is none
+}
+
+test "long lists are broken to fit the page" (sketch: Sketch) {
+  for row in text(sketch.farm()).lines() { expect row.size <= 80 }
+}
