@@ -1,5 +1,6 @@
 // What the farmer enters: his crops, his fields and the order of things on each. It has no planned
 // dates, since the schedule works those out.
+import json { Json }
 import time { YearMonth }
 import unicode
 import ./calendar { Period }
@@ -40,6 +41,7 @@ pub type Field {
   pub lane: List<Step> = [],
 }
   // Past plantings are in order, and no two share a month.
+  // allow(slow-guard): a field has a planting or two for each year that the farmer remembers.
   claim every j in 0..@past.size {
     every i in 0..j { @past[i].period().end <= @past[j].period().start }
   }
@@ -52,6 +54,9 @@ pub data Plan {
   crops: List<Crop> = [],
   fields: List<Field> = [],
 }
+
+pub Field is Json
+pub Plan is Json { is_saved = true }
 
 // Why something that the farmer entered can't be accepted, in words for him.
 pub data Refusal { message: Text }

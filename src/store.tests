@@ -1,0 +1,24 @@
+import ./farms { Sketch }
+import ./sample
+
+test "a plan reads back as it was written" (sketch: Sketch) {
+  expect decode(encode(sketch.farm())) == sketch.farm()
+}
+
+test "a file that breaks a rule is refused" {
+  (good, bad) = each(
+    (`"sow": "Kale"`, `"sow": "Oats"`),
+    (`"family": "Beets"`, `"family": "Roots"`),
+    (`"Sep-Oct"`, `""`),
+    (`"months": 11`, `"months": 0`),
+    (`"rest": 6`, `"rest": -6`),
+    (`"area": 6.00`, `"area": 0`),
+    (`"harvested": "2027-07"`, `"harvested": "2026-08"`),
+    (`"past": [`, `"past": [{"crop": "Kale", "sown": "2026-02", "harvested": "2026-09"},`),
+    (`"Top Field"`, `"Top\u001b[2JField"`),
+    (`"years"`, `"yaers"`),
+  )
+  saved = encode(sample.farm(2027))
+  expect saved.contains(good)
+  expect decode(saved.replace(good, bad)) fails Refusal { .. }
+}
