@@ -53,7 +53,7 @@ fn main() -> u8 {
 
   if options.print { return print_plan(stored.plan) }
 
-  var app = App { start: stored.plan?.start else time.date(Clock.now()).year_month() }
+  var app = App.new(stored.plan else Plan { start: time.date(Clock.now()).year_month() })
   ending = run_on_screen(edit app) catch e {
     return io.report(1, "floodplain: can't use the terminal: {e}")
   }

@@ -1,0 +1,30 @@
+// Runs the view with no terminal, for the tests of each page.
+import extra/term_ui as ui
+import extra/tui { Frame }
+import ./app { App }
+import ./plan { Plan }
+import ./sample
+import ./view
+
+pub const up = "\x1b[A"
+pub const down = "\x1b[B"
+pub const right = "\x1b[C"
+pub const left = "\x1b[D"
+
+pub type Screen { pub state: App, pub session: ui.Session }
+
+pub fn open(farm: Plan = sample.farm(2027), size: (Int, Int) = (80, 24)) -> Screen {
+  var screen = Screen { state: App.new(farm), session: ui.Session.new(size) }
+  _ = screen.render()
+  screen
+}
+
+pub fn Screen.render(edit self) -> Frame {
+  @session.render((edit provider) => with ui.View = edit provider { view.show(edit @state) })
+}
+
+// Types the keys, and returns the text that's then on the screen.
+pub fn Screen.press(edit self, keys: Str) -> Text {
+  @session.send_keys(keys, uses_alt: false)
+  @render().text()
+}
