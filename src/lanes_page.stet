@@ -1,0 +1,70 @@
+// The main page: the chart, and under it the selected field's plantings with their dates.
+import unicode
+import extra/term_ui as ui
+import extra/tui { Run, Style }
+import ./app { App }
+import ./chart
+import ./cover
+import ./plan { Plan }
+import ./report
+import ./schedule { Timeline }
+
+const warning = Style { color: :red, bold: true }
+
+pub fn show(edit state: App) {
+  if state.farm.fields.is_empty() { return ui.spacer() }
+
+  ui.with_size((columns, rows) => {
+    farm = copy state.farm
+    timelines = schedule.timelines(farm.value)
+
+    // The chart gets up to half of the rows, and the details get the rest.
+    chart.show(edit state, timelines, columns, max(rows / 2 - chart.frame_rows, 1))
+    details(farm.value, timelines[state.field], state.field, state.slot)
+  })
+
+  if ui.is_pressed(:up) { state.select(state.field - 1, state.slot) }
+  if ui.is_pressed(:down) { state.select(state.field + 1, state.slot) }
+  if ui.is_pressed(:left) { state.select(state.field, state.slot - 1) }
+  if ui.is_pressed(:right) { state.select(state.field, state.slot + 1) }
+}
+
+fn details(farm: Plan, timeline: Timeline, field: Size, selected: Size) {
+  title = "{report.heading(timeline.field)} ({field + 1} of {farm.fields.size})"
+  ui.panel(title, height: :fill, padding: (1, 0), () => {
+    ui.with_size((_columns, rows) => {
+      if timeline.slots.is_empty() { ui.label("Nothing is planned. Press a to add a crop.") }
+      (first, end) = chart.page(selected, timeline.slots.size, rows)
+      for position in first..end {
+        slot_row(report.line(farm, timeline, position), position == selected)
+      }
+    })
+
+    if selected < timeline.slots.size
+        and report.line(farm, timeline, selected).repeat is some(repeat) {
+      ui.text("Too soon: {repeat}", style: warning)
+    }
+
+    winter_cover(farm, timeline)
+  })
+}
+
+fn slot_row(line: report.Line, is_selected: Bool) {
+  text = "{line.number.pad_start(4)}  {chart.fitted(line.what, 18)} {line.dates.pad_end(19)}"
+    + " {unicode.pad_start(line.feed, 10)} "
+  var runs: List<Run> = [Run { text, style: Style { reverse: is_selected } }]
+  if line.repeat is not none { runs.push(Run { text: " ! too soon", style: warning }) }
+  ui.styled_text(runs, wraps: false)
+}
+
+fn winter_cover(farm: Plan, timeline: Timeline) {
+  spells = cover.bare_winters(farm, timeline.slots)
+  if spells.is_empty() {
+    return ui.label("Covered every winter", style: Style { color: :green })
+  }
+
+  listed = spells.map(spell => "{spell}").join(", ")
+  ui.column(height: :at_most(2), () => {
+    ui.text("Bare in winter: {listed}", style: Style { color: :yellow })
+  })
+}
