@@ -1,6 +1,6 @@
 // The state of the interface, and what the user can do to it. It uses no ports.
 import ./calendar { Month }
-import ./plan { Field, Plan }
+import ./plan { Field, Plan, Refusal }
 import ./schedule
 
 pub type App {
@@ -10,7 +10,15 @@ pub type App {
   pub readonly slot: Size = 0,
   // The chart shows the years around this month.
   pub in_view: Month,
+  pub notice: Notice? = none,
+  // The plan as it was before each change, for undo.
+  earlier: List<Version> = [],
 }
+
+// A message that's shown until the next key.
+pub type Notice = done(Text) | problem(Text)
+
+data Version { farm: Frozen<Plan>, field: Size, slot: Size }
 
 pub fn App.new(farm: Plan) -> App { App { farm: Frozen.of(farm), in_view: farm.period().start } }
 
@@ -25,6 +33,63 @@ pub fn App.select(edit self, field: Int, slot: Int) {
 
   @slot = nearest(slot, slots.size)
   if slots.get(@slot) is some(chosen) { @in_view = chosen.period.start }
+}
+
+// Every edit goes through here. If it's refused, or leaves a plan whose parts don't agree, nothing
+// changes.
+pub fn App.change(edit self, edit_plan: fn(edit Plan) fails Refusal) {
+  claim if fails { identical(self, old self) }
+
+  var changed = copy @farm.value
+  edit_plan(edit changed)
+  changed.check()
+  if changed == @farm.value { return }
+
+  @earlier.push(Version { farm: @farm, field: @field, slot: @slot })
+  @farm = Frozen.of(changed)
+  @select(@field, @slot)
+}
+
+pub fn App.can_undo(self) -> Bool { not @earlier.is_empty() }
+
+pub fn App.undo(edit self) {
+  version = @earlier.pop() else return
+  @farm = version.farm
+  @select(version.field, version.slot)
+  @notice = :done("Undone.")
+}
+
+// Runs an action, and shows why if it's refused.
+pub fn App.attempt(edit self, action: fn(edit App) fails Refusal) {
+  action(edit self) catch refusal { @notice = :problem(refusal.message) }
+}
+
+pub type Selection = nothing | past(Size) | step(Size)
+
+pub fn App.selection(self) -> Selection {
+  field = @farm.fields.get(@field) else return :nothing
+  if @slot < field.past.size { return :past(@slot) }
+  if field.lane.is_empty() { :nothing } else { :step(@slot - field.past.size) }
+}
+
+// Swaps the selected step with the one that's this far from it, if there is one.
+pub fn App.move_step(edit self, by: Int) {
+  :step(position) = @selection() else return
+  field = @field
+  if not 0 <= position + by < @farm.fields[field].lane.size { return }
+  @change(farm => farm.fields[field].lane.swap(position, position + by))
+  @select(field, @slot + by)
+}
+
+pub fn App.remove_slot(edit self) {
+  field = @field
+  match @selection() {
+    :nothing => return
+    :past(position) => @change(farm => farm.fields[field].remove_past(position))
+    :step(position) => @change(farm => _ = farm.fields[field].lane.remove(position))
+  }
+
+  @notice = :done("Removed. Press u to undo.")
 }
 
 // Returns the nearest position in a list of this size, or 0 if it's empty.

@@ -27,6 +27,9 @@ pub fn show(edit state: App) {
   if ui.is_pressed(:down) { state.select(state.field + 1, state.slot) }
   if ui.is_pressed(:left) { state.select(state.field, state.slot - 1) }
   if ui.is_pressed(:right) { state.select(state.field, state.slot + 1) }
+  if ui.is_pressed(:char('<'), help: "move back") { state.attempt(app => app.move_step(-1)) }
+  if ui.is_pressed(:char('>'), help: "move on") { state.attempt(app => app.move_step(1)) }
+  if ui.is_pressed(:char('x'), help: "remove") { state.attempt(app => app.remove_slot()) }
 }
 
 fn details(farm: Plan, timeline: Timeline, field: Size, selected: Size) {

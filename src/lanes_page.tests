@@ -1,3 +1,4 @@
+import ./sample
 import ./screens { down, left, right, up }
 
 test "the details give the selected field's dates and bare winters" {
@@ -22,4 +23,27 @@ test "the selection stops at the edges" {
   expect (screen.state.field, screen.state.slot) == (0, 0)
   _ = screen.press(down.repeat(9) + right.repeat(9))
   expect (screen.state.field, screen.state.slot) == (3, 5)
+}
+
+test "moving a step refits the dates, and the selection goes with it" {
+  var screen = screens.open()
+  expect screen.press(right + right + "<").contains("   1  Fodder beet        Apr 2028 - Oct 2028")
+  expect screen.lane()[..2] == [:sow("Fodder beet"), :sow("Kale")] and screen.state.slot == 1
+  _ = screen.press(">".repeat(9))
+  expect screen.lane()[4] == :sow("Fodder beet") and screen.state.slot == 5
+}
+
+test "a step can't be moved into the past, nor a past planting out of it" {
+  var screen = screens.open()
+  _ = screen.press(">" + right + "<")
+  expect screen.state.farm.value == sample.farm(2027) and not screen.state.can_undo()
+}
+
+test "whatever is removed can be put back" {
+  var screen = screens.open()
+  expect screen.press("x").contains("Removed.") and screen.state.farm.fields[0].past.is_empty()
+  expect screen.press("x".repeat(9)).contains("Nothing is planned.")
+  expect not screen.press(down).contains("Removed.")
+  _ = screen.press("u".repeat(6))
+  expect screen.state.farm.value == sample.farm(2027) and screen.state.field == 0
 }

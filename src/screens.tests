@@ -2,7 +2,7 @@
 import extra/term_ui as ui
 import extra/tui { Frame }
 import ./app { App }
-import ./plan { Plan }
+import ./plan { Plan, Step }
 import ./sample
 import ./view
 
@@ -28,3 +28,5 @@ pub fn Screen.press(edit self, keys: Str) -> Text {
   @session.send_keys(keys, uses_alt: false)
   @render().text()
 }
+
+pub fn Screen.lane(self) -> List<Step> { @state.farm.fields[@state.field].lane }

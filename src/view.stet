@@ -6,8 +6,20 @@ import ./lanes_page
 
 // This runs again after every key, so the state may change only inside a handler.
 pub fn show(edit state: App) {
+  ui.intercept_keys(_event => {
+    state.notice = none
+    false
+  })
+
   ui.label(" Floodplain, {state.farm.period()}", style: Style { bold: true })
   lanes_page.show(edit state)
+  if state.can_undo() and ui.is_pressed(:char('u'), help: "undo") { state.undo() }
   if ui.is_pressed(:char('q'), help: "quit") { ui.quit() }
+  match state.notice {
+    some(:done(message)) => ui.text(message, style: Style { color: :green })
+    some(:problem(message)) => ui.text(message, style: Style { color: :red, bold: true })
+    none => {}
+  }
+
   ui.key_help()
 }
