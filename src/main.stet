@@ -25,11 +25,37 @@ Options is cli.Cli { file as "FILE", print as "-p --print" }
 // How long the program has to finish after a signal such as SIGTERM.
 const time_to_stop = 5s
 
+type State { app: App, stored: store.Stored }
+
+// Runs the view, and saves any change to the plan before it's drawn. So there's never any unsaved
+// work: a change that can't be saved is taken back.
+fn show_and_save(path: Path, edit state: State) {
+  before = copy state.app
+  view.show(edit state.app)
+  if state.app.farm == before.farm { return }
+
+  state.stored.save(path, state.app.farm.value) catch e {
+    state.app = before
+    reload(path, edit state)
+    reason = if e.reason is :changed { "something else has changed the file" } else { e.unquoted() }
+    state.app.notice = :problem("Can't save: {reason}. This is the plan as it was last saved.")
+  }
+}
+
+// If the file can't be read now, the old snapshot stays, and keeps it from being overwritten.
+fn reload(path: Path, edit state: State) {
+  state.stored = store.load(path) catch _ { return }
+
+  // The undo history is dropped, since going back would erase the other program's work.
+  if state.stored.plan is some(farm) and farm != state.app.farm.value { state.app = App.new(farm) }
+}
+
 // Takes over the terminal, runs the view until it ends, and then puts the terminal back.
-fn run_on_screen(edit app: App) -> ui.Ending {
+fn run_on_screen(path: Path, edit state: State) -> ui.Ending {
+  options = ui.Options { uses_mouse: false, uses_alt: false }
   (ending, received) = terminal.full_screen(time_to_stop, screen => with ScreenIo = screen.io() {
-    ui.run(edit app, (edit draft, edit provider) => with ui.View = edit provider {
-      view.show(edit draft)
+    ui.run(edit state, options, (edit draft, edit provider) => with ui.View = edit provider {
+      show_and_save(path, edit draft)
     })
   })
 
@@ -53,8 +79,9 @@ fn main() -> u8 {
 
   if options.print { return print_plan(stored.plan) }
 
-  var app = App.new(stored.plan else Plan { start: time.date(Clock.now()).year_month() })
-  ending = run_on_screen(edit app) catch e {
+  farm = stored.plan else Plan { start: time.date(Clock.now()).year_month() }
+  var state = State { app: App.new(farm), stored }
+  ending = run_on_screen(path, edit state) catch e {
     return io.report(1, "floodplain: can't use the terminal: {e}")
   }
 

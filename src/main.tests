@@ -1,4 +1,5 @@
 // These tests run the real main on a simulated machine.
+import json
 import extra/tui
 import server/scenarios {
   CommandResult, HostProcess, becomes_true, read_file, run_command, start_command,
@@ -61,5 +62,82 @@ test "a file that isn't a plan is left alone" with scenarios {
     process = start_command("list.txt", has_terminal: true)
     expect process.wait_for_exit(5s) == 1 and read_file("list.txt") == "twine, nails"
     expect run_command("list.txt -p").stderr.starts_with("floodplain: can't read the plan: ")
+  })
+}
+
+fn saved_plan() -> Plan {
+  json.decode<Plan>(read_file("farm.json") else panic("the file is missing"))
+}
+
+test "each change is saved at once, and so is an undo" with scenarios {
+  with_farm(() => {
+    process = open()
+    press(process, "x", "Removed.")
+    expect saved_plan().fields[0].past.is_empty()
+    press(process, "u", "Undone.")
+    expect read_file("farm.json") == saved_sample
+  })
+}
+
+test "a change that can't be saved is taken back, and can be tried again" with scenarios {
+  with_farm(() => {
+    process = open()
+    scenarios.set_disk_fault(:full)
+    press(process, "x", "Can't save: ")
+    expect screen(process).contains("past  Wheat") and read_file("farm.json") == saved_sample
+    scenarios.set_disk_fault(:ok)
+    press(process, "x", "Removed.")
+    expect saved_plan().fields[0].past.is_empty()
+  })
+}
+
+test "of two copies that change the file at once, one wins and the other is told" with scenarios {
+  with_farm(() => {
+    copies = [open(), open()]
+    press(copies[1], "\x1b[B", "▸Church Piece")
+    for process in copies { process.type_text("x") }
+
+    expect becomes_true(5s, () => {
+      copies.any(process => screen(process).contains("Removed."))
+        and copies.any(process => screen(process).contains("something else has changed the file"))
+    })
+
+    expect saved_plan().fields.count(field => field.past.is_empty()) == 1
+  })
+}
+
+test "a copy that was behind goes on from the other's plan" with scenarios {
+  with_farm(() => {
+    (first, second) = (open(), open())
+    press(first, "x", "Removed.")
+    press(second, "x", "something else has changed the file")
+    press(second, "\x1b[Bx", "Removed.")
+    expect saved_plan().fields.map(field => field.past.size) == [0, 0, 1, 1]
+  })
+}
+
+test "a file that's damaged meanwhile isn't overwritten" with scenarios {
+  with_farm(() => {
+    process = open()
+    scenarios.write_file("farm.json", "half an edit")
+    press(process, "x", "Can't save: ")
+    press(process, "x\x1b[B", "▸Church Piece")
+    expect read_file("farm.json") == "half an edit"
+  })
+}
+
+test "after a crash, a power cut or a disk error, the plan is the old one or the new one"
+    with scenarios {
+  with_farm(() => {
+    var changed = sample.farm(2027)
+    changed.fields[0].remove_past(0)
+
+    process = open()
+    simulate(() => {
+      process.type_text("xq")
+      _ = process.wait_for_exit(1m)
+    })
+
+    expect saved_plan() == sample.farm(2027) or saved_plan() == changed
   })
 }

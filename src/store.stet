@@ -9,8 +9,15 @@ pub type Stored { snapshot: Snapshot, pub readonly plan: Plan? }
 pub fn load(path: Path) -> Stored {
   snapshot = file_changes.snapshot(path) catch e { fail Refusal { message: e.unquoted() } }
   contents = snapshot.bytes else return Stored { snapshot, plan: none }
-  farm = decode(contents)
-  Stored { snapshot, plan: farm }
+  Stored { snapshot, plan: decode(contents) }
+}
+
+// Replaces the file in one step, unless someone else has changed it since it was read.
+pub fn Stored.save(edit self, path: Path, farm: Plan) {
+  contents = encode(farm)
+  @snapshot.replace_if_unchanged(path, contents)
+  @snapshot = Snapshot { bytes: contents.into_bytes() }
+  @plan = farm
 }
 
 fn decode(contents: [u8]) -> Plan {
