@@ -1,6 +1,6 @@
 // The state of the interface, and what the user can do to it. It uses no ports.
 import ./calendar { Month }
-import ./plan { Field, Plan, Refusal }
+import ./plan { Field, Plan, Refusal, Step }
 import ./schedule
 
 pub type App {
@@ -10,10 +10,17 @@ pub type App {
   pub readonly slot: Size = 0,
   // The chart shows the years around this month.
   pub in_view: Month,
+  pub dialog: Dialog? = none,
   pub notice: Notice? = none,
   // The plan as it was before each change, for undo.
   earlier: List<Version> = [],
 }
+
+pub type Dialog = pick(Pick)
+
+// A crop is being chosen, as a new step or in place of the step at some position.
+pub data Pick { purpose: Purpose, selected: Size = 0 }
+pub type Purpose = add | replace(Size)
 
 // A message that's shown until the next key.
 pub type Notice = done(Text) | problem(Text)
@@ -70,6 +77,23 @@ pub fn App.selection(self) -> Selection {
   field = @farm.fields.get(@field) else return :nothing
   if @slot < field.past.size { return :past(@slot) }
   if field.lane.is_empty() { :nothing } else { :step(@slot - field.past.size) }
+}
+
+// A new step goes after the selected one, or first in the lane if a past planting is selected.
+pub fn App.insertion_point(self) -> Size {
+  if @selection() is :step(selected) { selected + 1 } else { 0 }
+}
+
+pub fn App.add_step(edit self, step: Step) {
+  field = @field
+  position = @insertion_point()
+  @change(farm => farm.fields[field].lane.insert(position, step))
+  @select(field, @farm.fields[field].past.size + position)
+}
+
+pub fn App.replace_step(edit self, position: Size, step: Step) {
+  field = @field
+  @change(farm => farm.fields[field].lane[position] = step)
 }
 
 // Swaps the selected step with the one that's this far from it, if there is one.

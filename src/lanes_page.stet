@@ -5,6 +5,7 @@ import extra/tui { Run, Style }
 import ./app { App }
 import ./chart
 import ./cover
+import ./picker
 import ./plan { Plan }
 import ./report
 import ./schedule { Timeline }
@@ -27,9 +28,15 @@ pub fn show(edit state: App) {
   if ui.is_pressed(:down) { state.select(state.field + 1, state.slot) }
   if ui.is_pressed(:left) { state.select(state.field, state.slot - 1) }
   if ui.is_pressed(:right) { state.select(state.field, state.slot + 1) }
+  if ui.is_pressed(:char('a'), help: "add crop") { picker.open(edit state, :add) }
+  if ui.is_pressed(:char('e'), help: "edit") or ui.is_pressed(:enter) { edit_selected(edit state) }
   if ui.is_pressed(:char('<'), help: "move back") { state.attempt(app => app.move_step(-1)) }
   if ui.is_pressed(:char('>'), help: "move on") { state.attempt(app => app.move_step(1)) }
   if ui.is_pressed(:char('x'), help: "remove") { state.attempt(app => app.remove_slot()) }
+}
+
+fn edit_selected(edit state: App) {
+  if state.selection() is :step(position) { picker.open(edit state, :replace(position)) }
 }
 
 fn details(farm: Plan, timeline: Timeline, field: Size, selected: Size) {

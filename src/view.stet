@@ -3,6 +3,7 @@ import extra/term_ui as ui
 import extra/tui { Style }
 import ./app { App }
 import ./lanes_page
+import ./picker
 
 // This runs again after every key, so the state may change only inside a handler.
 pub fn show(edit state: App) {
@@ -22,4 +23,5 @@ pub fn show(edit state: App) {
   }
 
   ui.key_help()
+  if copy state.dialog is some(:pick(pick)) { picker.show(edit state, pick) }
 }

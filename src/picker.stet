@@ -1,0 +1,88 @@
+// The dialog for choosing a crop. Beside each one, it shows the dates that the crop would get.
+import unicode
+import extra/term_ui as ui
+import extra/tui { Run, Style }
+import ./app { App, Pick, Purpose }
+import ./chart
+import ./gaps
+import ./plan { Crop, Plan }
+import ./schedule
+
+pub fn open(edit state: App, purpose: Purpose) {
+  if state.farm.crops.is_empty() {
+    state.notice = :problem("There are no crops yet. Add yours on the Crops page.")
+  } else {
+    state.dialog = :pick(Pick { purpose })
+  }
+}
+
+pub fn show(edit state: App, pick: Pick) {
+  farm = copy state.farm
+  title = "Crop for {farm.fields[state.field].name}"
+  ui.dialog("pick", title, width: :fixed(76), () => {
+    var selected = ui.list("crops", farm.crops.size, pick.selected, height: :at_most(12), i => {
+      crop_row(state, pick.purpose, farm.crops[i])
+    })
+
+    ui.on_event(event => {
+      :key(:char(letter), :plain) = event else return false
+      selected = next_with_initial(farm.value, selected, letter)
+      true
+    })
+
+    state.dialog = :pick(Pick { ..pick, selected })
+    if ui.is_pressed(:enter, help: "choose") {
+      state.dialog = none
+      state.attempt(app => choose(edit app, pick.purpose, farm.crops[selected]))
+    }
+
+    if ui.is_pressed(:escape, help: "cancel") { state.dialog = none }
+  })
+}
+
+fn choose(edit state: App, purpose: Purpose, crop: Crop) {
+  match purpose {
+    :add => state.add_step(:sow(crop.name))
+    :replace(position) => state.replace_step(position, :sow(crop.name))
+  }
+}
+
+fn crop_row(state: App, purpose: Purpose, crop: Crop) {
+  var runs: List<Run> = [
+    Run { text: " {chart.fitted(crop.name, 18)} " },
+    Run { text: "{chart.fitted("{crop.windows}", 17)} ", style: Style { dim: true } },
+  ]
+
+  position = match purpose {
+    :add => state.insertion_point()
+    :replace(step) => step
+  }
+
+  ui.styled_text(runs + preview(state.farm.value, state.field, position, crop), wraps: false)
+}
+
+// A step's dates depend only on the steps before it, so the rest of the lane is left out.
+fn preview(farm: Plan, field: Size, position: Size, crop: Crop) -> List<Run> {
+  var trial = copy farm.fields[field]
+  trial.lane.truncate(position)
+  trial.lane.push(:sow(crop.name))
+  slots = schedule.fit(farm, trial)
+  last = slots.size - 1
+  warning = if gaps.repeat_at(farm, slots, last) is none { "" } else { " ! too soon" }
+  [
+    Run { text: "{slots[last].period}".pad_end(19) },
+    Run { text: warning, style: Style { color: :red, bold: true } },
+  ]
+}
+
+// Returns the next crop whose name begins with the letter, going round from the selected one.
+fn next_with_initial(farm: Plan, selected: Size, letter: Char) -> Size {
+  for offset in 1..=farm.crops.size {
+    position = (selected + offset) % farm.crops.size
+    if unicode.lower(farm.crops[position].name).starts_with(unicode.lower("{letter}")) {
+      return position
+    }
+  }
+
+  selected
+}
