@@ -1,6 +1,7 @@
 // The state of the interface, and what the user can do to it. It uses no ports.
 import ./calendar { Month }
-import ./plan { Field, Plan, Refusal, Step }
+import ./form { Form }
+import ./plan { Field, Past, Plan, Refusal, Step }
 import ./schedule
 
 pub type App {
@@ -16,11 +17,11 @@ pub type App {
   earlier: List<Version> = [],
 }
 
-pub type Dialog = pick(Pick)
+pub type Dialog = pick(Pick) | form(Form)
 
-// A crop is being chosen, as a new step or in place of the step at some position.
+// A crop is being chosen, for a new step, in place of the step at some position, or for the past.
 pub data Pick { purpose: Purpose, selected: Size = 0 }
-pub type Purpose = add | replace(Size)
+pub type Purpose = add | replace(Size) | past
 
 // A message that's shown until the next key.
 pub type Notice = done(Text) | problem(Text)
@@ -94,6 +95,18 @@ pub fn App.add_step(edit self, step: Step) {
 pub fn App.replace_step(edit self, position: Size, step: Step) {
   field = @field
   @change(farm => farm.fields[field].lane[position] = step)
+}
+
+// Records a past planting, in place of the one at `position` if that's given.
+pub fn App.put_past(edit self, position: Size?, planting: Past) {
+  field = @field
+  var placed = 0
+  @change(farm => {
+    if position is some(replaced) { farm.fields[field].remove_past(replaced) }
+    placed = farm.fields[field].add_past(planting)
+  })
+
+  @select(field, placed)
 }
 
 // Swaps the selected step with the one that's this far from it, if there is one.

@@ -5,6 +5,7 @@ import extra/tui { Run, Style }
 import ./app { App }
 import ./chart
 import ./cover
+import ./forms
 import ./picker
 import ./plan { Plan }
 import ./report
@@ -29,6 +30,8 @@ pub fn show(edit state: App) {
   if ui.is_pressed(:left) { state.select(state.field, state.slot - 1) }
   if ui.is_pressed(:right) { state.select(state.field, state.slot + 1) }
   if ui.is_pressed(:char('a'), help: "add crop") { picker.open(edit state, :add) }
+  if ui.is_pressed(:char('r'), help: "rest") { state.dialog = :form(forms.rest(none, none)) }
+  if ui.is_pressed(:char('h'), help: "history") { picker.open(edit state, :past) }
   if ui.is_pressed(:char('e'), help: "edit") or ui.is_pressed(:enter) { edit_selected(edit state) }
   if ui.is_pressed(:char('<'), help: "move back") { state.attempt(app => app.move_step(-1)) }
   if ui.is_pressed(:char('>'), help: "move on") { state.attempt(app => app.move_step(1)) }
@@ -36,7 +39,18 @@ pub fn show(edit state: App) {
 }
 
 fn edit_selected(edit state: App) {
-  if state.selection() is :step(position) { picker.open(edit state, :replace(position)) }
+  field = copy state.farm.fields[state.field]
+  match state.selection() {
+    :nothing => {}
+    :past(position) => {
+      planting = field.past[position]
+      state.dialog = :form(forms.past(planting.crop, position, planting))
+    }
+    :step(position) => match field.lane[position] {
+      :sow(_) => picker.open(edit state, :replace(position))
+      :rest(months) => state.dialog = :form(forms.rest(position, months))
+    }
+  }
 }
 
 fn details(farm: Plan, timeline: Timeline, field: Size, selected: Size) {

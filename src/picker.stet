@@ -4,6 +4,7 @@ import extra/term_ui as ui
 import extra/tui { Run, Style }
 import ./app { App, Pick, Purpose }
 import ./chart
+import ./forms
 import ./gaps
 import ./plan { Crop, Plan }
 import ./schedule
@@ -18,7 +19,8 @@ pub fn open(edit state: App, purpose: Purpose) {
 
 pub fn show(edit state: App, pick: Pick) {
   farm = copy state.farm
-  title = "Crop for {farm.fields[state.field].name}"
+  field = farm.fields[state.field].name
+  title = if pick.purpose is :past { "Past planting on {field}" } else { "Crop for {field}" }
   ui.dialog("pick", title, width: :fixed(76), () => {
     var selected = ui.list("crops", farm.crops.size, pick.selected, height: :at_most(12), i => {
       crop_row(state, pick.purpose, farm.crops[i])
@@ -44,6 +46,7 @@ fn choose(edit state: App, purpose: Purpose, crop: Crop) {
   match purpose {
     :add => state.add_step(:sow(crop.name))
     :replace(position) => state.replace_step(position, :sow(crop.name))
+    :past => state.dialog = :form(forms.past(crop.name, none, none))
   }
 }
 
@@ -56,6 +59,7 @@ fn crop_row(state: App, purpose: Purpose, crop: Crop) {
   position = match purpose {
     :add => state.insertion_point()
     :replace(step) => step
+    :past => return ui.styled_text(runs, wraps: false)
   }
 
   ui.styled_text(runs + preview(state.farm.value, state.field, position, crop), wraps: false)

@@ -9,12 +9,13 @@ import ./season { Season }
 pub type Name = Text where not it.is_blank() and not it.chars.any(char => char.is_unsafe_to_print())
 
 // These ranges are far beyond any farm's. They catch slips and keep the arithmetic exact.
+pub const max_months = 1200
 pub type Hundredths = Decimal(2)
 pub type Hectares = Hundredths where 0.01 <= it <= 100_000
 pub type Metres = Hundredths where -10_000 <= it <= 10_000
 pub type TonnesPerHectare = Hundredths where 0 <= it <= 1000
-pub type Length = Int where 1 <= it <= 1200  // in months
-pub type Gap = Int where 0 <= it <= 1200     // in months
+pub type Length = Int where 1 <= it <= max_months
+pub type Gap = Int where 0 <= it <= max_months
 pub type Years = Int where 1 <= it <= 100
 
 // Related crops. The gap is the whole months wanted between one's harvest and the next's sowing.

@@ -2,6 +2,7 @@
 import extra/term_ui as ui
 import extra/tui { Style }
 import ./app { App }
+import ./form_dialog
 import ./lanes_page
 import ./picker
 
@@ -23,5 +24,9 @@ pub fn show(edit state: App) {
   }
 
   ui.key_help()
-  if copy state.dialog is some(:pick(pick)) { picker.show(edit state, pick) }
+  match copy state.dialog {
+    some(:pick(pick)) => picker.show(edit state, pick)
+    some(:form(form)) => form_dialog.show(edit state, form)
+    none => {}
+  }
 }

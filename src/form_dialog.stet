@@ -1,0 +1,47 @@
+// Shows a form in a dialog.
+import extra/term_ui as ui
+import extra/tui { Style }
+import ./app { App }
+import ./form { Form }
+import ./forms
+
+pub fn show(edit state: App, take shown: Form) {
+  title = copy shown.title
+  ui.dialog("form {title}", title, width: :fixed(76), () => {
+    var is_entered = false
+    for edit input in shown.inputs {
+      ui.row(gap: 1, () => {
+        style = Style { bold: ui.has_focus(input.label) }
+        ui.label(input.label, style: style, align: :right, width: :fixed(14))
+        if ui.text_input(input.label, edit input.value, width: :fixed(22)) { is_entered = true }
+        ui.label(input.hint, style: Style { dim: true })
+      })
+    }
+
+    if not shown.problem.is_empty() {
+      ui.text(shown.problem, style: Style { color: :red, bold: true })
+    }
+
+    ui.label(
+      "Enter saves, Tab and ↑↓ move, Ctrl-U clears a box",
+      style: Style { dim: true },
+      align: :center,
+    )
+
+    state.dialog = :form(shown)
+    if is_entered { enter(edit state, shown) }
+    if ui.is_pressed(:escape, help: "cancel") { state.dialog = none }
+  })
+}
+
+// Enter goes to the first empty box, so that a new form can be filled in from top to bottom.
+fn enter(edit state: App, filled: Form) {
+  if filled.inputs.first_where(input => input.value.is_blank()) is some(empty) {
+    return ui.focus(empty.label)
+  }
+
+  state.dialog = none
+  forms.submit(edit state, filled) catch refusal {
+    state.dialog = :form(Form { ..filled, problem: refusal.message })
+  }
+}

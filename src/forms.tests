@@ -1,0 +1,42 @@
+import ./sample
+import ./screens { clear, down, enter, escape, right }
+
+test "a rest is added, and its length can be changed" {
+  var screen = screens.open()
+  expect screen.press(down + "r4" + enter).contains("   2  Barley             Mar 2028 - Aug 2028")
+  expect screen.press("e" + clear + "3" + enter).contains("Barley             Apr 2027 - Sep 2027")
+  expect screen.lane()[..2] == [:rest(3), :sow("Barley")]
+}
+
+test "a form that's refused stays open, and can be canceled" {
+  var screen = screens.open()
+  typed = each("0", "-1", "1201", "1.5", "two", "99999999999999999999")
+  expect screen.press("r" + typed + enter).contains("Months: type a whole number from 1 to 1200.")
+  _ = screen.press(escape)
+  expect screen.state.dialog is none and screen.state.farm.value == sample.farm(2027)
+}
+
+test "a past planting is recorded, and the lane is checked against it" {
+  var screen = screens.open()
+  shown = screen.press("hk" + enter + "Jun 2025" + enter + "2025-12" + enter)
+  expect shown.contains("past  Kale               Jun 2025 - Dec 2025") and screen.state.slot == 0
+  expect screen.press(right + right).contains("Too soon: 28 months after Kale (Dec 2025)")
+}
+
+test "a past planting's dates can be corrected, and the lane follows" {
+  var screen = screens.open()
+  expect screen.press("e\t" + clear + "Apr 2027" + enter).contains("Kale               May 2027")
+  expect screen.state.farm.fields[0].past.size == 1
+}
+
+test "a past planting with impossible dates is refused" {
+  (sown, harvested, problem) = each(
+    ("Mar 2026", "Sep 2026", "Top Field already had Wheat in Sep 2026 - Jul 2027."),
+    ("Mar 2025", "Feb 2025", "It can't be harvested before it's sown."),
+    ("Mar 2052", "Aug 2052", "has to be sown before the plan starts"),
+    ("Mar 25", "Aug 25", "Sown: type a month and a year"),
+  )
+  var screen = screens.open()
+  expect screen.press("h" + enter + sown + enter + harvested + enter).contains(problem)
+  expect screen.state.farm.value == sample.farm(2027)
+}
