@@ -4,8 +4,14 @@ import ./form { Form }
 import ./plan { Field, Past, Plan, Refusal, Step }
 import ./schedule
 
+pub table Page | key: Char | title: Str {
+  lanes        | '1'       | "Lanes"
+  fields       | '2'       | "Fields"
+}
+
 pub type App {
   pub readonly farm: Frozen<Plan>,
+  pub page: Page = :lanes,
   // The selected field, and the selected slot of its timeline. Each is 0 if there are none.
   pub readonly field: Size = 0,
   pub readonly slot: Size = 0,
@@ -56,6 +62,12 @@ pub fn App.change(edit self, edit_plan: fn(edit Plan) fails Refusal) {
   @earlier.push(Version { farm: @farm, field: @field, slot: @slot })
   @farm = Frozen.of(changed)
   @select(@field, @slot)
+}
+
+// A change that takes something away. It isn't confirmed first, since it can be undone.
+pub fn App.remove(edit self, edit_plan: fn(edit Plan) fails Refusal) {
+  @change(edit_plan)
+  @notice = :done("Removed. Press u to undo.")
 }
 
 pub fn App.can_undo(self) -> Bool { not @earlier.is_empty() }
@@ -121,12 +133,10 @@ pub fn App.move_step(edit self, by: Int) {
 pub fn App.remove_slot(edit self) {
   field = @field
   match @selection() {
-    :nothing => return
-    :past(position) => @change(farm => farm.fields[field].remove_past(position))
-    :step(position) => @change(farm => _ = farm.fields[field].lane.remove(position))
+    :nothing => {}
+    :past(position) => @remove(farm => farm.fields[field].remove_past(position))
+    :step(position) => @remove(farm => _ = farm.fields[field].lane.remove(position))
   }
-
-  @notice = :done("Removed. Press u to undo.")
 }
 
 // Returns the nearest position in a list of this size, or 0 if it's empty.

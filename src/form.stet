@@ -1,10 +1,13 @@
 // A form's boxes, and how what's typed in them is read.
 import time { YearMonth }
+import unicode
 import ./calendar
-import ./plan { Name, Refusal }
+import ./plan { Hundredths, Name, Refusal }
+import ./report
+import ./season { Season }
 
 // What a form adds or changes. With a position, it changes the item that's there.
-pub type Subject = rest(Size?) | past(Name, Size?)
+pub type Subject = rest(Size?) | past(Name, Size?) | field(Size?) | settings
 
 pub data Input { label: Text, value: Text, hint: Text }
 pub data Form { subject: Subject, title: Text, inputs: List<Input>, problem: Text = "" }
@@ -20,4 +23,21 @@ pub fn Input.whole_number(self, low: Int, high: Int) -> Int {
 
   if @value.trim().to_int() is some(number) and low <= number <= high { return number }
   fail @refusal("a whole number from {low} to {high}")
+}
+
+pub fn Input.number(self, low: Hundredths, high: Hundredths) -> Hundredths {
+  claim if succeeds { low <= result <= high }
+
+  if Hundredths.read(@value.trim()) is some(number) and low <= number <= high { return number }
+  fail @refusal(
+    "a number from {report.number(low)} to {report.number(high)}, to two places at most"
+  )
+}
+
+pub fn Input.name(self) -> Name {
+  Name.of(copy unicode.trim(@value)) else fail @refusal("a name, without control characters")
+}
+
+pub fn Input.season(self) -> Season {
+  Season.read(@value) else fail @refusal("months or ranges of them, such as Mar-Apr, Sep")
 }

@@ -2,7 +2,8 @@
 import ./app { App }
 import ./calendar
 import ./form { Form, Input }
-import ./plan { Length, Name, Past, Refusal, max_months }
+import ./plan { Field, Hundredths, Length, Name, Past, Plan, Refusal, max_months }
+import ./report
 
 pub fn rest(position: Size?, months: Length?) -> Form {
   value = if months is some(length) { "{length}" } else { "" }
@@ -30,6 +31,34 @@ pub fn past(crop: Name, position: Size?, planting: Past?) -> Form {
   }
 }
 
+pub fn field(farm: Plan, position: Size?) -> Form {
+  known = position.map(at => copy farm.fields[at])
+  Form {
+    subject: :field(position),
+    title: "Field",
+    inputs: [
+      Input { label: "Name", value: known?.name else "", hint: "" },
+      Input { label: "Area", value: shown(known?.area), hint: "hectares" },
+      Input { label: "Height", value: shown(known?.height), hint: "metres, at its lowest part" },
+    ],
+  }
+}
+
+pub fn settings(farm: Plan) -> Form {
+  start = calendar.name(farm.period().start)
+  Form {
+    subject: :settings,
+    title: "Settings",
+    inputs: [
+      Input { label: "Start", value: start, hint: "the month when every lane begins" },
+      Input { label: "Years", value: "{farm.years}", hint: "calendar years, with the first" },
+      Input { label: "Winter", value: "{farm.winter}", hint: "when the ground should be covered" },
+    ],
+  }
+}
+
+fn shown(value: Hundredths?) -> Text { value.map(number => report.number(number)) else "" }
+
 // Makes the change that the form describes, or fails and changes nothing.
 pub fn submit(edit state: App, filled: Form) {
   inputs = filled.inputs
@@ -39,6 +68,12 @@ pub fn submit(edit state: App, filled: Form) {
       if position is some(at) { state.replace_step(at, step) } else { state.add_step(step) }
     }
     :past(crop, position) => state.put_past(position, read_past(crop, inputs))
+    :field(position) => submit_field(edit state, position, inputs)
+    :settings => state.change(farm => {
+      farm.start = inputs[0].date()
+      farm.years = inputs[1].whole_number(1, plan.max_years)
+      farm.winter = inputs[2].season()
+    })
   }
 }
 
@@ -49,4 +84,19 @@ fn read_past(crop: Name, inputs: [Input]) -> Past {
   }
 
   Past { crop, sown, harvested }
+}
+
+fn submit_field(edit state: App, position: Size?, inputs: [Input]) {
+  name = inputs[0].name()
+  area = inputs[1].number(0.01, plan.max_hectares)
+  height = inputs[2].number(-plan.max_metres, plan.max_metres)
+  if position is some(at) {
+    state.change(farm => {
+      edit changed = farm.fields[at]
+      (changed.name, changed.area, changed.height) = (name, area, height)
+    })
+  } else {
+    state.change(farm => farm.fields.push(Field.new(name, area, height)))
+    state.select(state.farm.fields.size - 1, 0)
+  }
 }

@@ -9,12 +9,13 @@ import ./forms
 import ./picker
 import ./plan { Plan }
 import ./report
+import ./sample
 import ./schedule { Timeline }
 
 const warning = Style { color: :red, bold: true }
 
 pub fn show(edit state: App) {
-  if state.farm.fields.is_empty() { return ui.spacer() }
+  if state.farm.fields.is_empty() { return welcome(edit state) }
 
   ui.with_size((columns, rows) => {
     farm = copy state.farm
@@ -36,6 +37,23 @@ pub fn show(edit state: App) {
   if ui.is_pressed(:char('<'), help: "move back") { state.attempt(app => app.move_step(-1)) }
   if ui.is_pressed(:char('>'), help: "move on") { state.attempt(app => app.move_step(1)) }
   if ui.is_pressed(:char('x'), help: "remove") { state.attempt(app => app.remove_slot()) }
+}
+
+fn welcome(edit state: App) {
+  // The sample replaces the whole plan, and has plantings in the year before it starts.
+  offers_sample = state.farm.families.is_empty() and state.farm.start.year > 0
+  ui.column(height: :fill, gap: 1, padding: (4, 2), () => {
+    ui.label("There are no fields yet.", style: Style { bold: true })
+    ui.text(
+      "Press 2 to enter your fields, and 3 for your crops and their sowing windows. Then press "
+        + "1 to come back here, and put crops and rests in order on each field."
+    )
+    if offers_sample { ui.text("Or press t to try a sample farm.") }
+  })
+
+  if offers_sample and ui.is_pressed(:char('t'), help: "try a sample") {
+    state.attempt(app => app.change(farm => farm = sample.farm(farm.start.year)))
+  }
 }
 
 fn edit_selected(edit state: App) {

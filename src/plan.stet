@@ -10,13 +10,16 @@ pub type Name = Text where not it.is_blank() and not it.chars.any(char => char.i
 
 // These ranges are far beyond any farm's. They catch slips and keep the arithmetic exact.
 pub const max_months = 1200
+pub const max_years = 100
+pub const max_hectares: Hundredths = 100_000
+pub const max_metres: Hundredths = 10_000
 pub type Hundredths = Decimal(2)
-pub type Hectares = Hundredths where 0.01 <= it <= 100_000
-pub type Metres = Hundredths where -10_000 <= it <= 10_000
+pub type Hectares = Hundredths where 0.01 <= it <= max_hectares
+pub type Metres = Hundredths where -max_metres <= it <= max_metres
 pub type TonnesPerHectare = Hundredths where 0 <= it <= 1000
 pub type Length = Int where 1 <= it <= max_months
 pub type Gap = Int where 0 <= it <= max_months
-pub type Years = Int where 1 <= it <= 100
+pub type Years = Int where 1 <= it <= max_years
 
 // Related crops. The gap is the whole months wanted between one's harvest and the next's sowing.
 pub data Family { name: Name, gap_months: Gap }

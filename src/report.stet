@@ -24,6 +24,10 @@ pub fn line(farm: Plan, timeline: Timeline, position: Size) -> Line {
   }
 }
 
+pub fn lines(farm: Plan, timeline: Timeline) -> List<Line> {
+  List.filled_by(timeline.slots.size, position => line(farm, timeline, position))
+}
+
 pub fn number(value: Hundredths) -> Text { value.text().without_trailing_zeros() }
 
 pub fn heading(field: Field) -> Text {
@@ -57,15 +61,15 @@ pub fn text(farm: Plan) -> Text {
 fn underlined(title: Str) -> Text { "\n{title}\n{"=".repeat(unicode.display_width(title))}\n" }
 
 fn plantings(farm: Plan, timeline: Timeline) -> Text {
-  lines = List.filled_by(timeline.slots.size, position => line(farm, timeline, position))
-  if lines.is_empty() { return "Nothing is planned.\n\n" }
+  all = lines(farm, timeline)
+  if all.is_empty() { return "Nothing is planned.\n\n" }
 
-  cells: List<List<Text>> = lines.map(each => [each.number, each.what, each.dates, each.feed])
+  cells: List<List<Text>> = all.map(each => [each.number, each.what, each.dates, each.feed])
   table = unicode.format_table(cells, [:right, :left, :left, :right])
   var out = ""
   for position, row in table.lines() {
     out.add("{row}\n")
-    if lines[position].repeat is some(repeat) { out.add("      ! Too soon: {repeat}\n") }
+    if all[position].repeat is some(repeat) { out.add("      ! Too soon: {repeat}\n") }
   }
 
   out + "\n"

@@ -7,6 +7,8 @@ import ./season
 
 // The plan starts in January of `year`.
 pub fn farm(year: time.Year) -> Plan {
+  require year > 0
+
   last_year = year - 1
   Plan {
     start: YearMonth { year, month: 1 },

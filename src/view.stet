@@ -1,9 +1,11 @@
-// What the screen shows, and what each key does.
+// The frame around every page, and the keys that work on all of them.
 import extra/term_ui as ui
-import extra/tui { Style }
-import ./app { App }
+import extra/tui { Run, Style }
+import ./app { App, Page }
 import ./form_dialog
+import ./forms
 import ./lanes_page
+import ./list_pages
 import ./picker
 
 // This runs again after every key, so the state may change only inside a handler.
@@ -13,8 +15,16 @@ pub fn show(edit state: App) {
     false
   })
 
-  ui.label(" Floodplain, {state.farm.period()}", style: Style { bold: true })
-  lanes_page.show(edit state)
+  page_titles(edit state)
+  match state.page {
+    :lanes => lanes_page.show(edit state)
+    :fields => list_pages.fields(edit state)
+  }
+
+  if ui.is_pressed(:char('s'), help: "settings") {
+    state.dialog = :form(forms.settings(state.farm.value))
+  }
+
   if state.can_undo() and ui.is_pressed(:char('u'), help: "undo") { state.undo() }
   if ui.is_pressed(:char('q'), help: "quit") { ui.quit() }
   match state.notice {
@@ -29,4 +39,21 @@ pub fn show(edit state: App) {
     some(:form(form)) => form_dialog.show(edit state, form)
     none => {}
   }
+}
+
+fn page_titles(edit state: App) {
+  var runs: List<Run> = [Run { text: " Floodplain ", style: Style { color: :cyan, bold: true } }]
+  for page in Page.all {
+    runs.push(Run {
+      text: " {page.key} {page.title} ",
+      style: Style { reverse: page == state.page },
+    })
+
+    if ui.is_pressed(:char(page.key)) { state.page = page }
+  }
+
+  ui.row(() => {
+    ui.styled_text(runs, wraps: false)
+    ui.label("{state.farm.period()}", style: Style { dim: true }, align: :right, width: :fill)
+  })
 }

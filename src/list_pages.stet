@@ -1,0 +1,79 @@
+// The pages that list the farm's fields, crops and families, for adding, editing and removing them.
+import extra/term_ui as ui
+import extra/term_ui { TableColumn }
+import extra/tui { Style }
+import ./app { App }
+import ./cover
+import ./forms
+import ./plan { Plan }
+import ./report
+import ./schedule { Timeline }
+
+type Request = add | change | remove
+
+// Returns what the user has asked for, if anything.
+fn request(has_items: Bool) -> Request? {
+  if ui.is_pressed(:char('a'), help: "add") { return :add }
+  if not has_items { return none }
+  if ui.is_pressed(:char('e'), help: "edit") or ui.is_pressed(:enter) { return :change }
+  if ui.is_pressed(:char('x'), help: "remove") { :remove } else { none }
+}
+
+// Shows a table with a note under it, and returns the selected row.
+fn list(
+  name: Str,
+  columns: [TableColumn],
+  note: Str,
+  size: Size,
+  selected: Size,
+  cells: fn(Size) -> List<Text>,
+) -> Size {
+  var chosen = 0
+  ui.column(height: :fill, gap: 1, padding: (1, 1), () => {
+    chosen = ui.table_list(name, columns, size, selected, (row, column) => {
+      ui.label(cells(row)[column], align: columns[column].align)
+    })
+
+    ui.text(note, style: Style { dim: true })
+  })
+
+  chosen
+}
+
+const field_columns = [
+  TableColumn { title: "Field" },
+  TableColumn { title: "Area", width: :fixed(12), align: :right },
+  TableColumn { title: "Height", width: :fixed(10), align: :right },
+  TableColumn { title: "Too soon", width: :fixed(9), align: :right },
+  TableColumn { title: "Bare in winter", width: :fixed(15), align: :right },
+]
+
+pub fn fields(edit state: App) {
+  farm = copy state.farm
+  note = "Measure every height, and every flood, from the same mark, such as the river's gauge."
+  selected = list("fields", field_columns, note, farm.fields.size, state.field, row => {
+    field = farm.fields[row]
+    field_cells(farm.value, Timeline { field, slots: schedule.fit(farm.value, field) })
+  })
+
+  if selected != state.field { state.select(selected, 0) }
+  asked = request(not farm.fields.is_empty()) else return
+  match asked {
+    :add => state.dialog = :form(forms.field(farm.value, none))
+    :change => state.dialog = :form(forms.field(farm.value, selected))
+    :remove => state.attempt(app => app.remove(changed => _ = changed.fields.remove(selected)))
+  }
+}
+
+fn field_cells(farm: Plan, timeline: Timeline) -> List<Text> {
+  lines = report.lines(farm, timeline)
+  repeats = lines.count(line => line.repeat is not none)
+  bare = cover.bare_winters(farm, timeline.slots).sum(spell => spell.length())
+  [
+    timeline.field.name,
+    "{report.number(timeline.field.area)} ha",
+    "{report.number(timeline.field.height)} m",
+    if repeats == 0 { "" } else { repeats.with_noun("crop", "crops") },
+    if bare == 0 { "" } else { bare.with_noun("month", "months") },
+  ]
+}
