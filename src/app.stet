@@ -7,6 +7,8 @@ import ./schedule
 pub table Page | key: Char | title: Str {
   lanes        | '1'       | "Lanes"
   fields       | '2'       | "Fields"
+  crops        | '3'       | "Crops"
+  families     | '4'       | "Families"
 }
 
 pub type App {
@@ -15,6 +17,9 @@ pub type App {
   // The selected field, and the selected slot of its timeline. Each is 0 if there are none.
   pub readonly field: Size = 0,
   pub readonly slot: Size = 0,
+  // The selected rows of the Crops and Families pages, whose lists keep them in range.
+  pub crop: Size = 0,
+  pub family: Size = 0,
   // The chart shows the years around this month.
   pub in_view: Month,
   pub dialog: Dialog? = none,

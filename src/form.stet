@@ -7,10 +7,23 @@ import ./report
 import ./season { Season }
 
 // What a form adds or changes. With a position, it changes the item that's there.
-pub type Subject = rest(Size?) | past(Name, Size?) | field(Size?) | settings
+pub type Subject =
+  | rest(Size?)
+  | past(Name, Size?)
+  | field(Size?)
+  | crop(Size?)
+  | family(Size?)
+  | settings
 
 pub data Input { label: Text, value: Text, hint: Text }
-pub data Form { subject: Subject, title: Text, inputs: List<Input>, problem: Text = "" }
+
+pub data Form {
+  subject: Subject,
+  title: Text,
+  inputs: List<Input>,
+  opens_at: Size = 0,  // the input that has the cursor at first
+  problem: Text = "",
+}
 
 fn Input.refusal(self, wanted: Str) -> Refusal { Refusal { message: "{@label}: type {wanted}." } }
 

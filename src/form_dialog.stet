@@ -18,6 +18,7 @@ pub fn show(edit state: App, take shown: Form) {
       })
     }
 
+    ui.autofocus(shown.inputs[shown.opens_at].label)
     if not shown.problem.is_empty() {
       ui.text(shown.problem, style: Style { color: :red, bold: true })
     }

@@ -1,8 +1,9 @@
 // The planner's forms: what each starts with, and what it changes.
+import unicode
 import ./app { App }
 import ./calendar
 import ./form { Form, Input }
-import ./plan { Field, Hundredths, Length, Name, Past, Plan, Refusal, max_months }
+import ./plan { Crop, Family, Field, Hundredths, Length, Name, Past, Plan, Refusal, max_months }
 import ./report
 
 pub fn rest(position: Size?, months: Length?) -> Form {
@@ -44,6 +45,34 @@ pub fn field(farm: Plan, position: Size?) -> Form {
   }
 }
 
+pub fn crop(farm: Plan, position: Size?) -> Form {
+  known = position.map(at => copy farm.crops[at])
+  (windows, months) = if known is some(it) { ("{it.windows}", "{it.months}") } else { ("", "") }
+  Form {
+    subject: :crop(position),
+    title: "Crop",
+    inputs: [
+      Input { label: "Name", value: known?.name else "", hint: "" },
+      Input { label: "Family", value: known?.family else "", hint: "one of yours, or a new one" },
+      Input { label: "Sown in", value: windows, hint: "such as Mar-Apr, Sep" },
+      Input { label: "Months", value: months, hint: "counting sowing and harvest" },
+      Input { label: "Feed", value: shown(known?.feed), hint: "tonnes a hectare, or 0 for cover" },
+    ],
+  }
+}
+
+pub fn family(position: Size?, name: Str, gap_months: Int?) -> Form {
+  gap = if gap_months is some(months) { "{months}" } else { "" }
+  Form {
+    subject: :family(position),
+    title: "Family",
+    inputs: [
+      Input { label: "Name", value: name, hint: "" },
+      Input { label: "Gap", value: gap, hint: "months from harvest to next sowing" },
+    ],
+  }
+}
+
 pub fn settings(farm: Plan) -> Form {
   start = calendar.name(farm.period().start)
   Form {
@@ -69,6 +98,8 @@ pub fn submit(edit state: App, filled: Form) {
     }
     :past(crop, position) => state.put_past(position, read_past(crop, inputs))
     :field(position) => submit_field(edit state, position, inputs)
+    :crop(position) => submit_crop(edit state, position, inputs)
+    :family(position) => submit_family(edit state, position, inputs)
     :settings => state.change(farm => {
       farm.start = inputs[0].date()
       farm.years = inputs[1].whole_number(1, plan.max_years)
@@ -99,4 +130,45 @@ fn submit_field(edit state: App, position: Size?, inputs: [Input]) {
     state.change(farm => farm.fields.push(Field.new(name, area, height)))
     state.select(state.farm.fields.size - 1, 0)
   }
+}
+
+// A family that doesn't exist yet is added with no gap, and its form opens to ask for one.
+fn submit_crop(edit state: App, position: Size?, inputs: [Input]) {
+  (name, typed_family) = (inputs[0].name(), inputs[1].name())
+  key = unicode.name_key(typed_family)
+  known = state.farm.families.filter(each => unicode.name_key(each.name) == key)
+  entered = Crop {
+    name,
+    family: known.first()?.name else typed_family,
+    windows: inputs[2].season(),
+    months: inputs[3].whole_number(1, max_months),
+    feed: inputs[4].number(0, plan.max_yield),
+  }
+
+  state.change(farm => {
+    if known.is_empty() {
+      farm.families.push(Family { name: typed_family, gap_months: 0 })
+    }
+
+    if position is some(at) { farm.replace_crop(at, entered) } else { farm.crops.push(entered) }
+  })
+
+  state.crop = position else (state.farm.crops.size - 1)
+  if known.is_empty() {
+    asks_gap = family(state.farm.families.size - 1, typed_family, none)
+    state.dialog = :form(Form { ..asks_gap, opens_at: 1 })
+  }
+}
+
+fn submit_family(edit state: App, position: Size?, inputs: [Input]) {
+  entered = Family { name: inputs[0].name(), gap_months: inputs[1].whole_number(0, max_months) }
+  state.change(farm => {
+    if position is some(at) {
+      farm.replace_family(at, entered)
+    } else {
+      farm.families.push(entered)
+    }
+  })
+
+  state.family = position else (state.farm.families.size - 1)
 }

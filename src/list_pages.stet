@@ -77,3 +77,58 @@ fn field_cells(farm: Plan, timeline: Timeline) -> List<Text> {
     if bare == 0 { "" } else { bare.with_noun("month", "months") },
   ]
 }
+
+const crop_columns = [
+  TableColumn { title: "Crop" },
+  TableColumn { title: "Family" },
+  TableColumn { title: "Sown in" },
+  TableColumn { title: "Months", width: :fixed(6), align: :right },
+  TableColumn { title: "Feed", width: :fixed(11), align: :right },
+]
+
+pub fn crops(edit state: App) {
+  farm = copy state.farm
+  note =
+    "A crop is sown in the first of its months in which the field is free, and harvested once. "
+      + "For a ley that lasts several years, add a year of it several times."
+  selected = list("crops", crop_columns, note, farm.crops.size, state.crop, row => {
+    crop = farm.crops[row]
+    [crop.name, crop.family, "{crop.windows}", "{crop.months}", "{report.number(crop.feed)} t/ha"]
+  })
+
+  state.crop = selected
+  asked = request(not farm.crops.is_empty()) else return
+  match asked {
+    :add => state.dialog = :form(forms.crop(farm.value, none))
+    :change => state.dialog = :form(forms.crop(farm.value, selected))
+    :remove => state.attempt(app => app.remove(changed => _ = changed.crops.remove(selected)))
+  }
+}
+
+const family_columns = [
+  TableColumn { title: "Family", width: :fixed(20) },
+  TableColumn { title: "Gap", width: :fixed(12) },
+  TableColumn { title: "Crops" },
+]
+
+pub fn families(edit state: App) {
+  farm = copy state.farm
+  note = "A crop is marked if it's sown within its family's gap of a related crop's harvest on the "
+    + "same field, whether that was planned or past."
+  selected = list("families", family_columns, note, farm.families.size, state.family, row => {
+    family = farm.families[row]
+    members = farm.crops.filter(crop => crop.family == family.name).map(crop => "{crop.name}")
+    [family.name, family.gap_months.with_noun("month", "months"), members.join(", ")]
+  })
+
+  state.family = selected
+  asked = request(not farm.families.is_empty()) else return
+  match asked {
+    :add => state.dialog = :form(forms.family(none, "", none))
+    :change => {
+      family = farm.families[selected]
+      state.dialog = :form(forms.family(selected, family.name, family.gap_months))
+    }
+    :remove => state.attempt(app => app.remove(changed => _ = changed.families.remove(selected)))
+  }
+}

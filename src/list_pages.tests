@@ -54,3 +54,47 @@ test "only an empty plan offers the sample farm" {
   _ = screen.press("2xxxx1t")
   expect screen.state.farm.fields.is_empty()
 }
+
+test "a farm can be entered from nothing" {
+  var screen = screens.open(Plan { start: farms.date("Jan 2027") })
+  _ = screen.press(
+    ["2aHam", "2", "1.5", "3aOats", "Cereals", "Mar-Apr", "6", "4.5", ""].join(enter)
+  )
+  _ = screen.press("24" + enter)  // The new family's form asks for its gap.
+  shown = screen.press("1a" + enter + "a" + enter)
+  expect shown.contains("   2  Oats               Mar 2028 - Aug 2028        9 t  ! too soon")
+  expect shown.contains("6 months after Oats (Aug 2027); the gap for Cereals is 24")
+}
+
+test "a new crop joins a family however its name is typed" {
+  var screen = screens.open()
+  _ = screen.press(["3aPeas", " legumes", "Mar", "5", "3", ""].join(enter))
+  expect screen.state.dialog is none and screen.press("4").contains("Beans, Peas")
+}
+
+test "a crop that's refused doesn't leave its new family behind" {
+  var screen = screens.open()
+  expect screen.press(["3akale", "Greens", "Mar", "5", "3", ""].join(enter)).contains("Two crops")
+  expect screen.state.farm.value == sample.farm(2027)
+}
+
+test "a new name reaches lanes, past plantings and crops" {
+  var screen = screens.open()
+  _ = screen.press("3" + down + down + "e" + clear + "Tares" + enter)
+  _ = screen.press("4" + down + "e" + clear + "Pulses" + enter)
+  expect screen.press("1" + down + screens.right.repeat(3))
+    .contains("24 months after Tares (Sep 2026); the gap for Pulses is 36")
+}
+
+test "a crop or a family that's in use can't be removed" {
+  var screen = screens.open()
+  expect screen.press("3x").contains("Top Field needs the crop Wheat.")
+  expect screen.press("4x").contains("Wheat needs the family Cereals.")
+  expect screen.state.farm.value == sample.farm(2027)
+}
+
+test "saving a form as it opened changes nothing" {
+  var screen = screens.open()
+  _ = screen.press(each("1e", "2e", "3e", "4e", "s") + enter)
+  expect screen.state.dialog is none and not screen.state.can_undo()
+}

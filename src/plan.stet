@@ -12,11 +12,12 @@ pub type Name = Text where not it.is_blank() and not it.chars.any(char => char.i
 pub const max_months = 1200
 pub const max_years = 100
 pub const max_hectares: Hundredths = 100_000
+pub const max_yield: Hundredths = 1000
 pub const max_metres: Hundredths = 10_000
 pub type Hundredths = Decimal(2)
 pub type Hectares = Hundredths where 0.01 <= it <= max_hectares
 pub type Metres = Hundredths where -max_metres <= it <= max_metres
-pub type TonnesPerHectare = Hundredths where 0 <= it <= 1000
+pub type TonnesPerHectare = Hundredths where 0 <= it <= max_yield
 pub type Length = Int where 1 <= it <= max_months
 pub type Gap = Int where 0 <= it <= max_months
 pub type Years = Int where 1 <= it <= max_years
@@ -102,6 +103,29 @@ pub fn Plan.crop(self, name: Str) -> read Crop {
 pub fn Plan.family(self, name: Str) -> read Family {
   @families.first_where(family => family.name == name)
     else panic("a checked plan has every family it names")
+}
+
+// If the crop's name changes, so does every use of it.
+pub fn Plan.replace_crop(edit self, position: Size, crop: Crop) {
+  old_name = copy @crops[position].name
+  @crops[position] = crop
+  for edit field in @fields { field.rename_crop(old_name, crop.name) }
+}
+
+fn Field.rename_crop(edit self, from: Str, to: Name) {
+  @past = @past.map(past => Past { ..past, crop: if past.crop == from { to } else { past.crop } })
+  for edit step in @lane {
+    if step is :sow(name) and name == from { step = :sow(to) }
+  }
+}
+
+// If the family's name changes, its crops stay in it.
+pub fn Plan.replace_family(edit self, position: Size, family: Family) {
+  old_name = copy @families[position].name
+  @families[position] = family
+  for edit crop in @crops {
+    if crop.family == old_name { crop.family = family.name }
+  }
 }
 
 // Fails unless the parts of the plan agree. Every plan that's read or changed has to pass this.

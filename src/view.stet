@@ -19,6 +19,8 @@ pub fn show(edit state: App) {
   match state.page {
     :lanes => lanes_page.show(edit state)
     :fields => list_pages.fields(edit state)
+    :crops => list_pages.crops(edit state)
+    :families => list_pages.families(edit state)
   }
 
   if ui.is_pressed(:char('s'), help: "settings") {
