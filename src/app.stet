@@ -1,5 +1,6 @@
 // The state of the interface, and what the user can do to it. It uses no ports.
 import ./calendar { Month }
+import ./flood { Flood }
 import ./form { Form }
 import ./plan { Field, Past, Plan, Refusal, Step }
 import ./schedule
@@ -9,6 +10,7 @@ pub table Page | key: Char | title: Str {
   fields       | '2'       | "Fields"
   crops        | '3'       | "Crops"
   families     | '4'       | "Families"
+  flood        | '5'       | "Flood"
 }
 
 pub type App {
@@ -22,6 +24,8 @@ pub type App {
   pub family: Size = 0,
   // The chart shows the years around this month.
   pub in_view: Month,
+  // The flood that was last tried. It isn't part of the plan, and is never saved.
+  pub trial: Flood? = none,
   pub dialog: Dialog? = none,
   pub notice: Notice? = none,
   // The plan as it was before each change, for undo.
@@ -87,6 +91,11 @@ pub fn App.undo(edit self) {
 // Runs an action, and shows why if it's refused.
 pub fn App.attempt(edit self, action: fn(edit App) fails Refusal) {
   action(edit self) catch refusal { @notice = :problem(refusal.message) }
+}
+
+// The flood to show, which is within the plan even if that has been shortened since it was tried.
+pub fn App.current_trial(self) -> Flood {
+  (@trial else Flood.first(@farm.value)).moved(@farm.value)
 }
 
 pub type Selection = nothing | past(Size) | step(Size)

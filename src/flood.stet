@@ -1,10 +1,29 @@
 // Works out what a trial flood would take. Nothing here can change a plan, which it only reads.
 import ./calendar { Month }
 import ./feed { Tonnes, Year }
-import ./plan { Field, Metres, Plan }
+import ./plan { Field, Hundredths, Metres, Plan, max_metres }
 import ./schedule { Slot, Timeline }
 
 pub data Flood { month: Month, height: Metres }
+
+// A trial to start from: in the plan's first winter, a metre over the lowest field.
+pub fn Flood.first(farm: Plan) -> Flood {
+  lowest = farm.fields.min_by(field => field.height.units)?.height else 0
+  Flood { month: farm.winter.first_from(farm.period().start), height: lowest }.moved(
+    farm,
+    metres: 1,
+  )
+}
+
+// It stops at the ends of the plan, and at the limits of a height.
+pub fn Flood.moved(self, farm: Plan, months: Int = 0, metres: Hundredths = 0) -> Flood {
+  claim farm.period().has(result.month)
+
+  Flood {
+    month: (@month + months).clamp(farm.period().start, farm.period().last()),
+    height: (@height + metres).clamp(-max_metres, max_metres),
+  }
+}
 
 // A field that's level with the water stays dry.
 pub fn Flood.covers(self, field: Field) -> Bool { field.height < @height }

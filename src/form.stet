@@ -14,6 +14,7 @@ pub type Subject =
   | crop(Size?)
   | family(Size?)
   | settings
+  | flood
 
 pub data Input { label: Text, value: Text, hint: Text }
 

@@ -2,6 +2,7 @@
 import unicode
 import ./app { App }
 import ./calendar
+import ./flood { Flood }
 import ./form { Form, Input }
 import ./plan { Crop, Family, Field, Hundredths, Length, Name, Past, Plan, Refusal, max_months }
 import ./report
@@ -86,6 +87,17 @@ pub fn settings(farm: Plan) -> Form {
   }
 }
 
+pub fn trial(current: Flood) -> Form {
+  Form {
+    subject: :flood,
+    title: "Trial flood",
+    inputs: [
+      Input { label: "Month", value: calendar.name(current.month), hint: "" },
+      Input { label: "Height", value: shown(current.height), hint: "metres" },
+    ],
+  }
+}
+
 fn shown(value: Hundredths?) -> Text { value.map(number => report.number(number)) else "" }
 
 // Makes the change that the form describes, or fails and changes nothing.
@@ -100,6 +112,7 @@ pub fn submit(edit state: App, filled: Form) {
     :field(position) => submit_field(edit state, position, inputs)
     :crop(position) => submit_crop(edit state, position, inputs)
     :family(position) => submit_family(edit state, position, inputs)
+    :flood => state.trial = read_trial(state.farm.value, inputs)
     :settings => state.change(farm => {
       farm.start = inputs[0].date()
       farm.years = inputs[1].whole_number(1, plan.max_years)
@@ -115,6 +128,15 @@ fn read_past(crop: Name, inputs: [Input]) -> Past {
   }
 
   Past { crop, sown, harvested }
+}
+
+fn read_trial(farm: Plan, inputs: [Input]) -> Flood {
+  month = calendar.month(inputs[0].date())
+  if not farm.period().has(month) {
+    fail Refusal { message: "Choose a month in the plan, {farm.period()}." }
+  }
+
+  Flood { month, height: inputs[1].number(-plan.max_metres, plan.max_metres) }
 }
 
 fn submit_field(edit state: App, position: Size?, inputs: [Input]) {

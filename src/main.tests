@@ -141,3 +141,14 @@ test "after a crash, a power cut or a disk error, the plan is the old one or the
     expect saved_plan() == sample.farm(2027) or saved_plan() == changed
   })
 }
+
+test "a trial flood leaves the file as it was" with scenarios {
+  with_farm(() => {
+    // Any save would add a newline at the end, so this shows that nothing is written at all.
+    scenarios.write_file("farm.json", saved_sample.trim())
+    process = open()
+    press(process, "5++\x1b[C", "A flood to 4.8 m in Feb 2027 would take 100 t")
+    quit(process)
+    expect read_file("farm.json") == saved_sample.trim()
+  })
+}

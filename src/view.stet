@@ -2,6 +2,7 @@
 import extra/term_ui as ui
 import extra/tui { Run, Style }
 import ./app { App, Page }
+import ./flood_page
 import ./form_dialog
 import ./forms
 import ./lanes_page
@@ -21,6 +22,7 @@ pub fn show(edit state: App) {
     :fields => list_pages.fields(edit state)
     :crops => list_pages.crops(edit state)
     :families => list_pages.families(edit state)
+    :flood => trial_flood(edit state)
   }
 
   if ui.is_pressed(:char('s'), help: "settings") {
@@ -40,6 +42,14 @@ pub fn show(edit state: App) {
     some(:pick(pick)) => picker.show(edit state, pick)
     some(:form(form)) => form_dialog.show(edit state, form)
     none => {}
+  }
+}
+
+fn trial_flood(edit state: App) {
+  trial = flood_page.show(state.farm.value, state.current_trial())
+  state.trial = trial
+  if ui.is_pressed(:char('e'), help: "type") or ui.is_pressed(:enter) {
+    state.dialog = :form(forms.trial(trial))
   }
 }
 

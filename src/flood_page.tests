@@ -1,0 +1,77 @@
+import ./sample
+import ./screens { clear, down, enter, left, right, up }
+
+fn rows(shown: Str) -> Text {
+  shown.lines().map(row => row.words().list().join(" ")).join("\n")
+}
+
+test "a flood shows each field's loss, and what's left of each year's feed" {
+  var screen = screens.open()
+  shown = rows(screen.press("5" + right.repeat(12) + "+"))
+  expect shown.contains("A flood to 3.8 m in Jan 2028 would take 164 t of feed.")
+  expect shown.replace("≈", "").contains("""
+    Top Field 14.5 m Bare
+    Church Piece 9 m Grass ley, due Aug 2028 45 t safe
+     3.8 m 
+    Long Meadow 3.2 m Wheat, due Aug 2028 64 t lost
+    River Ham 1.8 m Grass ley, due Mar 2028 100 t lost
+    """)
+  expect shown.contains("""
+    Feed 2027 2028 2029 2030 Later
+    Planned 284.75 t 403 t 332 t 236 t 93 t
+    Lost - 164 t - - -
+    Left 284.75 t 239 t 332 t 236 t 93 t
+    """)
+}
+
+test "a field is dry until the water is above it" {
+  var screen = screens.open()
+  expect screen.press("5-").contains("A flood to 1.8 m in Jan 2027 would take no feed.")
+  expect screen.press(up).contains("A flood to 1.9 m in Jan 2027 would take 100 t of feed.")
+}
+
+test "a month and a height can be typed" {
+  var screen = screens.open()
+  expect screen.press("5e" + clear + "Jan 2031" + enter).contains("Choose a month in the plan")
+  expect screen.press(clear + "Dec 2030\t" + clear + "14.55" + enter)
+    .contains("A flood to 14.55 m in Dec 2030 would take 93 t of feed.")
+}
+
+test "the flood stays within the plan, even if that's shortened" {
+  var screen = screens.open()
+  expect screen.press("5" + left).contains("in Jan 2027")
+  expect screen.press(right.repeat(60)).contains("in Dec 2030")
+  expect screen.press("s\t" + clear + "1" + enter).contains("in Dec 2027")
+}
+
+test "the water's level stays on a screen that hasn't room for every field" {
+  var farm = sample.farm(2027)
+  for i in 0..40 {
+    farm.fields.push(plan.Field.new("Terrace {i}", 1, plan.Hundredths.units(400 + i)))
+  }
+
+  var screen = screens.open(farm)
+  expect screen.press("5").contains("≈≈") and screen.press("").contains("River Ham")
+  expect screen.press("+".repeat(20)).contains("≈≈")
+}
+
+type Key = earlier | later | higher | lower | far_higher | far_lower | typed | other
+
+test "no trial changes the plan" (keys: List<Key>) {
+  var screen = screens.open()
+  _ = screen.press("5")
+  for key in keys {
+    _ = screen.press(match key {
+      :earlier => left
+      :later => right
+      :higher => up
+      :lower => down
+      :far_higher => "+"
+      :far_lower => "-"
+      :typed => "e\t\x1510000\r"
+      :other => "arhx<>"
+    })
+  }
+
+  expect screen.state.farm.value == sample.farm(2027) and not screen.state.can_undo()
+}
