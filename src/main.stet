@@ -32,6 +32,10 @@ type State { app: App, stored: store.Stored }
 fn show_and_save(path: Path, edit state: State) {
   before = copy state.app
   view.show(edit state.app)
+  if ui.is_pressed(:char('p'), help: "print") {
+    state.app.notice = write_printout(path, state.app.farm.value)
+  }
+
   if state.app.farm == before.farm { return }
 
   state.stored.save(path, state.app.farm.value) catch e {
@@ -40,6 +44,22 @@ fn show_and_save(path: Path, edit state: State) {
     reason = if e.reason is :changed { "something else has changed the file" } else { e.unquoted() }
     state.app.notice = :problem("Can't save: {reason}. This is the plan as it was last saved.")
   }
+}
+
+// Writes the plan as text in the working folder, in place of the last printout.
+fn write_printout(plan_path: Path, farm: Plan) -> app.Notice {
+  printout: Path = "floodplain.txt"
+  {
+    if io.is_same_file(plan_path, printout) {
+      return :problem("Can't print to floodplain.txt, since the plan itself is kept there.")
+    }
+
+    io.save(printout, report.text(farm))
+  } catch e {
+    return :problem("Can't print: {e.unquoted()}.")
+  }
+
+  :done("The plan is in floodplain.txt, ready to print.")
 }
 
 // If the file can't be read now, the old snapshot stays, and keeps it from being overwritten.

@@ -152,3 +152,32 @@ test "a trial flood leaves the file as it was" with scenarios {
     expect read_file("farm.json") == saved_sample.trim()
   })
 }
+
+test "p writes the plan as text, or says why it can't" with scenarios {
+  with_farm(() => {
+    process = open()
+    press(process, "5p", "ready to print")
+    expect read_file("floodplain.txt") == report.text(sample.farm(2027))
+    scenarios.set_disk_fault(:full)
+    press(process, "p", "Can't print: ")
+  })
+}
+
+test "a printout never replaces the plan" with scenarios {
+  with_farm(() => {
+    scenarios.write_file("floodplain.txt", saved_sample)
+    press(open("./floodplain.txt"), "p", "Can't print to floodplain.txt")
+    expect read_file("floodplain.txt") == saved_sample
+  })
+}
+
+test "a new plan gets its file at the first change" with scenarios {
+  with_farm(() => {
+    process = open("new.json")
+    press(process, "p", "ready to print")
+    expect read_file("new.json") is none
+    press(process, "t", "Top Field")
+    quit(process)
+    press(open("new.json"), "", "Top Field")
+  })
+}
