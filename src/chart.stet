@@ -43,10 +43,8 @@ pub fn show(edit state: App, timelines: [Timeline], columns: Size, field_rows: S
   row([Run { text: fitted(" Feed", label_width) }] + under_years(totals, window))
   legend()
 
-  if window.years.size < years.size {
-    if ui.is_pressed(:char('['), help: "earlier") { state.in_view = window.period.start - 1 }
-    if ui.is_pressed(:char(']'), help: "later") { state.in_view = window.period.end }
-  }
+  if ui.is_pressed(:char('[')) { state.in_view = window.period.start - 1 }
+  if ui.is_pressed(:char(']')) { state.in_view = window.period.end }
 }
 
 // Returns the range of a list to show, so that it has the selected item and fills the room.

@@ -26,16 +26,17 @@ pub fn show(edit state: App) {
     details(farm.value, timelines[state.field], state.field, state.slot)
   })
 
+  ui.label("↑↓ field  ←→ step  < > reorder  [ ] other years", style: Style { dim: true })
   if ui.is_pressed(:up) { state.select(state.field - 1, state.slot) }
   if ui.is_pressed(:down) { state.select(state.field + 1, state.slot) }
   if ui.is_pressed(:left) { state.select(state.field, state.slot - 1) }
   if ui.is_pressed(:right) { state.select(state.field, state.slot + 1) }
-  if ui.is_pressed(:char('a'), help: "add crop") { picker.open(edit state, :add) }
+  if ui.is_pressed(:char('a'), help: "crop") { picker.open(edit state, :add) }
   if ui.is_pressed(:char('r'), help: "rest") { state.dialog = :form(forms.rest(none, none)) }
-  if ui.is_pressed(:char('h'), help: "history") { picker.open(edit state, :past) }
+  if ui.is_pressed(:char('h'), help: "past") { picker.open(edit state, :past) }
   if ui.is_pressed(:char('e'), help: "edit") or ui.is_pressed(:enter) { edit_selected(edit state) }
-  if ui.is_pressed(:char('<'), help: "move back") { state.attempt(app => app.move_step(-1)) }
-  if ui.is_pressed(:char('>'), help: "move on") { state.attempt(app => app.move_step(1)) }
+  if ui.is_pressed(:char('<')) { state.attempt(app => app.move_step(-1)) }
+  if ui.is_pressed(:char('>')) { state.attempt(app => app.move_step(1)) }
   if ui.is_pressed(:char('x'), help: "remove") { state.attempt(app => app.remove_slot()) }
 }
 
@@ -65,7 +66,7 @@ fn edit_selected(edit state: App) {
       state.dialog = :form(forms.past(planting.crop, position, planting))
     }
     :step(position) => match field.lane[position] {
-      :sow(_) => picker.open(edit state, :replace(position))
+      :sow(name) => picker.open(edit state, :replace(position), name)
       :rest(months) => state.dialog = :form(forms.rest(position, months))
     }
   }

@@ -47,3 +47,11 @@ test "whatever is removed can be put back" {
   _ = screen.press("u".repeat(6))
   expect screen.state.farm.value == sample.farm(2027) and screen.state.field == 0
 }
+
+test "the keys are listed in two rows of a standard terminal" {
+  var screen = screens.open()
+  expect screen.press(right + ">").lines()[22..] == [
+    "↑↓ field  ←→ step  < > reorder  [ ] other years",
+    "a crop  r rest  h past  e edit  x remove  s settings  u undo  q quit",
+  ]
+}

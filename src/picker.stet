@@ -9,11 +9,13 @@ import ./gaps
 import ./plan { Crop, Plan }
 import ./schedule
 
-pub fn open(edit state: App, purpose: Purpose) {
+// The list opens at the `current` crop, or else at its top.
+pub fn open(edit state: App, purpose: Purpose, current: Str = "") {
   if state.farm.crops.is_empty() {
     state.notice = :problem("There are no crops yet. Add yours on the Crops page.")
   } else {
-    state.dialog = :pick(Pick { purpose })
+    selected = state.farm.crops.find_where(crop => crop.name == current) else 0
+    state.dialog = :pick(Pick { purpose, selected })
   }
 }
 

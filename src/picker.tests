@@ -29,3 +29,9 @@ test "it says so if there are no crops to choose from" {
     screens.open(Plan { start: sample.farm(2027).start, fields: [plan.Field.new("Ham", 1, 1)] })
   expect screen.press("a").contains("There are no crops yet.")
 }
+
+test "editing a step opens at its crop, so Enter twice changes nothing" {
+  var screen = screens.open()
+  _ = screen.press(right + enter + enter)
+  expect screen.state.dialog is none and not screen.state.can_undo()
+}
