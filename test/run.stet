@@ -1,14 +1,14 @@
 // Types into the built program, PROGRAM, on a terminal of its own, and checks what it draws.
-//
-// Keep this to starting, a key or two and quitting. Test whole screens with a ui.Session.
 import exec
+import io
 import net
 import settings
 import tasks
 import extra/tui
 
-// Plays the program's output on `screen`, which is a terminal emulator, until that shows `text`.
-fn wait_for(terminal: net.Conn, edit screen: tui.Pane, text: Str) {
+// Types the keys, and plays the program's output on `screen` until that shows `text`.
+fn press(terminal: net.Conn, edit screen: tui.Pane, keys: Str, text: Str) {
+  terminal.add(keys.bytes)
   while not screen.frame(0).text().contains(text) {
     output = tasks.limit_waits(10s, () => terminal.next()) catch _ { none }
     _ = screen.push(output else panic("it didn't show {text}, but {screen.frame(0).text()}"))
@@ -28,10 +28,16 @@ fn main() {
   :started(child) = exec.start("{program} farm.json", options) else panic("it didn't start")
   terminal = Exec.stream(child, :input) else panic("it has no terminal")
   var screen = tui.Pane.new(80, 24, 0)
-  wait_for(terminal, edit screen, "Floodplain")
+  press(terminal, edit screen, "", "There are no fields yet.")
+  press(terminal, edit screen, "t", "Top Field")
+  saved = io.read_text("farm.json")
+  press(terminal, edit screen, "5", "would take 100 t of feed")
+  press(terminal, edit screen, "p", "ready to print")
   terminal.add("q".bytes)
 
   // Read to the end, since it can't end while the terminal's buffer is full.
   while tasks.limit_waits(10s, () => terminal.next()) is not none {}
   if not exec.wait_for_end(child) is :exited(0) { panic("it didn't end cleanly") }
+  if io.read_text("farm.json") != saved { panic("the flood changed the plan") }
+  if not io.read_text("floodplain.txt").contains("River Ham") { panic("it didn't print") }
 }

@@ -1,0 +1,21 @@
+#!/bin/sh
+# Prints a plan of 100 years for 200 fields, with the largest area and yield.
+set -e
+
+awk 'BEGIN {
+  printf "{\"start\": \"2027-01\", \"years\": 100,"
+  printf "\"families\": [{\"name\": \"Cereals\", \"gap_months\": 7}],"
+  printf "\"crops\": [{\"name\": \"Oats\", \"family\": \"Cereals\", \"windows\": \"Mar\","
+  printf "\"months\": 6, \"feed\": 1000}], \"fields\": ["
+  for (field = 1; field <= 200; field++) {
+    if (field > 1) printf ","
+    printf "{\"name\": \"Field %d\", \"area\": 100000, \"height\": %d, \"lane\": [", field, field
+    for (year = 1; year <= 100; year++) printf "%s{\"sow\": \"Oats\"}", (year > 1 ? "," : "")
+    printf "]}"
+  }
+  print "]}"
+}' > large.json
+
+"$PROGRAM" large.json --print > large.txt
+test "$(grep -c 'Too soon: 6 months after Oats' large.txt)" = 19800
+test "$(tail -n 1 large.txt)" = "2126  20000000000 t"
