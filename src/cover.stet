@@ -6,6 +6,10 @@ import ./season { Season }
 
 // A rest leaves the ground bare, and so does waiting for a sowing window.
 pub fn is_bare(slots: [Slot], at: Month) -> Bool {
+  claim result == every slot in slots {
+    slot.crop is none or at < slot.period.start or slot.period.end <= at
+  }
+
   not slots.any(slot => slot.crop is not none and slot.period.has(at))
 }
 
