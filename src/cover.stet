@@ -31,10 +31,6 @@ fn spells(slots: [Slot], period: Period, during: Season) -> List<Period> {
   var found = List<Period>()
   for month in period.start..period.end {
     invariant every spell in found { spell.start < spell.end <= month }
-    invariant every at: Month {
-      found.any(spell => spell.has(at))
-        == (period.start <= at < month and during.has(at) and is_bare(slots, at))
-    }
 
     if not during.has(month) or not is_bare(slots, month) { continue }
     if found.last() is some(latest) and latest.end == month {

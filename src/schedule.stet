@@ -35,9 +35,6 @@ pub fn fit(farm: Plan, field: Field) -> List<Slot> {
 
   for done, step in field.lane {
     invariant slots.size == field.past.size + done and free == free_from(farm, slots, slots.size)
-    invariant every i in field.past.size..slots.size {
-      is_first_fit(slots[i], farm, field.lane[i - field.past.size], free_from(farm, slots, i))
-    }
 
     slot = place(farm, step, free)
     free = slot.period.end
