@@ -17,3 +17,28 @@
 5. Each harvest counts once, in the year that it's taken.
 6. A trial flood takes only the crops that stand, in its month, on fields below its height.
 7. A trial flood never changes the saved plan, and no failure leaves that half written.
+
+## Other rules that a user would notice
+- Time goes in whole months. A crop has its field from its sowing month through its harvest month,
+  and the next can be sown in the month after.
+- A gap is the whole months between one crop's harvest and the next's sowing, on the same field. A
+  crop is related to itself. A past planting is never marked for its own gap.
+- A crop is harvested once, in its last month, for its field's area times its yield. Nothing is
+  rounded. A ley of several years is entered as several steps.
+- A plan ends with a December. Crops that are harvested after that keep their dates, and their feed
+  is totaled under "Later". Bare months and trial floods stop at the plan's end.
+- A past planting has to be sown before the plan starts, but may still be standing then, and the lane
+  waits for it. Its feed counts if it's harvested in the plan's first year or after.
+- A new plan starts this month (in UTC), and runs for four calendar years with a winter of Nov-Feb.
+- The start doesn't follow the clock. Moving it refits every lane from the new month, and doesn't
+  turn planned crops into past plantings. To plan further ahead, add years.
+- A field that's exactly as high as a flood stays dry.
+- Names that differ only in case are the same. A crop or a family that's in use can't be removed.
+- A family that's first named in a crop's form has no gap until one is entered.
+- The sample farm is offered only to a plan with no fields or families, and replaces its settings.
+- Numbers have two places at most, and go up to 100,000 ha, 1,000 t/ha, 10,000 m either side of the
+  mark, 1,200 months and 100 years.
+- A change that can't be saved is taken back. If something else has changed the file, its plan is
+  shown instead, and the undo history is dropped. A file that isn't a valid plan is never overwritten.
+- Undo goes back as far as the start of the session.
+- `p` replaces floodplain.txt in the working folder. The printout leaves out the trial flood.
