@@ -12,7 +12,12 @@ const full_names: List<Text> = [
   "July", "August", "September", "October", "November", "December",
 ]
 
-pub fn month(date: YearMonth) -> Month { date.year * 12 + date.month - 1 }
+pub fn month(date: YearMonth) -> Month {
+  claim year_of(result) == date.year and month_of_year(result) == date.month - 1
+
+  date.year * 12 + date.month - 1
+}
+
 pub fn january(year: Int) -> Month { year * 12 }
 pub fn year_of(at: Month) -> Int { at.floor_div(12) }
 pub fn month_of_year(at: Month) -> MonthOfYear { at.floor_mod(12) }

@@ -3,7 +3,7 @@
 import json { Json }
 import time { YearMonth }
 import unicode
-import ./calendar { Period }
+import ./calendar { Month, Period }
 import ./season { Season }
 
 pub type Name = Text where not it.is_blank() and not it.chars.any(char => char.is_unsafe_to_print())
@@ -35,6 +35,10 @@ pub data Past { crop: Name, sown: YearMonth, harvested: YearMonth }
   where calendar.month(sown) <= calendar.month(harvested), "it's harvested before it's sown"
 
 pub fn Past.period(self) -> Period {
+  claim every at: Month {
+    result.has(at) == (calendar.month(@sown) <= at <= calendar.month(@harvested))
+  }
+
   Period { start: calendar.month(@sown), end: calendar.month(@harvested) + 1 }
 }
 
@@ -93,14 +97,22 @@ pub fn Field.remove_past(edit self, position: Size) { @past.remove(position) }
 
 // The months that the plan covers. It ends with a December, so that its last year is a whole one.
 pub fn Plan.period(self) -> Period {
+  claim every at: Month {
+    result.has(at) == (calendar.month(@start) <= at and calendar.year_of(at) < @start.year + @years)
+  }
+
   Period { start: calendar.month(@start), end: calendar.january(@start.year + @years) }
 }
 
 pub fn Plan.crop(self, name: Str) -> read Crop {
+  claim result.name == name and @crops.has(result)
+
   @crops.first_where(crop => crop.name == name) else panic("a checked plan has every crop it names")
 }
 
 pub fn Plan.family(self, name: Str) -> read Family {
+  claim result.name == name and @families.has(result)
+
   @families.first_where(family => family.name == name)
     else panic("a checked plan has every family it names")
 }

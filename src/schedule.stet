@@ -9,6 +9,11 @@ pub data Timeline { field: read Field, slots: List<Slot> }
 
 // Returns a timeline for each of the farm's fields.
 pub fn timelines(farm: Plan) -> List<Timeline> {
+  claim result.size == farm.fields.size
+  claim every i, field in farm.fields {
+    result[i].field == field and result[i].slots == fit(farm, field)
+  }
+
   farm.fields.map(field => Timeline { field, slots: fit(farm, field) })
 }
 

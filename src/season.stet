@@ -4,7 +4,11 @@ import ./calendar { Month, MonthOfYear, month_of_year, parse_month_of_year, shor
 // There's a flag for each month, from January on.
 pub type Season { months: [Bool; 12] } where any i in 0..12 { months[i] }
 
-pub fn Season.has(self, at: Month) -> Bool { @months[month_of_year(at)] }
+pub fn Season.has(self, at: Month) -> Bool {
+  claim result == @months[at.floor_mod(12)]
+
+  @months[month_of_year(at)]
+}
 
 // Returns the first month of the season that isn't before `from`.
 pub fn Season.first_from(self, from: Month) -> Month {
