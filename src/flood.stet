@@ -29,16 +29,23 @@ pub fn Flood.moved(self, farm: Plan, months: Int = 0, metres: Hundredths = 0) ->
 pub fn Flood.covers(self, field: Field) -> Bool { field.height < @height }
 
 pub fn Flood.drowns(self, field: Field, slot: Slot) -> Bool {
-  claim result
-    == (field.height < @height
-      and slot.crop is not none
-      and slot.period.start <= @month < slot.period.end)
+  claim result == is_under_water(self, field, slot)
 
   @covers(field) and slot.crop is not none and slot.period.has(@month)
 }
 
 // Returns the feed that one field would lose from this year's total.
 pub fn Flood.field_loss(self, farm: Plan, timeline: Timeline, year: Year) -> Tonnes {
+  claim result.units == lost_units(self, farm, timeline, year)
+
+  // A crop that drowns is lost in full, and no feed is lost unless one does.
+  claim every slot in timeline.slots {
+    if @drowns(timeline.field, slot) and feed.ends_in(farm, slot, year) {
+      result.units >= feed.harvest_units(timeline.field, slot)
+    }
+  }
+
+  claim if every slot in timeline.slots { not @drowns(timeline.field, slot) } { result == 0 }
   claim if timeline.field.height >= @height { result == 0 }
   claim 0 <= result <= feed.from_field(farm, timeline, year)
 
@@ -49,5 +56,39 @@ pub fn Flood.field_loss(self, farm: Plan, timeline: Timeline, year: Year) -> Ton
 }
 
 pub fn Flood.farm_loss(self, farm: Plan, timelines: [Timeline], year: Year) -> Tonnes {
+  claim result.units == timelines.sum(timeline => lost_units(self, farm, timeline, year))
+  claim 0 <= result.units <= feed.farm_units(farm, timelines, year)
+
   timelines.sum(timeline => @field_loss(farm, timeline, year))
+}
+
+spec fn is_under_water(flood: Flood, field: Field, slot: Slot) -> Bool {
+  field.height < flood.height
+    and slot.crop is not none
+    and slot.period.start <= flood.month < slot.period.end
+}
+
+spec fn lost_units(flood: Flood, farm: Plan, timeline: Timeline, year: Year) -> Int {
+  claim 0 <= result <= feed.field_units(farm, timeline, year)
+
+  field = timeline.field
+  timeline.slots.sum(slot => {
+    if is_under_water(flood, field, slot) { feed.slot_units(farm, field, slot, year) } else { 0 }
+  })
+}
+
+pub proof fn higher_water_never_takes_less(
+  low: Flood,
+  high: Flood,
+  farm: Plan,
+  timelines: [Timeline],
+  year: Year,
+) {
+  require low.month == high.month and low.height <= high.height
+
+  claim low.farm_loss(farm, timelines, year) <= high.farm_loss(farm, timelines, year)
+
+  prove every timeline in timelines {
+    lost_units(low, farm, timeline, year) <= lost_units(high, farm, timeline, year)
+  }
 }
