@@ -15,11 +15,24 @@ pub fn is_bare(slots: [Slot], at: Month) -> Bool {
 
 // Returns each run of bare months in the plan.
 pub fn bare_spells(farm: Plan, slots: [Slot]) -> List<Period> {
-  spells(slots, farm.period(), season.of("Jan-Dec"))
+  claim every at: Month {
+    result.any(spell => spell.has(at)) == (farm.period().has(at) and is_bare(slots, at))
+  }
+
+  claim are_whole_runs(result)
+
+  spells(slots, farm.period(), season.all_year)
 }
 
 // Returns each run of bare winter months in the plan.
 pub fn bare_winters(farm: Plan, slots: [Slot]) -> List<Period> {
+  claim every at: Month {
+    result.any(spell => spell.has(at))
+      == (farm.period().has(at) and farm.winter.has(at) and is_bare(slots, at))
+  }
+
+  claim are_whole_runs(result)
+
   spells(slots, farm.period(), farm.winter)
 }
 
@@ -27,6 +40,8 @@ fn spells(slots: [Slot], period: Period, during: Season) -> List<Period> {
   claim every at: Month {
     result.any(spell => spell.has(at)) == (period.has(at) and during.has(at) and is_bare(slots, at))
   }
+
+  claim are_whole_runs(result)
 
   var found = List<Period>()
   for month in period.start..period.end {
@@ -41,4 +56,11 @@ fn spells(slots: [Slot], period: Period, during: Season) -> List<Period> {
   }
 
   found
+}
+
+// None is empty, they're in order, and no two overlap or could be joined.
+spec fn are_whole_runs(runs: [Period]) -> Bool {
+  every j in 0..runs.size {
+    runs[j].start < runs[j].end and every i in 0..j { runs[i].end < runs[j].start }
+  }
 }

@@ -4,6 +4,8 @@ import ./calendar { Month, MonthOfYear, month_of_year, parse_month_of_year, shor
 // There's a flag for each month, from January on.
 pub type Season { months: [Bool; 12] } where any i in 0..12 { months[i] }
 
+pub const all_year = Season { months: [true; 12] }
+
 pub fn Season.has(self, at: Month) -> Bool {
   claim result == @months[at.floor_mod(12)]
 
