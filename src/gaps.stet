@@ -11,15 +11,8 @@ pub data Repeat { earlier: Crop, harvested: calendar.Month, months: Int, wanted:
 pub fn repeat_at(farm: Plan, slots: [Slot], position: Size) -> Repeat? {
   require position < slots.size
 
-  claim if slots[position].crop is some(crop) {
-    (result is none) == every i in 0..position {
-      if slots[i].crop is some(other) and other.family == crop.family {
-        slots[i].period.end + farm.family(crop.family).gap_months <= slots[position].period.start
-      }
-    }
-  } else {
-    result is none
-  }
+  claim (result is not none) == is_too_soon(farm, slots, position)
+  claim if result is some(repeat) { explains(repeat, farm, slots, position) }
 
   crop = try slots[position].crop
   wanted = farm.family(crop.family).gap_months
@@ -40,4 +33,32 @@ pub Repeat is Shown {
     "{@months.with_noun("month", "months")} after {@earlier.name} ({calendar.name(@harvested)}); "
       + "the gap for {@earlier.family} is {@wanted}"
   }
+}
+
+pub spec fn is_too_soon(farm: Plan, slots: [Slot], position: Int) -> Bool {
+  require 0 <= position < slots.size
+
+  any i in 0..position { are_too_close(farm, slots[i], slots[position]) }
+}
+
+// The warning has the crop, the harvest and the months of the latest slot that's too close.
+pub spec fn explains(repeat: Repeat, farm: Plan, slots: [Slot], position: Int) -> Bool {
+  require 0 <= position < slots.size
+
+  slot = slots[position]
+  any i in 0..position {
+    are_too_close(farm, slots[i], slot)
+      and (every j in i + 1..position { not are_too_close(farm, slots[j], slot) })
+      and slots[i].crop == repeat.earlier
+      and repeat.harvested == slots[i].period.end - 1
+      and repeat.months == slot.period.start - repeat.harvested - 1
+      and repeat.wanted == farm.family(repeat.earlier.family).gap_months
+  }
+}
+
+spec fn are_too_close(farm: Plan, earlier: Slot, later: Slot) -> Bool {
+  earlier.crop is some(other)
+    and later.crop is some(crop)
+    and other.family == crop.family
+    and later.period.start < earlier.period.end + farm.family(crop.family).gap_months
 }

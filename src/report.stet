@@ -12,6 +12,10 @@ const page_width = 78
 pub data Line { number: Text, what: Text, dates: Text, feed: Text, repeat: gaps.Repeat? }
 
 pub fn line(farm: Plan, timeline: Timeline, position: Size) -> Line {
+  require position < timeline.slots.size
+
+  claim is_marked_rightly(result, farm, timeline, position)
+
   slot = timeline.slots[position]
   step = position - timeline.field.past.size
   Line {
@@ -25,7 +29,22 @@ pub fn line(farm: Plan, timeline: Timeline, position: Size) -> Line {
 }
 
 pub fn lines(farm: Plan, timeline: Timeline) -> List<Line> {
+  claim result.size == timeline.slots.size
+  claim every position, each in result { is_marked_rightly(each, farm, timeline, position) }
+
   List.filled_by(timeline.slots.size, position => line(farm, timeline, position))
+}
+
+// A step of the lane is marked exactly when it comes too soon, and a past planting never is.
+spec fn is_marked_rightly(shown: Line, farm: Plan, timeline: Timeline, position: Int) -> Bool {
+  require 0 <= position < timeline.slots.size
+
+  needs_mark =
+    position >= timeline.field.past.size and gaps.is_too_soon(farm, timeline.slots, position)
+  match shown.repeat {
+    some(repeat) => needs_mark and gaps.explains(repeat, farm, timeline.slots, position)
+    none => not needs_mark
+  }
 }
 
 pub fn number(value: Hundredths) -> Text { value.text().without_trailing_zeros() }
