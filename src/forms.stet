@@ -102,6 +102,9 @@ fn shown(value: Hundredths?) -> Text { value.map(number => report.number(number)
 
 // Makes the change that the form describes, or fails and changes nothing.
 pub fn submit(edit state: App, filled: Form) {
+  claim if fails { identical(state, old state) }
+  claim if filled.subject is :flood { state.farm == (old state).farm }
+
   inputs = filled.inputs
   match filled.subject {
     :rest(position) => {

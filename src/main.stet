@@ -2,6 +2,7 @@
 //
 // Plans crop rotations on the terminal, or prints the plan that's in FILE.
 import cli
+import file_changes
 import io
 import screen_io { ScreenIo }
 import system
@@ -13,6 +14,14 @@ import ./plan { Plan }
 import ./report
 import ./store
 import ./view
+
+// Only the last two of these write, and each replaces a whole file in one step.
+claim never uses files except [
+  file_changes.snapshot,
+  io.is_same_file,
+  file_changes.Snapshot.replace_if_unchanged,
+  io.save,
+]
 
 // Plans crop rotations for fields that flood, and keeps the plan in FILE.
 data Options {
@@ -30,6 +39,9 @@ type State { app: App, stored: store.Stored }
 // Runs the view, and saves any change to the plan before it's drawn. So there's never any unsaved
 // work: a change that can't be saved is taken back.
 fn show_and_save(path: Path, edit state: State) {
+  // A key that leaves the plan as it was, as a trial flood's do, doesn't save it.
+  claim before store.Stored.save(_, _, saved) { saved != (old state).app.farm.value }
+
   before = copy state.app
   view.show(edit state.app)
   if ui.is_pressed(:char('p'), help: "print") {

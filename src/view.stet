@@ -46,6 +46,8 @@ pub fn show(edit state: App) {
 }
 
 fn trial_flood(edit state: App) {
+  claim state.farm == (old state).farm
+
   trial = flood_page.show(state.farm.value, state.current_trial())
   state.trial = trial
   if ui.is_pressed(:char('e'), help: "type") or ui.is_pressed(:enter) {
