@@ -1,3 +1,4 @@
+import ./diary
 import ./farms { Sketch }
 import ./sample
 
@@ -53,4 +54,16 @@ test "the years add up to every harvest, counted once" (sketch: Sketch) {
 
   timelines = schedule.timelines(farm)
   expect years(farm, timelines).sum(year => from_farm(farm, timelines, year).units) == expected
+}
+
+test "each year has the feed that the diary gives it, field by field" (sketch: Sketch) {
+  farm = sketch.farm()
+  (timelines, diaries) = (schedule.timelines(farm), diary.of_farm(farm))
+  columns = years(farm, timelines)
+  expect columns.map(year => "{year}") == diary.columns(farm)
+  for year in columns {
+    expected = diaries.map(field => field.feed("{year}"))
+    expect timelines.map(timeline => from_field(farm, timeline, year)) == expected
+    expect from_farm(farm, timelines, year) == expected.sum()
+  }
 }

@@ -1,3 +1,4 @@
+import ./diary
 import ./farms { Sketch, Small }
 import ./sample
 
@@ -49,4 +50,27 @@ test "a flood takes the harvests of the crops in the water, and no others" (
 
   years = feed.years(farm, timelines)
   expect years.sum(year => flood.farm_loss(farm, timelines, year).units) == expected
+}
+
+test "a flood in any month takes from each year what the diary says" (
+  sketch: Sketch,
+  metres: Small,
+) {
+  farm = sketch.farm()
+  (timelines, diaries) = (schedule.timelines(farm), diary.of_farm(farm))
+
+  // Fields are 0, 1 or 2 m high, so each may be above the water, level with it or below it.
+  height = plan.Hundredths.units(100 * (metres + 1))
+  for month in diary.months(farm) {
+    flood = Flood { month: calendar.month(month), height }
+    for year in feed.years(farm, timelines) {
+      expected = diaries.map(field => field.loss(month, height, "{year}"))
+      expect timelines.map(timeline => flood.field_loss(farm, timeline, year)) == expected
+      expect flood.farm_loss(farm, timelines, year) == expected.sum()
+    }
+  }
+}
+
+test "a crop that's due after the plan's end is lost from Later" {
+  expect losses("Dec 2030", 15) == ["0 t", "0 t", "0 t", "0 t", "93 t"]
 }

@@ -1,0 +1,81 @@
+// A slow model for the tests of other modules: what a farmer would write down as he walked through
+// the calendar. It must not call the code that works out dates, gaps, cover, feed or floods.
+import time { YearMonth }
+import ./feed { Tonnes }
+import ./plan { Crop, Field, Metres, Plan }
+
+// A rest has no crop.
+pub data Entry { crop: Crop?, first: YearMonth, last: YearMonth, is_too_soon: Bool = false }
+
+pub data Diary { farm: read Plan, field: read Field, entries: List<Entry> }
+
+pub fn of_farm(farm: Plan) -> List<Diary> { farm.fields.map(field => of(farm, field)) }
+
+pub fn of(farm: Plan, field: Field) -> Diary {
+  var entries = field.past.map(past => {
+    Entry { crop: farm.crop(past.crop), first: past.sown, last: past.harvested }
+  })
+
+  var today = farm.start
+  while entries.any(entry => entry.last >= today) { today = after(today, 1) }
+  for step in field.lane {
+    entry = match step {
+      :rest(months) => Entry { crop: none, first: today, last: after(today, months - 1) }
+      :sow(name) => {
+        crop = farm.crop(name)
+        while not crop.windows.has(today.month - 1) { today = after(today, 1) }
+        gap_began = after(today, -farm.family(crop.family).gap_months)
+        is_too_soon =
+          entries.any(other => other.crop?.family == crop.family and other.last >= gap_began)
+        Entry { crop, first: today, last: after(today, crop.months - 1), is_too_soon }
+      }
+    }
+
+    today = after(entry.last, 1)
+    entries.push(entry)
+  }
+
+  Diary { farm, field, entries }
+}
+
+pub fn after(date: YearMonth, months: Int) -> YearMonth {
+  date.plus_months(months) else panic("a generated lane isn't that long")
+}
+
+// The months that the plan covers.
+pub fn months(farm: Plan) -> List<YearMonth> {
+  farm.start.through(YearMonth { year: farm.start.year + farm.years - 1, month: 12 })
+}
+
+// The titles of the columns of feed.
+pub fn columns(farm: Plan) -> List<Text> {
+  var titles = List.filled_by(farm.years, i => "{farm.start.year + i}")
+  for diary in of_farm(farm) {
+    for entry in diary.entries {
+      if entry.crop is not none and diary.column(entry) == "Later" { titles.push_unique("Later") }
+    }
+  }
+
+  titles
+}
+
+fn Diary.column(self, entry: Entry) -> Text {
+  if entry.last.year < @farm.start.year + @farm.years { "{entry.last.year}" } else { "Later" }
+}
+
+pub fn Diary.entry_in(self, month: YearMonth) -> Entry? {
+  @entries.first_where(entry => entry.first <= month <= entry.last)
+}
+
+pub fn Diary.harvest(self, entry: Entry) -> Tonnes {
+  Tonnes.units(@field.area.units * (entry.crop?.feed.units else 0))
+}
+
+pub fn Diary.feed(self, column: Str) -> Tonnes {
+  @entries.filter(entry => @column(entry) == column).sum(entry => @harvest(entry))
+}
+
+pub fn Diary.loss(self, month: YearMonth, height: Metres, column: Str) -> Tonnes {
+  standing = @entry_in(month) else return 0
+  if @field.height < height and @column(standing) == column { @harvest(standing) } else { 0 }
+}
