@@ -26,6 +26,7 @@ pub data FieldSketch { area: Short, height: Small, past: List<PastSketch>, lane:
 pub data Sketch {
   start: MonthOfYear,
   more_years: Small,
+  winter: (MonthOfYear, MonthOfYear),
   gaps: [Short; 3],
   crops: [CropSketch; 3],
   fields: [FieldSketch; 2],
@@ -36,6 +37,7 @@ pub fn Sketch.farm(self) -> Plan {
   Plan {
     start,
     years: 1 + @more_years,
+    winter: season.Season.read("{@winter.0 + 1}-{@winter.1 + 1}") else panic("those are months"),
     families: List.filled_by(3, i => Family { name: "Family {i}", gap_months: 2 * (@gaps[i] - 1) }),
     crops: List.filled_by(3, i => @crops[i].crop("Crop {i}")),
     fields: List.filled_by(2, i => @fields[i].field("Field {i}", start)),
