@@ -1,3 +1,5 @@
+import ./diary
+import ./farms { Sketch, Small }
 import ./sample
 import ./screens { clear, down, enter, left, right, up }
 
@@ -24,10 +26,59 @@ test "a flood shows each field's loss, and what's left of each year's feed" {
     """)
 }
 
+test "the page agrees with the diary, field by field and year by year" (
+  sketch: Sketch,
+  months_in: u8,
+  metres: Small,
+) {
+  farm = sketch.farm()
+  (diaries, columns, months) = (diary.of_farm(farm), diary.columns(farm), diary.months(farm))
+  (month, height) = (months[months_in % months.size], plan.Hundredths.units(100 * (metres + 1)))
+  var screen = screens.open(farm)
+  shown = rows(screen.press("5e{clear}{month}\t{clear}{height}{enter}"))
+
+  for field in diaries {
+    row = shown.lines().first_where(line => line.starts_with(field.field.name)) else "missing"
+    if field.entry_in(month) is some(entry) and entry.crop is some(crop) {
+      due = calendar.name(calendar.month(entry.last))
+      outcome = if field.field.height < height { "lost" } else { "safe" }
+      expect row.ends_with("{crop.name}, due {due} {feed.amount(field.harvest(entry))} {outcome}")
+    } else {
+      expect row.ends_with("Bare")
+    }
+  }
+
+  var planned_row = "Planned", lost_row = "Lost", left_row = "Left", all_lost: Tonnes = 0
+  for column in columns {
+    planned = diaries.sum(field => field.feed(column))
+    lost = diaries.sum(field => field.loss(month, height, column))
+    planned_row.add(" {feed.amount(planned)}")
+    lost_row.add(if lost == 0 { " -" } else { " {feed.amount(lost)}" })
+    left_row.add(" {feed.amount(planned - lost)}")
+    all_lost += lost
+  }
+
+  expect shown.contains("Feed {columns.join(" ")}\n{planned_row}\n{lost_row}\n{left_row}\n")
+  expect shown.contains(
+    if all_lost == 0 { "take no feed" } else { "take {feed.amount(all_lost)} of" }
+  )
+}
+
+test "if there isn't room for every year, the losses stay under their own" {
+  var screen = screens.open(Plan { ..sample.farm(2027), years: 12 })
+  expect rows(screen.press("5" + right.repeat(12) + "+")).contains("""
+    Feed 2028 2029 2030 2031 2032
+    Planned 403 t 332 t 236 t 93 t 0 t
+    Lost 164 t - - - -
+    Left 239 t 332 t 236 t 93 t 0 t
+    """)
+}
+
 test "a field is dry until the water is above it" {
   var screen = screens.open()
   expect screen.press("5-").contains("A flood to 1.8 m in Jan 2027 would take no feed.")
   expect screen.press(up).contains("A flood to 1.9 m in Jan 2027 would take 100 t of feed.")
+  expect screen.press(down).contains("A flood to 1.8 m in Jan 2027 would take no feed.")
 }
 
 test "a month and a height can be typed" {
