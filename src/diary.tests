@@ -1,6 +1,7 @@
 // A slow model for the tests of other modules: what a farmer would write down as he walked through
 // the calendar. It must not call the code that works out dates, gaps, cover, feed or floods.
 import time { YearMonth }
+import ./calendar
 import ./feed { Tonnes }
 import ./plan { Crop, Field, Metres, Plan }
 
@@ -78,4 +79,24 @@ pub fn Diary.feed(self, column: Str) -> Tonnes {
 pub fn Diary.loss(self, month: YearMonth, height: Metres, column: Str) -> Tonnes {
   standing = @entry_in(month) else return 0
   if @field.height < height and @column(standing) == column { @harvest(standing) } else { 0 }
+}
+
+pub fn Diary.bare_months(self) -> List<YearMonth> {
+  months(@farm).filter(month => @entry_in(month)?.crop is none)
+}
+
+pub fn Diary.bare_winter_months(self) -> List<YearMonth> {
+  @bare_months().filter(month => @farm.winter.has(month.month - 1))
+}
+
+// Joins the months into runs, as in "Jan 2027, Nov 2027 - Feb 2028".
+pub fn runs(all: [YearMonth]) -> Text {
+  firsts = all.filter(month => not all.has(after(month, -1)))
+  lasts = all.filter(month => not all.has(after(month, 1)))
+  List.filled_by(firsts.size, i => dates(firsts[i], lasts[i])).join(", ")
+}
+
+pub fn dates(first: YearMonth, last: YearMonth) -> Text {
+  (from, to) = (calendar.name(calendar.month(first)), calendar.name(calendar.month(last)))
+  if first == last { from } else { "{from} - {to}" }
 }

@@ -1,3 +1,5 @@
+import ./diary
+import ./farms { Sketch }
 import ./sample
 import ./screens { down, left, right, up }
 
@@ -15,6 +17,25 @@ test "a crop that comes too soon is marked, and explained when it's selected" {
   expect shown.count("18 t  ! too soon") == 1 and not shown.contains("Too soon: ")
   expect screen.press(right.repeat(3))
     .contains("Too soon: 24 months after Beans (Sep 2026); the gap for Legumes is 36")
+}
+
+test "the details have the diary's repeats and bare winters" (sketch: Sketch) {
+  farm = sketch.farm()
+  field = diary.of(farm, farm.fields[1])
+  var screen = screens.open(farm, size: (120, 24 + field.entries.size))
+  shown = screen.press(down)
+
+  marked = shown.lines().filter(row => row.contains(" t  ! too soon"))
+  repeats = field.entries.filter(entry => entry.is_too_soon)
+  expect marked.size == repeats.size
+  for i, entry in repeats {
+    expect marked[i].contains(diary.dates(entry.first, entry.last))
+  }
+
+  winters = diary.runs(field.bare_winter_months())
+  expect shown.contains(
+    if winters == "" { "Covered every winter" } else { "Bare in winter: {winters}  " }
+  )
 }
 
 test "the selection stops at the edges" {

@@ -1,4 +1,5 @@
-import ./farms
+import ./diary
+import ./farms { Sketch }
 import ./sample
 import ./screens { clear, down, enter }
 
@@ -7,6 +8,16 @@ test "the fields are listed with their faults" {
   rows = screen.press("2").lines().map(row => row.words().list().join(" "))
   expect rows.has("Church Piece 4.5 ha 9 m 1 crop 2 months")
   expect rows.has("Long Meadow 8 ha 3.2 m 8 months")
+}
+
+test "each field's faults are counted as in the diary" (sketch: Sketch) {
+  farm = sketch.farm()
+  for timeline in schedule.timelines(farm) {
+    field = diary.of(farm, timeline.field)
+    counts = [field.entries.count(entry => entry.is_too_soon), field.bare_winter_months().size]
+    expect field_cells(farm, timeline)[3..].map(cell => "{cell.cut(' ').0}")
+      == counts.map(count => if count == 0 { "" } else { "{count}" })
+  }
 }
 
 test "a field is added, and selected" {
@@ -76,6 +87,13 @@ test "a crop that's refused doesn't leave its new family behind" {
   var screen = screens.open()
   expect screen.press(["3akale", "Greens", "Mar", "5", "3", ""].join(enter)).contains("Two crops")
   expect screen.state.farm.value == sample.farm(2027)
+}
+
+test "a family is added with its gap" {
+  var screen = screens.open()
+  _ = screen.press("4aAlliums" + enter + "48" + enter)
+  expect screen.state.farm.families
+    == sample.farm(2027).families + [plan.Family { name: "Alliums", gap_months: 48 }]
 }
 
 test "a new name reaches lanes, past plantings and crops" {

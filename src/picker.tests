@@ -1,3 +1,5 @@
+import ./diary
+import ./farms { Sketch }
 import ./sample
 import ./screens { down, enter, escape, right }
 
@@ -8,6 +10,16 @@ test "each crop is listed with the dates that it would get" {
   expect shown.contains("Kale               May-Jul           May 2027 - Dec 2027    ")
   _ = screen.press(escape)
   expect screen.state.dialog is none and screen.state.farm.value == sample.farm(2027)
+}
+
+test "a crop's preview has the dates and the mark that it gets in the lane" (sketch: Sketch) {
+  farm = sketch.farm()
+  steps = diary.of(farm, farm.fields[1]).entries[farm.fields[1].past.size..]
+  for position, entry in steps {
+    runs = preview(farm, 1, position, entry.crop else continue)
+    expect runs[0].text.trim() == diary.dates(entry.first, entry.last)
+    expect runs[1].text == if entry.is_too_soon { " ! too soon" } else { "" }
+  }
 }
 
 test "a crop goes after the selected step, or first if a past planting is selected" {

@@ -1,3 +1,4 @@
+import ./diary { Diary }
 import ./farms { Sketch }
 import ./sample
 
@@ -48,4 +49,37 @@ test "a past planting isn't blamed for its own gap" {
 
 test "long lists are broken to fit the page" (sketch: Sketch) {
   for row in text(sketch.farm()).lines() { expect row.size <= 80 }
+}
+
+test "the printout says what the diary does" (sketch: Sketch) {
+  farm = sketch.farm()
+  (diaries, columns) = (diary.of_farm(farm), diary.columns(farm))
+
+  // What a warning goes on to say is proved, so only its place is compared.
+  rows = text(farm).lines().map(row => if row.contains("! Too soon: ") { "!" } else { row })
+  printed = rows.join(" ").replace("=", "").words().list().join(" ")
+  sections = diaries.map(field => expected_section(field, columns))
+  totals = columns.map(column => "{column} {feed.amount(diaries.sum(field => field.feed(column)))}")
+  expect printed.ends_with("{sections.join(" ")} Feed from the whole farm {totals.join(" ")}")
+}
+
+fn expected_section(field: Diary, columns: [Text]) -> Text {
+  var words: List<Text> = [heading(field.field)]
+  if field.entries.is_empty() { words.push("Nothing is planned.") }
+  for i, entry in field.entries {
+    words.push(if i < field.field.past.size { "past" } else { "{i - field.field.past.size + 1}" })
+    words.push("{entry.crop?.name else "Rest"} {diary.dates(entry.first, entry.last)}")
+    if entry.crop is not none { words.push(feed.amount(field.harvest(entry))) }
+    if entry.is_too_soon { words.push("!") }
+  }
+
+  for (label, months) in [
+    ("Bare", field.bare_months()),
+    ("Bare in winter", field.bare_winter_months()),
+  ] {
+    words.push("{label}: {if months.is_empty() { "never" } else { diary.runs(months) }}")
+  }
+
+  amounts = columns.map(column => "{column}: {feed.amount(field.feed(column))}")
+  "{words.join(" ")} Feed: {amounts.join(", ")}"
 }
