@@ -24,6 +24,9 @@ const family_colors: [u8; 8] = [179, 114, 73, 175, 110, 149, 141, 216]
 // The part of the plan that's on the screen. `later` is drawn as the year after the plan's last.
 data Window { years: List<Year>, period: Period, month_width: Int }
 
+// The room for text under a year, after the line that parts it from the year before.
+fn Window.year_width(self) -> Int { 12 * @month_width - 1 }
+
 pub fn show(edit state: App, timelines: [Timeline], columns: Size, field_rows: Size) {
   farm = state.farm.value
   years = feed.years(farm, timelines)
@@ -39,7 +42,7 @@ pub fn show(edit state: App, timelines: [Timeline], columns: Size, field_rows: S
     )
   }
 
-  totals = window.years.map(year => feed.amount(feed.from_farm(farm, timelines, year)))
+  totals = window.years.map(year => total(feed.from_farm(farm, timelines, year), window))
   row([Run { text: fitted(" Feed", label_width) }] + under_years(totals, window))
   legend()
 
@@ -82,10 +85,16 @@ fn axis(farm: Plan, window: Window) {
   row(months)
 }
 
+// Where room is short, the unit goes before any digit does.
+fn total(tonnes: feed.Tonnes, window: Window) -> Text {
+  amount = feed.amount(tonnes)
+  if amount.size <= window.year_width() { amount } else { amount.trim_suffix(" t") }
+}
+
 fn under_years(texts: [Text], window: Window) -> List<Run> {
   texts.flat_map(text => [
     Run { text: "▏", style: dim },
-    Run { text: fitted(text, 12 * window.month_width - 1), style: Style { bold: true } },
+    Run { text: fitted(text, window.year_width()), style: Style { bold: true } },
   ])
 }
 

@@ -78,6 +78,24 @@ test "selecting a step hides none of the marks" {
   }
 }
 
+test "a total that's short of room loses its unit before any digit" {
+  (area, feed_per_hectare, shown) = each(
+    (150_766, 66, "995.0556 t"),
+    (150_766, 666, "10041.0156"),
+    (1_507_666, 666, "100410.5556"),
+    (1_507_666, 6666, "1005010.15…"),
+  )
+
+  // Top Field's wheat is the only harvest.
+  var farm = Plan { ..sample.farm(2027), years: 1 }
+  farm.fields.truncate(1)
+  farm.fields[0].lane.clear()
+  farm.fields[0].area = plan.Hundredths.units(area)
+  farm.crops[0].feed = plan.Hundredths.units(feed_per_hectare)
+  var screen = screens.open(farm, size: (label_width + 12, 24))
+  expect screen.press("").contains(" Feed             ▏{shown}\n")
+}
+
 // Checks a chart of the columns of feed from `first` up to `end`.
 fn expect_chart(frame: tui.Frame, farm: Plan, first: Size, end: Size, month_width: Size) {
   (diaries, columns) = (diary.of_farm(farm), diary.columns(farm))
@@ -101,8 +119,10 @@ fn expect_chart(frame: tui.Frame, farm: Plan, first: Size, end: Size, month_widt
     }
   }
 
-  expect by_year(rows[2 + diaries.size], month_width)
-    == columns[first..end].map(column => feed.amount(diaries.sum(field => field.feed(column))))
+  for i, shown in by_year(rows[2 + diaries.size], month_width) {
+    amount = feed.amount(diaries.sum(field => field.feed(columns[first + i])))
+    expect (if amount.size < 12 * month_width { shown } else { "{shown} t" }) == amount
+  }
 }
 
 // A crop's own letters are all written as #. One that began before the chart's left edge still has
