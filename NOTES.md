@@ -27,6 +27,7 @@
   rounded. A ley of several years is entered as several steps.
 - A total that's too wide for its year in the chart drops its " t". If it's still too wide, it's cut
   off with "…". The printout has it in full.
+- The list of bare winters under the chart gets two rows, and ends with "…" if there are more.
 - A plan ends with a December. Crops that are harvested after that keep their dates, and their feed
   is totaled under "Later". Bare months and trial floods stop at the plan's end.
 - A past planting has to be sown before the plan starts, but may still be standing then, and the lane

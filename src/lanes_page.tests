@@ -22,7 +22,9 @@ test "a crop that comes too soon is marked, and explained when it's selected" {
 test "the details have the diary's repeats and bare winters" (sketch: Sketch) {
   farm = sketch.farm()
   field = diary.of(farm, farm.fields[1])
-  var screen = screens.open(farm, size: (120, 24 + field.entries.size))
+
+  // The bare winters get two rows, which at this width hold any that a drawn farm can have.
+  var screen = screens.open(farm, size: (160, 24 + field.entries.size))
   shown = screen.press(down)
 
   marked = shown.lines().filter(row => row.contains(" t  ! too soon"))
@@ -33,9 +35,13 @@ test "the details have the diary's repeats and bare winters" (sketch: Sketch) {
   }
 
   winters = diary.runs(field.bare_winter_months())
-  expect shown.contains(
-    if winters == "" { "Covered every winter" } else { "Bare in winter: {winters}  " }
-  )
+  last_words = if winters == "" { "Covered every winter" } else { "Bare in winter: {winters}" }
+  expect shown.replace("│", "").words().list().join(" ").contains("{last_words} ╰")
+}
+
+test "a list of bare winters that doesn't fit shows that there are more" {
+  var screen = screens.open(Plan { ..sample.farm(2027), years: 12 })
+  expect screen.press("").contains("Nov 2034 - Feb 2035, Nov   … │")
 }
 
 test "the selection stops at the edges" {
