@@ -36,20 +36,37 @@ is saved at once.
 - A field never carries two crops at once, counting past plantings.
 - Each crop is sown in the first month of one of its windows in which the plan has begun and the
   step before it is over, and stays for its own number of months.
-- The gap check objects exactly when an earlier crop of the same family, past or planned, was
-  harvested within the family's gap.
-- The bare spells that are listed, and those in winter, are exactly the plan's months with no crop.
-- A flood drowns a crop exactly when it's in the ground that month on a field below the water. A
-  field at or above the water loses no feed, and none loses more than it would have given that year.
-- An edit that's refused leaves the plan as it was.
+- A planned crop gets a warning exactly when an earlier crop of its family on that field, past or
+  planned, was harvested within the family's gap. The warning holds the latest such crop, its month
+  of harvest, the months between them and the gap. A rest or a past planting never gets one.
+- A field's bare spells are exactly the plan's months with no crop, and its bare winters are exactly
+  those of them in winter. Both are in order, with no month twice and no run split in two.
+- A harvest is its field's area times its crop's yield. A year's feed, for a field or the farm, is
+  the sum of the harvests taken in that year, and "Later" has those after the plan's end. Together,
+  the totals count every harvest from January of the plan's first year on, once.
+- A flood drowns a crop exactly when it's in the ground that month on a field below the water. What
+  a field or the farm loses from a year is the whole harvest of the drowned crops that were due in
+  it. That's never more than the year's feed, and higher water never takes less.
+- Neither the Flood page nor submitting its form changes the plan, and a key that doesn't change the
+  plan doesn't save it.
+- An edit or a form that's refused leaves the plan as it was.
 
-The Flood page is only lent the plan, so the compiler doesn't let it change it.
+The proofs stop at the dates, warnings and amounts that are worked out. Putting those on the screen
+or on paper is only tested. They also don't rule out a panic, such as on looking up a crop or a
+family that doesn't exist, which the check below is there to prevent.
+
+The compiler checks that files are written only by two library calls that replace a whole file.
 
 ## What's only tested or checked
 
-That names are distinct, and that every crop and family that's named exists, is checked at each edit
-and whenever a file is read.
+That names are distinct, that every crop and family that's named exists, and that past plantings
+were sown before the plan starts, is checked at each edit and whenever a file is read.
 
-These are only tested: reading dates and windows, the amounts and yearly totals of feed and losses,
-the chart with its marks, the other screens, the printout, undo and saving. The tests of saving
-include crashes, a failing disk, two copies at once, and that a trial flood writes nothing.
+The chart's marks and totals, the warnings and bare winters under it, the counts on the Fields page,
+the crop list's previews, the Flood page and the printout are tested against a slow model
+(src/diary.tests). Those tests use generated farms of two fields and up to three years, with any
+starting month and winter. The chart is tried at one to four columns a month, and a year at a time.
+
+These are only tested too: reading dates and windows, the wording of dates and amounts, the other
+screens, what each edit does, undo and saving. The tests of saving include crashes, a failing disk,
+two copies at once, and a whole session in which a trial flood writes nothing.
