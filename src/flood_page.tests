@@ -64,6 +64,14 @@ test "the page agrees with the diary, field by field and year by year" (
   )
 }
 
+test "a long crop name doesn't push its date into the amount that's lost" {
+  var farm = sample.farm(2027)
+  farm.replace_crop(6, plan.Crop { ..farm.crops[6], name: "Italian ryegrass", feed: 12.55 })
+  farm.fields[3].area = 12.25
+  var screen = screens.open(farm)
+  expect rows(screen.press("5")).contains("Italian ryegr…, due Mar 2027 153.7375 t lost")
+}
+
 test "if there isn't room for every year, the losses stay under their own" {
   var screen = screens.open(Plan { ..sample.farm(2027), years: 12 })
   expect rows(screen.press("5" + right.repeat(12) + "+")).contains("""
