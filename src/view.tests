@@ -1,4 +1,8 @@
 import ./farms { Sketch }
+import ./feed
+import ./plan { Crop, Family, Field, Hectares, Metres, Plan, TonnesPerHectare }
+import ./report
+import ./season
 import ./screens { clear, down, enter, escape, left, right, up }
 
 // Single keys, and whole answers to the forms, which random letters would never spell.
@@ -61,4 +65,49 @@ test "whatever is typed, the plan stays valid and undo leads back to the start" 
 
   while screen.state.can_undo() { screen.state.undo() }
   expect screen.state.farm.value == sketch.farm()
+}
+
+type NameLength = Int where 1 <= it <= 40
+
+test "every page and the printout show each date and figure whole, and apart from the next" (
+  letters: NameLength,
+  area: Hectares,
+  height: Metres,
+  feed_per_hectare: TonnesPerHectare,
+) {
+  name = "n".repeat(letters)
+  var field = Field.new(name, area, height)
+  field.lane = [:sow(name)]
+  farm = Plan {
+    start: farms.date("Jan 2027"),
+    families: [Family { name, gap_months: 0 }],
+    crops: [
+      Crop { name, family: name, windows: season.of("Jan"), months: 7, feed: feed_per_hectare },
+    ],
+    fields: [field],
+  }
+
+  harvest = feed.amount(feed.Tonnes.units(area.units * feed_per_hectare.units))
+  metres = report.number(height)
+  outcome = if height < plan.max_metres { "lost" } else { "safe" }
+
+  // This is wide enough for the largest harvest that the limits allow.
+  var screen = screens.open(farm, size: (90, 24))
+  for (keys, figures) in [
+    ("1", "Jan 2027 - Jul 2027 {harvest}"),
+    ("1", "{metres}"),
+    ("a", "Jan Jan 2028 - Jul 2028"),
+    ("{escape}2", "{report.number(area)} ha {metres} m"),
+    ("3", "Jan 7 {report.number(feed_per_hectare)} t/ha"),
+    ("5", "{metres} m"),
+    ("5", "due Jul 2027 {harvest} {outcome}"),
+  ] {
+    expect has_words(screen.press(keys), figures)
+  }
+
+  expect has_words(report.text(farm), "Jan 2027 - Jul 2027 {harvest}")
+}
+
+fn has_words(shown: Str, words: Str) -> Bool {
+  " {shown.words().list().join(" ")} ".contains(" {words} ")
 }
