@@ -79,7 +79,7 @@ fn field_row(timeline: Timeline, trial: Flood) {
 
   ui.label(
     "{chart.fitted(field.name, 20)} {level(field.height)}  {chart.fitted(growing, 28)}"
-      + outcome.pad_start(15),
+      + " {outcome}".pad_start(15),
     style: style,
   )
 }
