@@ -171,6 +171,22 @@ test "a printout never replaces the plan" with scenarios {
   })
 }
 
+test "a printout doesn't take the file of a plan that's still to be saved" with scenarios {
+  with_farm(() => {
+    process = open("floodplain.txt")
+    press(process, "p", "Can't print to floodplain.txt")
+    press(process, "t", "Top Field")
+  })
+}
+
+test "a printout doesn't replace another farm's plan" with scenarios {
+  with_farm(() => {
+    scenarios.write_file("floodplain.txt", saved_sample)
+    press(open(), "p", "Can't print to floodplain.txt")
+    expect read_file("floodplain.txt") == saved_sample
+  })
+}
+
 test "a new plan gets its file at the first change" with scenarios {
   with_farm(() => {
     process = open("new.json")
