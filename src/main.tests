@@ -1,5 +1,7 @@
 // These tests run the real main on a simulated machine.
+import file_details
 import json
+import system { FakeDisk }
 import extra/tui
 import server/scenarios {
   CommandResult, HostProcess, becomes_true, read_file, run_command, start_command,
@@ -185,6 +187,45 @@ test "a printout doesn't replace another farm's plan" with scenarios {
     press(open(), "p", "Can't print to floodplain.txt")
     expect read_file("floodplain.txt") == saved_sample
   })
+}
+
+// How the plan's file and floodplain.txt are related.
+type Layout = apart | same_name | roundabout_name | plan_is_link | printout_is_link
+
+// Makes any link that the layout has, and returns the plan's path.
+fn Layout.arrange(self) -> Path {
+  io.make_folders("plans")
+  match self {
+    :apart => return "plans/floodplain.txt"
+    :same_name => return "floodplain.txt"
+    :roundabout_name => return "plans/../floodplain.txt"
+    :plan_is_link => file_details.make_symlink("floodplain.txt", "farm.json")
+    :printout_is_link => file_details.make_symlink("farm.json", "floodplain.txt")
+  }
+
+  "farm.json"
+}
+
+test "after printing, a plan reads as it did and can be saved, wherever it's kept"
+    with Fs, Disk, FileInfo, FileControl = FakeDisk.new() {
+  (layout, is_saved, is_the_one_printed) = (each(Layout.all), each(true, false), each(true, false))
+  path = layout.arrange()
+  if is_saved { io.save(path, saved_sample) }
+  var stored = store.load(path)
+
+  notice = write_printout(if is_the_one_printed { path } else { "other.json" }, sample.farm(2030))
+
+  // Another plan that has no file yet can't be known of, and has nothing to lose.
+  if is_saved or is_the_one_printed {
+    expect store.load(path).plan == stored.plan
+    expect stored.save(path, sample.farm(2028)) succeeds
+  }
+
+  is_in_the_way = layout != :apart and (is_saved or is_the_one_printed)
+  expect (notice is :problem(_)) == is_in_the_way
+  if not is_in_the_way {
+    expect io.read_text("floodplain.txt") == report.text(sample.farm(2030))
+  }
 }
 
 test "a new plan gets its file at the first change" with scenarios {
