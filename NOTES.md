@@ -44,4 +44,5 @@
 - A change that can't be saved is taken back. If something else has changed the file, its plan is
   shown instead, and the undo history is dropped. A file that isn't a valid plan is never overwritten.
 - Undo goes back as far as the start of the session.
-- `p` replaces floodplain.txt in the working folder. The printout leaves out the trial flood.
+- `p` replaces floodplain.txt in the working folder, unless a plan is kept there, or this one is going
+  to be. The printout leaves out the trial flood.

@@ -3,6 +3,7 @@
 // Plans crop rotations on the terminal, or prints the plan that's in FILE.
 import cli
 import file_changes
+import file_details
 import io
 import screen_io { ScreenIo }
 import system
@@ -18,7 +19,10 @@ import ./view
 // Only the last two of these write, and each replaces a whole file in one step.
 claim never uses files except [
   file_changes.snapshot,
+  file_details.resolve_link,
   io.is_same_file,
+  io.is_within,
+  io.stat,
   file_changes.Snapshot.replace_if_unchanged,
   io.save,
 ]
@@ -62,8 +66,12 @@ fn show_and_save(path: Path, edit state: State) {
 fn write_printout(plan_path: Path, farm: Plan) -> app.Notice {
   printout: Path = "floodplain.txt"
   {
-    if io.is_same_file(plan_path, printout) {
+    if is_same_place(plan_path, printout) {
       return :problem("Can't print to floodplain.txt, since the plan itself is kept there.")
+    }
+
+    if store.holds_plan(printout) {
+      return :problem("Can't print to floodplain.txt, since another plan is kept there.")
     }
 
     io.save(printout, report.text(farm))
@@ -72,6 +80,12 @@ fn write_printout(plan_path: Path, farm: Plan) -> app.Notice {
   }
 
   :done("The plan is in floodplain.txt, ready to print.")
+}
+
+// A new plan has no file yet, so the names that a save would write to are compared as well.
+fn is_same_place(first: Path, second: Path) -> Bool {
+  io.is_same_file(first, second)
+    or io.is_within(file_details.resolve_link(first), file_details.resolve_link(second))
 }
 
 // If the file can't be read now, the old snapshot stays, and keeps it from being overwritten.

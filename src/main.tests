@@ -165,6 +165,14 @@ test "p writes the plan as text, or says why it can't" with scenarios {
   })
 }
 
+test "a printout replaces the last one" with scenarios {
+  with_farm(() => {
+    scenarios.write_file("floodplain.txt", report.text(sample.farm(2020)))
+    press(open(), "p", "ready to print")
+    expect read_file("floodplain.txt") == report.text(sample.farm(2027))
+  })
+}
+
 test "a printout never replaces the plan" with scenarios {
   with_farm(() => {
     scenarios.write_file("floodplain.txt", saved_sample)

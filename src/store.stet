@@ -1,5 +1,6 @@
 // Keeps a plan in a JSON file.
 import file_changes { Snapshot }
+import io
 import json
 import ./plan { Plan, Refusal }
 
@@ -10,6 +11,15 @@ pub fn load(path: Path) -> Stored {
   snapshot = file_changes.snapshot(path) catch e { fail Refusal { message: e.unquoted() } }
   contents = snapshot.bytes else return Stored { snapshot, plan: none }
   Stored { snapshot, plan: decode(contents) }
+}
+
+pub fn holds_plan(path: Path) -> Bool {
+  // Reading a pipe would wait for a writer.
+  if io.stat(path)?.kind is not some(:file) { return false }
+
+  contents = file_changes.snapshot(path).bytes else return false
+  _ = decode(contents) catch _ { return false }
+  true
 }
 
 // Replaces the file in one step, unless someone else has changed it since it was read.
