@@ -82,6 +82,30 @@ test "if there isn't room for every year, the losses stay under their own" {
     """)
 }
 
+test "a loss that's due years after the flood is in the table" {
+  var farm = Plan { ..sample.farm(2027), years: 12 }
+  farm.crops[6].months = 72
+  farm.fields = [farm.fields[3]]
+  var screen = screens.open(farm)
+  shown = rows(screen.press("5" + right.repeat(12)))
+  expect shown.contains("Grass ley, due Mar 2033 100 t lost")
+  expect shown.contains("Feed 2028 2029 2030 2031 2033\n")
+  expect shown.contains("Lost - - - - 100 t\n")
+}
+
+test "large totals aren't pushed off the screen" {
+  var farm = sample.farm(2027)
+  for edit field in farm.fields { field.area = 9999.99 }
+  for edit crop in farm.crops { crop.feed = 12.37 }
+  var screen = screens.open(farm)
+  shown = rows(screen.press("5"))
+  expect shown.contains("due Mar 2027 123699.8763 t lost")
+  expect shown.contains("""
+    Feed 2027 2028 2029 2030
+    Planned 494799.5052 t 618499.3815 t 618499.3815 t 742199.2578 t
+    """)
+}
+
 test "a field is dry until the water is above it" {
   var screen = screens.open()
   expect screen.press("5-").contains("A flood to 1.8 m in Jan 2027 would take no feed.")
