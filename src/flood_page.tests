@@ -64,6 +64,48 @@ test "the page agrees with the diary, field by field and year by year" (
   )
 }
 
+type Stretch = Int where 1 <= it <= 12
+type Columns = Int where 80 <= it <= 140
+
+test "on a farm of any size, the table has every loss, in full and under its own year" (
+  sketch: Sketch,
+  stretch: Stretch,
+  area: plan.Hectares,
+  feed_per_hectare: plan.TonnesPerHectare,
+  months_in: u8,
+  width: Columns,
+) {
+  var farm = sketch.farm()
+  farm.years *= stretch
+  for edit crop in farm.crops { crop.months *= stretch }
+  (farm.fields[0].area, farm.crops[0].feed) = (area, feed_per_hectare)
+  (diaries, months) = (diary.of_farm(farm), diary.months(farm))
+  month = months[months_in % months.size]
+  var screen = screens.open(farm, size: (width, 24))
+  shown = screen.press("5e{clear}{month}\t{clear}9{enter}")
+
+  titles = table_row(shown, "Feed")
+  for column in diary.columns(farm) {
+    planned = diaries.sum(field => field.feed(column))
+    lost = diaries.sum(field => field.loss(month, 9, column))
+    if titles.find_bytes(column) is some(start) {
+      for (title, cell) in [
+        ("Planned", feed.amount(planned)),
+        ("Lost", if lost == 0 { "-" } else { feed.amount(lost) }),
+        ("Left", feed.amount(planned - lost)),
+      ] {
+        expect table_row(shown, title).first_bytes(start + column.size).ends_with(" {cell}")
+      }
+    } else {
+      expect lost == 0
+    }
+  }
+}
+
+fn table_row(shown: Str, title: Str) -> Text {
+  shown.lines().first_where(row => row.starts_with(" {title} ")) else "missing"
+}
+
 test "a long crop name doesn't push its date into the amount that's lost" {
   var farm = sample.farm(2027)
   farm.replace_crop(6, plan.Crop { ..farm.crops[6], name: "Italian ryegrass", feed: 12.55 })
