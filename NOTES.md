@@ -27,6 +27,8 @@
   rounded. A ley of several years is entered as several steps.
 - A total that's too wide for its year in the chart drops its " t". If it's still too wide, it's cut
   off with "…". The printout has it in full.
+- If the Flood page's table hasn't room for every year, it keeps the years with a loss, earliest
+  first, and then the nearest from the flood's year on. The headline always has the whole loss.
 - The list of bare winters under the chart gets two rows, and ends with "…" if there are more.
 - A plan ends with a December. Crops that are harvested after that keep their dates, and their feed
   is totaled under "Later". Bare months and trial floods stop at the plan's end.

@@ -14,26 +14,33 @@ import ./schedule { Timeline }
 const water = Style { color: :cyan, bold: true }
 const loss = Style { color: :red, bold: true }
 const label_width = 10
-const year_width = 13
+const min_year_width = 13
+
+// A column of the table of totals.
+data Total { year: Year, planned: Tonnes, lost: Tonnes }
+
+fn Total.left(self) -> Tonnes { @planned - @lost }
 
 // Returns the trial as the keys leave it. The plan is only lent, so this page can't change it.
 pub fn show(farm: Plan, trial: Flood) -> Flood {
   timelines = schedule.timelines(farm)
-  years = feed.years(farm, timelines)
-  lost = years.map(year => trial.farm_loss(farm, timelines, year))
+  totals = feed.years(farm, timelines).map(year => Total {
+    year,
+    planned: feed.from_farm(farm, timelines, year),
+    lost: trial.farm_loss(farm, timelines, year),
+  })
+
+  lost = totals.sum(total => total.lost)
 
   ui.column(height: :fill, gap: 1, padding: (1, 1), () => {
     ui.label(
       "A flood to {report.number(trial.height)} m in {calendar.name(trial.month)} would take "
-        + "{if lost.sum() == 0 { "no feed" } else { "{feed.amount(lost.sum())} of feed" }}.",
+        + "{if lost == 0 { "no feed" } else { "{feed.amount(lost)} of feed" }}.",
       style: Style { bold: true },
     )
     fields_by_height(timelines, trial)
     ui.with_size(height: :fixed(4), (columns, _rows) => {
-      // Losses fall in the flood's year or after it, so the columns begin there if some must go.
-      shown = min(max((columns - label_width) / year_width, 1), years.size)
-      first = min(calendar.year_of(trial.month) - farm.start.year, years.size - shown)
-      totals(farm, timelines, years[first..first + shown], lost[first..first + shown])
+      totals_table(totals, calendar.year_of(trial.month) - farm.start.year, columns)
     })
   })
 
@@ -54,7 +61,7 @@ fn fields_by_height(timelines: [Timeline], trial: Flood) {
 
   ui.scroll_list("fields", order.size + 1, takes_focus: false, row => {
     if row == dry {
-      ui.label("{"≈".repeat(20)} {level(trial.height)} {"≈".repeat(44)}", style: water)
+      ui.label("{"≈".repeat(19)} {level(trial.height)} {"≈".repeat(44)}", style: water)
     } else {
       field_row(timelines[order[if row < dry { row } else { row - 1 }]], trial)
     }
@@ -78,22 +85,34 @@ fn field_row(timeline: Timeline, trial: Flood) {
   }
 
   ui.label(
-    "{chart.fitted(field.name, 20)} {level(field.height)}  {chart.fitted(growing, 28)}"
+    "{chart.fitted(field.name, 19)} {level(field.height)}  {chart.fitted(growing, 28)}"
       + " {outcome}".pad_start(15),
     style: style,
   )
 }
 
-fn totals(farm: Plan, timelines: [Timeline], years: [Year], lost: [Tonnes]) {
-  planned = years.map(year => feed.from_farm(farm, timelines, year))
-  left = List.filled_by(years.size, i => planned[i] - lost[i])
-  totals_row("Feed", years.map(year => "{year}"), Style { dim: true })
-  totals_row("Planned", planned.map(tonnes => feed.amount(tonnes)), Style {})
-  totals_row("Lost", lost.map(tonnes => if tonnes == 0 { "-" } else { feed.amount(tonnes) }), loss)
-  totals_row("Left", left.map(tonnes => feed.amount(tonnes)), Style { bold: true })
+fn totals_table(totals: [Total], flood_column: Int, columns: Size) {
+  amounts = totals.flat_map(total => [total.planned, total.lost, total.left()])
+  widest = amounts.map(tonnes => feed.amount(tonnes).size).max() else 0
+  width = max(widest + 1, min_year_width)
+  shown = most_telling(totals, flood_column, max((columns - label_width) / width, 1))
+
+  lost = shown.map(total => if total.lost == 0 { "-" } else { feed.amount(total.lost) })
+  totals_row("Feed", shown.map(total => "{total.year}"), width, Style { dim: true })
+  totals_row("Planned", shown.map(total => feed.amount(total.planned)), width, Style {})
+  totals_row("Lost", lost, width, loss)
+  totals_row("Left", shown.map(total => feed.amount(total.left())), width, Style { bold: true })
 }
 
-fn totals_row(title: Str, cells: [Text], style: Style) {
-  padded = cells.map(cell => " {cell}".pad_start(year_width))
+// If some years must go, those with a loss stay, and then the nearest from the flood's year on.
+fn most_telling(totals: [Total], flood_column: Int, room: Size) -> List<Total> {
+  var kept = List.filled_by(totals.size, i => i)
+  kept.sort_by(i => (totals[i].lost == 0, i < flood_column, (i - flood_column).abs()))
+  kept.truncate(room)
+  kept.sorted().map(i => totals[i])
+}
+
+fn totals_row(title: Str, cells: [Text], width: Size, style: Style) {
+  padded = cells.map(cell => cell.pad_start(width))
   ui.label(title.pad_end(label_width) + padded.join(""), style: style)
 }
