@@ -47,8 +47,8 @@ is saved at once.
 - A flood drowns a crop exactly when it's in the ground that month on a field below the water. What
   a field or the farm loses from a year is the whole harvest of the drowned crops that were due in
   it. That's never more than the year's feed, and higher water never takes less.
-- Neither the Flood page nor submitting its form changes the plan, and a key that doesn't change the
-  plan doesn't save it.
+- Choosing a trial flood's month and height never changes the plan, and a key that doesn't change
+  the plan doesn't save it. (`u` and `s` do change the plan, on the Flood page as on any other.)
 - An edit or a form that's refused leaves the plan as it was.
 
 The proofs stop at the dates, warnings and amounts that are worked out. Putting those on the screen
@@ -56,6 +56,7 @@ or on paper is only tested. They also don't rule out a panic, such as on looking
 family that doesn't exist, which the check below is there to prevent.
 
 The compiler checks that files are written only by two library calls that replace a whole file.
+That a printout never takes a plan's place is only tested.
 
 ## What's only tested or checked
 
@@ -66,6 +67,7 @@ The chart's marks and totals, the warnings and bare winters under it, the counts
 the crop list's previews, the Flood page and the printout are tested against a slow model
 (src/diary.tests). Those tests use generated farms of two fields and up to three years, with any
 starting month and winter. The chart is tried at one to four columns a month, and a year at a time.
+The Flood page's table is also tried with up to 36 years, and with any area and yield.
 
 These are only tested too: reading dates and windows, the wording of dates and amounts, the other
 screens, what each edit does, undo and saving. The tests of saving include crashes, a failing disk,
