@@ -7,6 +7,20 @@
 - **What does a flood kill?** The spec doesn't say. Here it takes the whole harvest of whatever is in
   the ground that month, and later crops keep their dates. No crop survives, and no field stays wet.
 - **Does a rest cover the ground?** Here it's bare. A green fallow is a crop that gives no feed.
+- **Should moving the start keep what's been grown?** Here it doesn't. Every lane begins again from
+  the new month, and a step that's then removed as done no longer counts for gaps, unless it's
+  entered as a past planting. The alternative is to turn the steps already sown into past plantings.
+- **Should the last winter be checked to its end?** Here checks and floods stop at the last December.
+  So a field that's bare only in the January after is "Covered every winter", and no flood can be
+  tried in that January. The alternative is to run on to the end of that winter.
+- **Is a ley's second year a repeat?** Here it is, so three years of clover get two warnings if its
+  family has a gap. The alternative is a crop that stands for years and is harvested in each.
+- **Should undo have a redo, and say what it undid?** Here it has neither. `u` on the Flood page
+  undoes the last edit of the plan, not the trial, and saves at once. And `x` removes a field with
+  all its past plantings without asking, which can't be undone after quitting.
+- **How long are real names?** The crop picker and a field's details show 18 columns of a crop's
+  name, and the chart 12 of a field's, however wide the terminal is. So "Perennial ryegrass, year 1"
+  and "Perennial ryegrass, year 2" look the same there. The alternative is to widen those columns.
 
 ## Rules that must always hold
 1. A field never carries two crops at once, counting past plantings.
@@ -17,6 +31,7 @@
 5. Each harvest counts once, in the year that it's taken.
 6. A trial flood takes only the crops that stand, in its month, on fields below its height.
 7. A trial flood never changes the saved plan, and no failure leaves that half written.
+8. A printout never takes the place of a plan.
 
 ## Other rules that a user would notice
 - Time goes in whole months. A crop has its field from its sowing month through its harvest month,
@@ -46,5 +61,5 @@
 - A change that can't be saved is taken back. If something else has changed the file, its plan is
   shown instead, and the undo history is dropped. A file that isn't a valid plan is never overwritten.
 - Undo goes back as far as the start of the session.
-- `p` replaces floodplain.txt in the working folder, unless a plan is kept there, or this one is going
-  to be. The printout leaves out the trial flood.
+- `p` replaces floodplain.txt in the working folder, unless a plan is kept there, or this one is
+  going to be. The printout leaves out the trial flood.
