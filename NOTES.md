@@ -1,23 +1,11 @@
 # Notes
 
 ## Open questions about the spec
-- **Should a gap move a crop, or only warn?** The spec says that each crop starts in its first
-  available window, and that gaps are *checked*. So a crop that comes too soon keeps its dates and
-  is marked, and the farmer decides whether to add a rest or reorder the lane.
-- **What does a flood kill?** The spec doesn't say. Here it takes the whole harvest of whatever is in
-  the ground that month, and later crops keep their dates. No crop survives, and no field stays wet.
-- **Does a rest cover the ground?** Here it's bare. A green fallow is a crop that gives no feed.
 - **Should moving the start keep what's been grown?** Here it doesn't. Every lane begins again from
   the new month, and a step that's then removed as done no longer counts for gaps, unless it's
   entered as a past planting. The alternative is to turn the steps already sown into past plantings.
-- **Should the last winter be checked to its end?** Here checks and floods stop at the last December.
-  So a field that's bare only in the January after is "Covered every winter", and no flood can be
-  tried in that January. The alternative is to run on to the end of that winter.
-- **Is a ley's second year a repeat?** Here it is, so three years of clover get two warnings if its
-  family has a gap. The alternative is a crop that stands for years and is harvested in each.
 - **Should undo have a redo, and say what it undid?** Here it has neither. `u` on the Flood page
-  undoes the last edit of the plan, not the trial, and saves at once. And `x` removes a field with
-  all its past plantings without asking, which can't be undone after quitting.
+  undoes the last edit of the plan, not the trial, and saves at once.
 - **How long are real names?** The crop picker and a field's details show 18 columns of a crop's
   name, and the chart 12 of a field's, however wide the terminal is. So "Perennial ryegrass, year 1"
   and "Perennial ryegrass, year 2" look the same there. The alternative is to widen those columns.
@@ -38,15 +26,20 @@
   and the next can be sown in the month after.
 - A gap is the whole months between one crop's harvest and the next's sowing, on the same field. A
   crop is related to itself. A past planting is never marked for its own gap.
+- A short gap only warns. The crop keeps its dates.
+- A rest is bare. A green fallow is a crop that gives no feed.
 - A crop is harvested once, in its last month, for its field's area times its yield. Nothing is
-  rounded. A ley of several years is entered as several steps.
+  rounded.
+- A ley of several years is entered as several steps. Each is a new sowing, so its family's gap
+  applies, and the Crops page says so.
+- A flood takes the whole harvest of a standing crop. Later crops keep their dates.
 - A total that's too wide for its year in the chart drops its " t". If it's still too wide, it's cut
   off with "…". The printout has it in full.
 - If the Flood page's table hasn't room for every year, it keeps the years with a loss, earliest
   first, and then the nearest from the flood's year on. The headline always has the whole loss.
 - The list of bare winters under the chart gets two rows, and ends with "…" if there are more.
 - A plan ends with a December. Crops that are harvested after that keep their dates, and their feed
-  is totaled under "Later". Bare months and trial floods stop at the plan's end.
+  is totaled under "Later". Checks for bare months and trial floods stop at that December.
 - A past planting has to be sown before the plan starts, but may still be standing then, and the lane
   waits for it. Its feed counts if it's harvested in the plan's first year or after.
 - A new plan starts this month (in UTC), and runs for four calendar years with a winter of Nov-Feb.
@@ -60,6 +53,7 @@
   mark, 1,200 months and 100 years.
 - A change that can't be saved is taken back. If something else has changed the file, its plan is
   shown instead, and the undo history is dropped. A file that isn't a valid plan is never overwritten.
+- `x` removes without asking first, even a field with all its past plantings.
 - Undo goes back as far as the start of the session.
 - `p` replaces floodplain.txt in the working folder, unless a plan is kept there, or this one is
   going to be. The printout leaves out the trial flood.
