@@ -90,7 +90,8 @@ pub fn crops(edit state: App) {
   farm = copy state.farm
   note =
     "A crop is sown in the first of its months in which the field is free, and harvested once. "
-      + "For a ley that lasts several years, add a year of it several times."
+      + "For a ley that lasts several years, add a year of it several times. Each step is a new "
+      + "sowing, so its family's gap applies."
   selected = list("crops", crop_columns, note, farm.crops.size, state.crop, row => {
     crop = farm.crops[row]
     [crop.name, crop.family, "{crop.windows}", "{crop.months}", "{report.number(crop.feed)} t/ha"]

@@ -77,6 +77,12 @@ test "a farm can be entered from nothing" {
   expect shown.contains("6 months after Oats (Aug 2027); the gap for Cereals is 24")
 }
 
+test "the advice on leys says that the gap applies to each step" {
+  var screen = screens.open()
+  expect screens.words(screen.press("3"))
+    .contains("several times. Each step is a new sowing, so its family's gap applies.")
+}
+
 test "a new crop joins a family however its name is typed" {
   var screen = screens.open()
   _ = screen.press(["3aPeas", " legumes", "Mar", "5", "3", ""].join(enter))

@@ -33,3 +33,6 @@ pub fn Screen.press(edit self, keys: Str) -> Text {
 }
 
 pub fn Screen.lane(self) -> List<Step> { @state.farm.fields[@state.field].lane }
+
+// Returns the text with one space between its words, however it was padded or wrapped.
+pub fn words(shown: Str) -> Text { shown.words().list().join(" ") }
