@@ -40,3 +40,56 @@ test "a past planting with impossible dates is refused" {
   expect screen.press("h" + enter + sown + enter + harvested + enter).contains(problem)
   expect screen.state.farm.value == sample.farm(2027)
 }
+
+fn start_in(month: Str) -> Text { "s{clear}{month}{enter}" }
+
+// Returns the past plantings after the one that each of the sample's fields begins with.
+fn newly_past(farm: Plan) -> List<Text> {
+  farm.fields.flat_map(field => {
+    field.past[1..].map(planting => "{field.name}: {planting.crop}, {planting.period()}")
+  })
+}
+
+test "moving the start on a year keeps what's been grown, and one u takes it all back" {
+  var screen = screens.open()
+  shown = screens.words(screen.press(start_in("Jan 2028")))
+  expect shown.contains("▏2028 ▏2029 ▏2030 ▏2031 Field")
+  expect shown.contains("Feed ▏403 t ▏332 t ▏236 t ▏93 t ·")
+  expect shown.contains("5 crops became past plantings.")
+  expect newly_past(screen.state.farm.value) == [
+    "Church Piece: Barley, Mar 2027 - Aug 2027",
+    "Church Piece: Grass ley, Sep 2027 - Aug 2028",
+    "Long Meadow: Maize, Apr 2027 - Sep 2027",
+    "Long Meadow: Wheat, Oct 2027 - Aug 2028",
+    "River Ham: Grass ley, Apr 2027 - Mar 2028",
+  ]
+
+  beans = screens.words(screen.press(down + right.repeat(3)))
+  expect beans.contains(" 1 Beans Oct 2028 - May 2029 18 t ! too soon")
+  expect beans.contains("Too soon: 24 months after Beans")
+  _ = screen.press("u")
+  expect screen.state.farm.value == sample.farm(2027)
+}
+
+test "a crop that's sown in the month of the new start stays in its lane" {
+  var screen = screens.open()
+  shown = screens.words(screen.press(start_in("Apr 2027")))
+  expect shown.contains("1 crop became a past planting.") and shown.contains("Feed ▏284.75 t")
+  expect newly_past(screen.state.farm.value) == ["Church Piece: Barley, Mar 2027 - Aug 2027"]
+  expect screens.words(screen.press(down + down)).contains(" 1 Maize Apr 2027 - Sep 2027")
+}
+
+test "a rest that's under way keeps its remaining months, and the start can't then go back" {
+  var screen = screens.open()
+  expect screen.press(start_in("Nov 2028")).contains("9 crops became past plantings.")
+  church_piece = screens.words(screen.press(down + right.repeat(3)))
+  expect church_piece.contains("past Beans Oct 2028 - May 2029 18 t │")
+  expect not church_piece.contains("Too soon: ")
+  long_meadow = screens.words(screen.press(down))
+  expect screen.lane()[0] == :rest(4) and long_meadow.contains(" 1 Rest Nov 2028 - Feb 2029")
+  expect long_meadow.contains(" 2 Fodder beet Apr 2029 - Oct 2029")
+
+  moved = copy screen.state.farm
+  expect screen.press(start_in("Jan 2028")).contains("has to be sown before the plan starts")
+  expect screen.state.farm == moved and newly_past(moved.value).size == 9
+}
