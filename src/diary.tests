@@ -68,6 +68,16 @@ pub fn Diary.entry_in(self, month: YearMonth) -> Entry? {
   @entries.first_where(entry => entry.first <= month <= entry.last)
 }
 
+// What the diary holds once the plan has moved on to this month: every crop as it was, and only the
+// months of rest that are still to come.
+pub fn Diary.entries_from(self, start: YearMonth) -> List<Entry> {
+  @entries.filter(entry => entry.crop is not none or entry.last >= start).map(entry => Entry {
+    ..entry,
+    first: if entry.crop is none and entry.first < start { start } else { entry.first },
+    is_too_soon: entry.is_too_soon and entry.first >= start,
+  })
+}
+
 pub fn Diary.harvest(self, entry: Entry) -> Tonnes {
   Tonnes.units(@field.area.units * (entry.crop?.feed.units else 0))
 }

@@ -1,4 +1,8 @@
+import ./diary
+import ./farms { Sketch }
+import ./gaps
 import ./sample
+import ./schedule
 import ./screens { clear, down, enter, escape, right }
 
 test "a rest is added, and its length can be changed" {
@@ -92,4 +96,63 @@ test "a rest that's under way keeps its remaining months, and the start can't th
   moved = copy screen.state.farm
   expect screen.press(start_in("Jan 2028")).contains("has to be sown before the plan starts")
   expect screen.state.farm == moved and newly_past(moved.value).size == 9
+}
+
+type MonthsOn = Int where 0 <= it <= 48
+
+test "however far and often the start moves on, crops keep their dates and their warnings" (
+  sketch: Sketch,
+  moves: [MonthsOn; 3],
+) {
+  var state = App.new(sketch.farm())
+  for months in moves {
+    before = copy state.farm.value
+    start = diary.after(before.start, months)
+    wanted = Plan { ..before, start, years: 7, winter: before.crops[0].windows }
+    state.notice = none
+    submit(edit state, settings(wanted))
+
+    moved = state.farm.value
+    expect Plan { ..moved, fields: before.fields } == wanted
+    var grown = 0
+    for i, field in before.fields {
+      expected = diary.of(before, field).entries_from(start)
+      expect diary.of(moved, moved.fields[i]).entries == expected
+      expect moved.fields[i].past.size == expected.count(entry => entry.first < start)
+      expect report.heading(moved.fields[i]) == report.heading(field)
+
+      steps = moved.fields[i].lane.size
+      expect warnings(moved, i).last_items(steps) == warnings(before, i).last_items(steps)
+      grown += moved.fields[i].past.size - field.past.size
+    }
+
+    if grown == 0 {
+      expect state.notice is none
+    } else {
+      expect state.notice is some(:done(message)) and message.starts_with("{grown} crop")
+    }
+
+    var undone = copy state
+    undone.undo()
+    expect moved == before or undone.farm.value == before
+  }
+}
+
+fn warnings(farm: Plan, field: Size) -> List<gaps.Repeat?> {
+  report.lines(farm, schedule.timelines(farm)[field]).map(line => line.repeat)
+}
+
+test "moving the start earlier changes nothing else, unless a past planting forbids it" (
+  sketch: Sketch,
+  months: MonthsOn,
+) {
+  farm = sketch.farm()
+  wanted = Plan { ..farm, start: diary.after(farm.start, -months) }
+  var state = App.new(farm)
+  if farm.fields.any(field => field.past.any(planting => planting.sown >= wanted.start)) {
+    expect submit(edit state, settings(wanted)) fails Refusal { .. }
+  } else {
+    submit(edit state, settings(wanted))
+    expect state.farm.value == wanted and state.notice is none
+  }
 }
