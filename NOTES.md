@@ -1,9 +1,6 @@
 # Notes
 
 ## Open questions about the spec
-- **Should moving the start keep what's been grown?** Here it doesn't. Every lane begins again from
-  the new month, and a step that's then removed as done no longer counts for gaps, unless it's
-  entered as a past planting. The alternative is to turn the steps already sown into past plantings.
 - **Should undo have a redo, and say what it undid?** Here it has neither. `u` on the Flood page
   undoes the last edit of the plan, not the trial, and saves at once.
 - **How long are real names?** The crop picker and a field's details show 18 columns of a crop's
@@ -20,6 +17,8 @@
 6. A trial flood takes only the crops that stand, in its month, on fields below its height.
 7. A trial flood never changes the saved plan, and no failure leaves that half written.
 8. A printout never takes the place of a plan.
+9. Moving the start later never changes a crop's dates, and never loses or repeats a crop. Every crop
+   still in a lane has just the warning it had.
 
 ## Other rules that a user would notice
 - Time goes in whole months. A crop has its field from its sowing month through its harvest month,
@@ -43,8 +42,12 @@
 - A past planting has to be sown before the plan starts, but may still be standing then, and the lane
   waits for it. Its feed counts if it's harvested in the plan's first year or after.
 - A new plan starts this month (in UTC), and runs for four calendar years with a winter of Nov-Feb.
-- The start doesn't follow the clock. Moving it refits every lane from the new month, and doesn't
-  turn planned crops into past plantings. To plan further ahead, add years.
+- The start doesn't follow the clock. When it's moved later, each crop sown before it becomes a past
+  planting, even if it's still standing, and a message says how many did. A rest that's over goes,
+  and one that's under way keeps its remaining months. One `u` takes all of that back.
+- Such a move is refused if one of those crops is due after 9999, which a past planting can't record.
+- Moving the start earlier refits every lane from the new month. It's refused unless every past
+  planting was sown before that.
 - A field that's exactly as high as a flood stays dry.
 - Names that differ only in case are the same. A crop or a family that's in use can't be removed.
 - A family that's first named in a crop's form has no gap until one is entered.

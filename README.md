@@ -22,7 +22,8 @@ shows the bare months, totals each year's feed, and tells you how much of it a f
     tmp/main farm.json --print    # print the plan field by field
 
 A new plan is empty. Press `t` to try a sample farm, or enter your own on pages 2 and 3. Every change
-is saved at once.
+is saved at once. As the years go by, move the start on with `s`: the crops sown before it become past
+plantings, and every crop keeps its dates.
 
 | Page | Keys |
 |-|-|

@@ -18,6 +18,11 @@ pub fn month(date: YearMonth) -> Month {
   date.year * 12 + date.month - 1
 }
 
+// Returns none outside the years 0 to 9999.
+pub fn date_of(at: Month) -> YearMonth? {
+  YearMonth { year: try time.Year.of(year_of(at)), month: month_of_year(at) + 1 }
+}
+
 pub fn january(year: Int) -> Month { year * 12 }
 pub fn year_of(at: Month) -> Int { at.floor_div(12) }
 pub fn month_of_year(at: Month) -> MonthOfYear { at.floor_mod(12) }

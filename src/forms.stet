@@ -4,6 +4,7 @@ import ./app { App }
 import ./calendar
 import ./flood { Flood }
 import ./form { Form, Input }
+import ./history
 import ./plan { Crop, Family, Field, Hundredths, Length, Name, Past, Plan, Refusal, max_months }
 import ./report
 
@@ -116,11 +117,22 @@ pub fn submit(edit state: App, filled: Form) {
     :crop(position) => submit_crop(edit state, position, inputs)
     :family(position) => submit_family(edit state, position, inputs)
     :flood => state.trial = read_trial(state.farm.value, inputs)
-    :settings => state.change(farm => {
-      farm.start = inputs[0].date()
-      farm.years = inputs[1].whole_number(1, plan.max_years)
-      farm.winter = inputs[2].season()
-    })
+    :settings => submit_settings(edit state, inputs)
+  }
+}
+
+fn submit_settings(edit state: App, inputs: [Input]) {
+  before = history.planting_count(state.farm.value)
+  state.change(farm => {
+    history.move_start(edit farm, inputs[0].date())
+    farm.years = inputs[1].whole_number(1, plan.max_years)
+    farm.winter = inputs[2].season()
+  })
+
+  grown = history.planting_count(state.farm.value) - before
+  if grown > 0 {
+    summary = grown.with_noun("crop became a past planting", "crops became past plantings")
+    state.notice = :done("{summary}. Press u to undo.")
   }
 }
 

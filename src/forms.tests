@@ -98,6 +98,13 @@ test "a rest that's under way keeps its remaining months, and the start can't th
   expect screen.state.farm == moved and newly_past(moved.value).size == 9
 }
 
+test "a move is refused if a crop's dates couldn't be kept" {
+  var screen = screens.open(sample.farm(9999))
+  expect screen.press(start_in("May 9999")).contains("Grass ley on River Ham is due after 9999")
+  expect screen.state.farm.value == sample.farm(9999)
+  expect screen.press(clear + "Apr 9999" + enter).contains("1 crop became a past planting.")
+}
+
 type MonthsOn = Int where 0 <= it <= 48
 
 test "however far and often the start moves on, crops keep their dates and their warnings" (
