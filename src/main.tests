@@ -7,6 +7,7 @@ import server/scenarios {
   CommandResult, HostProcess, becomes_true, read_file, run_command, start_command,
 }
 import ./sample
+import ./screens
 
 const saved_sample = store.encode(sample.farm(2027))
 
@@ -128,19 +129,49 @@ test "a file that's damaged meanwhile isn't overwritten" with scenarios {
   })
 }
 
+const damaged = "Can't save: the file is damaged, and this is the only good copy. "
+  + "Move the file away, then make your change again."
+
+fn without_past_wheat() -> Plan {
+  var farm = sample.farm(2027)
+  farm.fields[0].remove_past(0)
+  farm
+}
+
+test "a file that's cut short is reported, and made anew once it's moved away" with scenarios {
+  with_farm(() => {
+    process = open()
+    scenarios.write_file("farm.json", saved_sample.first_bytes(100))
+    press(process, "x", "Can't save: ")
+    expect screens.words(screen(process)).contains(damaged)
+    expect screen(process).contains("past  Wheat")
+    expect read_file("farm.json") == saved_sample.first_bytes(100)
+
+    scenarios.remove_file("farm.json")
+    press(process, "x", "Removed.")
+    expect not screen(process).contains("past  Wheat") and saved_plan() == without_past_wheat()
+  })
+}
+
+test "a file that's deleted is made anew by the next edit" with scenarios {
+  with_farm(() => {
+    process = open()
+    scenarios.remove_file("farm.json")
+    press(process, "x", "Removed.")
+    expect saved_plan() == without_past_wheat()
+  })
+}
+
 test "after a crash, a power cut or a disk error, the plan is the old one or the new one"
     with scenarios {
   with_farm(() => {
-    var changed = sample.farm(2027)
-    changed.fields[0].remove_past(0)
-
     process = open()
     simulate(() => {
       process.type_text("xq")
       _ = process.wait_for_exit(1m)
     })
 
-    expect saved_plan() == sample.farm(2027) or saved_plan() == changed
+    expect saved_plan() == sample.farm(2027) or saved_plan() == without_past_wheat()
   })
 }
 
