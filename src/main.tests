@@ -98,6 +98,7 @@ test "of two copies that change the file at once, one wins and the other is told
   with_farm(() => {
     copies = [open(), open()]
     press(copies[1], "\x1b[B", "▸Church Piece")
+    if each(false, true) { scenarios.remove_file("farm.json") }
     for process in copies { process.type_text("x") }
 
     expect becomes_true(5s, () => {
@@ -160,6 +161,57 @@ test "a file that's deleted is made anew by the next edit" with scenarios {
     press(process, "x", "Removed.")
     expect saved_plan() == without_past_wheat()
   })
+}
+
+// What befalls the plan's file between two edits.
+type Fate = untouched | deleted | cut_to(u8) | breaks_a_rule | holds_another_plan
+
+fn Fate.befall(self, other: Plan) {
+  match self {
+    :untouched => {}
+    :deleted => if read_file("farm.json") is not none { scenarios.remove_file("farm.json") }
+    :cut_to(size) => scenarios.write_file("farm.json", saved_sample.first_bytes(size))
+    :breaks_a_rule =>
+      scenarios.write_file("farm.json", saved_sample.replace(`"sow": "Kale"`, `"sow": "Oats"`))
+    :holds_another_plan => scenarios.write_file("farm.json", store.encode(other))
+  }
+}
+
+test "whatever befalls the file, an edit leaves the plan in it or says that it's the only copy" (
+  turns: [(Fate, Bool); 5],
+) with scenarios {
+  with_farm(() => {
+    process = open()
+    var farm = sample.farm(2027)
+    for turn, (fate, is_disk_full) in turns {
+      other = Plan { ..sample.farm(2027), years: 5 + turn }
+      fate.befall(other)
+      found = read_file("farm.json")
+      shown = remove_first_slot(process, is_disk_full)
+
+      if fate is :holds_another_plan { farm = other }
+      is_damaged = found is some(text) and text != store.encode(farm)
+      if is_damaged or is_disk_full or fate is :holds_another_plan {
+        expect read_file("farm.json") == found and shown.contains("Can't save: ")
+      } else {
+        edit field = farm.fields[0]
+        if field.past.is_empty() { _ = field.lane.remove(0) } else { field.remove_past(0) }
+        expect saved_plan() == farm and shown.contains("Removed.")
+      }
+
+      expect shown.contains(damaged) == is_damaged
+      expect shown.contains("the only good copy") == (read_file("farm.json") != store.encode(farm))
+    }
+  })
+}
+
+// Returns the words that are then on the screen.
+fn remove_first_slot(process: HostProcess, is_disk_full: Bool) -> Text {
+  if is_disk_full { scenarios.set_disk_fault(:full, optional: true) }
+  process.type_text("x")
+  scenarios.wait(1s)
+  scenarios.set_disk_fault(:ok)
+  screens.words(screen(process))
 }
 
 test "after a crash, a power cut or a disk error, the plan is the old one or the new one"
