@@ -19,6 +19,7 @@
 8. A printout never takes the place of a plan.
 9. Moving the start later never changes a crop's dates, and never loses or repeats a crop. Every crop
    still in a lane has just the warning it had.
+10. Saving never overwrites a file that isn't a valid plan.
 
 ## Other rules that a user would notice
 - Time goes in whole months. A crop has its field from its sowing month through its harvest month,
@@ -55,7 +56,11 @@
 - Numbers have two places at most, and go up to 100,000 ha, 1,000 t/ha, 10,000 m either side of the
   mark, 1,200 months and 100 years.
 - A change that can't be saved is taken back. If something else has changed the file, its plan is
-  shown instead, and the undo history is dropped. A file that isn't a valid plan is never overwritten.
+  shown instead, and the undo history is dropped.
+- If the file is missing, the next change is saved in a new file of the same name. If that fails, the
+  message says that the screen has the only good copy.
+- If what's there isn't a valid plan, the change is taken back, and the message says that the screen
+  has the only good copy, and to move the file away.
 - `x` removes without asking first, even a field with all its past plantings.
 - Undo goes back as far as the start of the session.
 - `p` replaces floodplain.txt in the working folder, unless a plan is kept there, or this one is

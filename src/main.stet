@@ -11,7 +11,7 @@ import terminal
 import time
 import extra/term_ui as ui
 import ./app { App }
-import ./plan { Plan }
+import ./plan { Plan, Refusal }
 import ./report
 import ./store
 import ./view
@@ -56,9 +56,8 @@ fn show_and_save(path: Path, edit state: State) {
 
   state.stored.save(path, state.app.farm.value) catch e {
     state.app = before
-    reload(path, edit state)
-    reason = if e.reason is :changed { "something else has changed the file" } else { e.unquoted() }
-    state.app.notice = :problem("Can't save: {reason}. This is the plan as it was last saved.")
+    explanation = recover(path, edit state, e)
+    state.app.notice = :problem("Can't save: {explanation}")
   }
 }
 
@@ -88,12 +87,33 @@ fn is_same_place(first: Path, second: Path) -> Bool {
     or io.is_within(file_details.resolve_link(first), file_details.resolve_link(second))
 }
 
-// If the file can't be read now, the old snapshot stays, and keeps it from being overwritten.
-fn reload(path: Path, edit state: State) {
-  state.stored = store.load(path) catch _ { return }
+// Looks at the file after a save has failed, and returns what to tell the user. Unless it holds a
+// plan, the old snapshot stays, and keeps whatever is there from being overwritten.
+fn recover(path: Path, edit state: State, cause: io.Error) -> Text {
+  reason = if cause.reason is :changed {
+    "something else has changed the file"
+  } else {
+    cause.unquoted()
+  }
 
-  // The undo history is dropped, since going back would erase the other program's work.
-  if state.stored.plan is some(farm) and farm != state.app.farm.value { state.app = App.new(farm) }
+  as_last_saved = "{reason}. This is the plan as it was last saved."
+  found = store.load(path) catch e {
+    return match e {
+      io.Error(_) => as_last_saved
+      Refusal(_) => "the file is damaged, and this is the only good copy. Move the file away, then "
+        + "make your change again."
+    }
+  }
+
+  if found.plan is some(farm) {
+    // The undo history is dropped, since going back would erase the other program's work.
+    if farm != state.app.farm.value { state.app = App.new(farm) }
+    state.stored = found
+  } else if state.stored.plan is not none {
+    return "{reason}. The file is missing, and this is the only good copy."
+  }
+
+  as_last_saved
 }
 
 // Takes over the terminal, runs the view until it ends, and then puts the terminal back.
@@ -119,8 +139,13 @@ fn print_plan(saved: Plan?) -> u8 {
 fn main() -> u8 {
   options = cli.read<Options>("floodplain") catch e { return cli.report(e) }
   path = options.file.path()
-  stored = store.load(path) catch refusal {
-    return io.report(1, "floodplain: can't read the plan: {system.unquoted_line(refusal.message)}")
+  stored = store.load(path) catch e {
+    reason = match e {
+      io.Error(error) => error.unquoted()
+      Refusal(refusal) => refusal.message
+    }
+
+    return io.report(1, "floodplain: can't read the plan: {system.unquoted_line(reason)}")
   }
 
   if options.print { return print_plan(stored.plan) }

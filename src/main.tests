@@ -163,6 +163,16 @@ test "a file that's deleted is made anew by the next edit" with scenarios {
   })
 }
 
+test "a folder in the file's place has to be moved away too" with scenarios {
+  with_farm(() => {
+    process = open()
+    scenarios.remove_file("farm.json")
+    scenarios.write_file("farm.json/list.txt", "twine, nails")
+    press(process, "x", "the file is damaged")
+    expect read_file("farm.json/list.txt") == "twine, nails"
+  })
+}
+
 // What befalls the plan's file between two edits.
 type Fate = untouched | deleted | cut_to(u8) | breaks_a_rule | holds_another_plan
 

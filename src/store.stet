@@ -7,8 +7,13 @@ import ./plan { Plan, Refusal }
 // What the file held when it was last read or written. There's no plan if there was no file.
 pub type Stored { snapshot: Snapshot, pub readonly plan: Plan? }
 
+// Fails with a Refusal if what's there isn't a valid plan, and an io.Error if it can't be read.
 pub fn load(path: Path) -> Stored {
-  snapshot = file_changes.snapshot(path) catch e { fail Refusal { message: e.unquoted() } }
+  snapshot = file_changes.snapshot(path) catch e {
+    if e.reason is :is_folder | :not_file { fail Refusal { message: e.unquoted() } }
+    fail e
+  }
+
   contents = snapshot.bytes else return Stored { snapshot, plan: none }
   Stored { snapshot, plan: decode(contents) }
 }
@@ -25,7 +30,11 @@ pub fn holds_plan(path: Path) -> Bool {
 // Replaces the file in one step, unless someone else has changed it since it was read.
 pub fn Stored.save(edit self, path: Path, farm: Plan) {
   contents = encode(farm)
-  @snapshot.replace_if_unchanged(path, contents)
+  @snapshot.replace_if_unchanged(path, contents) catch io.Error { reason: :changed, .. } {
+    // A file that has gone is made anew. This fails in the same way if anything is in its place.
+    Snapshot { bytes: none }.replace_if_unchanged(path, contents)
+  }
+
   @snapshot = Snapshot { bytes: contents.into_bytes() }
   @plan = farm
 }
