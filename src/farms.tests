@@ -75,3 +75,22 @@ fn StepSketch.step(self) -> Step {
     :rest(months) => :rest(months)
   }
 }
+
+// Two fields and two crops whose names differ only at the end. Each crop stands for all of 2027.
+pub fn river_meadows() -> Plan {
+  var farm = Plan {
+    start: date("Jan 2027"),
+    years: 1,
+    families: [Family { name: "Grasses", gap_months: 0 }],
+  }
+
+  for (side, year) in [("North", 1), ("South", 2)] {
+    name = "Perennial ryegrass, year {year}"
+    farm.crops.push(Crop { name, family: "Grasses", windows: season.of("Jan"), months: 12, feed: 10 })
+    var field = Field.new("River Meadow {side}", 10, 1)
+    field.lane = [:sow(name)]
+    farm.fields.push(field)
+  }
+
+  farm
+}

@@ -111,3 +111,29 @@ test "every page and the printout show each date and figure whole, and apart fro
 fn has_words(shown: Str, words: Str) -> Bool {
   " {shown.words().list().join(" ")} ".contains(" {words} ")
 }
+
+test "names that differ only at the end are whole where there's room" {
+  (columns, keys, first, second) = each(
+    (140, "", "▸River Meadow North 1 ▏", " River Meadow South 1 ▏"),
+    (80, "", "▸River Meadow North 1 ▏", " River Meadow South 1 ▏"),
+    (140, "", "▏Perennial ryegrass, year 1─", "▏Perennial ryegrass, year 2─"),
+    (140, "", "River Meadow North: 10 ha", "Perennial ryegrass, year 1 Jan 2027 - Dec 2027"),
+    (140, down, "River Meadow South: 10 ha", "Perennial ryegrass, year 2 Jan 2027 - Dec 2027"),
+    (
+      140,
+      "a",
+      "Perennial ryegrass, year 1 Jan Jan 2028",
+      "Perennial ryegrass, year 2 Jan Jan 2028",
+    ),
+    (140, "h", "Perennial ryegrass, year 1 Jan │", "Perennial ryegrass, year 2 Jan │"),
+    (
+      140,
+      "5",
+      "River Meadow North 1 m Perennial ryegrass, year 1, due Dec 2027 100 t lost",
+      "River Meadow South 1 m Perennial ryegrass, year 2, due Dec 2027 100 t lost",
+    ),
+  )
+  var screen = screens.open(farms.river_meadows(), size: (columns, 24))
+  shown = screens.words(screen.press(keys))
+  expect shown.contains(first) and shown.contains(second)
+}
