@@ -86,7 +86,14 @@ pub fn river_meadows() -> Plan {
 
   for (side, year) in [("North", 1), ("South", 2)] {
     name = "Perennial ryegrass, year {year}"
-    farm.crops.push(Crop { name, family: "Grasses", windows: season.of("Jan"), months: 12, feed: 10 })
+    farm.crops.push(Crop {
+      name,
+      family: "Grasses",
+      windows: season.of("Jan"),
+      months: 12,
+      feed: 10,
+    })
+
     var field = Field.new("River Meadow {side}", 10, 1)
     field.lane = [:sow(name)]
     farm.fields.push(field)

@@ -1,3 +1,4 @@
+import unicode
 import ./farms { Sketch }
 import ./feed
 import ./plan { Crop, Family, Field, Hectares, Metres, Plan, TonnesPerHectare }
@@ -125,6 +126,7 @@ test "names that differ only at the end are whole where there's room" {
       "Perennial ryegrass, year 1 Jan Jan 2028",
       "Perennial ryegrass, year 2 Jan Jan 2028",
     ),
+    (80, "a", "ryegrass, year 1 Jan Jan 2028", "ryegrass, year 2 Jan Jan 2028"),
     (140, "h", "Perennial ryegrass, year 1 Jan │", "Perennial ryegrass, year 2 Jan │"),
     (
       140,
@@ -136,4 +138,113 @@ test "names that differ only at the end are whole where there's room" {
   var screen = screens.open(farms.river_meadows(), size: (columns, 24))
   shown = screens.words(screen.press(keys))
   expect shown.contains(first) and shown.contains(second)
+}
+
+type LongName = Int where 1 <= it <= 90
+type Columns = Int where 80 <= it <= 200
+
+// A farm whose first field is named with Qs, and its first crop with a letter two columns wide.
+data Wordy {
+  field_letters: LongName,
+  crop_letters: NameLength,
+  years: farms.Short,
+  area: Hectares,
+  height: Metres,
+  feed: TonnesPerHectare,
+  has_warnings: Bool,
+  has_scroll_bars: Bool,
+}
+
+fn Wordy.farm(self) -> Plan {
+  crop = Crop {
+    name: "稲".repeat(@crop_letters),
+    family: "Rice",
+    windows: season.of("Jan-Feb"),
+    months: 7,
+    feed: @feed,
+  }
+
+  var field = Field.new("Q".repeat(@field_letters), @area, @height)
+  field.lane = [:sow(crop.name), :sow(crop.name)]
+  others = if @has_scroll_bars { 14 } else { 0 }
+  Plan {
+    start: farms.date("Jan 2027"),
+    years: @years,
+    families: [Family { name: "Rice", gap_months: if @has_warnings { 12 } else { 0 } }],
+    crops: [crop] + List.filled_by(others, i => Crop { ..crop, name: "Crop {i}" }),
+    fields: [field] + List.filled_by(others, i => Field.new("Plot {i}", 1, @height)),
+  }
+}
+
+test "a long name costs no year, date, figure or warning" (wordy: Wordy, columns: Columns) {
+  var screen = screens.open(wordy.farm(), size: (columns, 24))
+  var terse =
+    screens.open(Wordy { ..wordy, field_letters: 1, crop_letters: 1 }.farm(), size: (columns, 24))
+  for page in ["5", "1"] {
+    expect figures(screen.press(page)) == figures(terse.press(page))
+  }
+
+  expect previews(screen.press("a")) == previews(terse.press("a"))
+}
+
+// Returns the numbers on a screen, and the words that warn.
+fn figures(shown: Str) -> List<Text> {
+  shown.replace("!", " ! ").words().list().map(word => "{word.trim_suffix("┃")}").filter(word => {
+    word.bytes.any(byte => byte.is_digit()) or word is "!" | "soon" | "lost" | "safe" | "▏Later"
+  })
+}
+
+// Returns what the crop list says after each crop's window.
+fn previews(shown: Str) -> List<Text> {
+  shown.lines().filter_map(row => {
+    screens.words((try row.cut_text("Jan-Feb").1).replace("┃", "").cut_text("│").0)
+  })
+}
+
+test "a name is whole unless its rows fill the screen, and then it ends in …" (
+  wordy: Wordy,
+  columns: Columns,
+) {
+  farm = wordy.farm()
+  (field, crop) = (farm.fields[0].name, farm.crops[0].name)
+  var screen = screens.open(farm, size: (columns, 24))
+  for (keys, marker, name) in [
+    ("5", ", due ", field),
+    ("5", ", due ", crop),
+    ("1", " ha, ", field),
+    ("1", " - Jul ", crop),
+    ("a", "Crop for ", field),
+    ("", "Jan-Feb", crop),
+  ] {
+    shown = screen.press(keys)
+    rows = shown.lines().filter(row => row.contains(marker))
+    if rows[0].contains(name) { continue }
+
+    // A border, its padding and a scroll bar take up to three columns.
+    expect rows[0].contains("{name.char_list()[0]}…")
+    expect rows.any(row => text_width(row) >= columns - 3)
+  }
+}
+
+fn text_width(row: Str) -> Int {
+  unicode.display_width(
+    row.replace("│", " ").replace("┃", " ").replace("─", " ").replace("╮", " ").trim_end()
+  )
+}
+
+test "the chart cuts a field's name only when its months can get no narrower" (
+  wordy: Wordy,
+  columns: Columns,
+) {
+  farm = wordy.farm()
+  var screen = screens.open(farm, size: (columns, 24))
+  shown = screen.press("")
+  (months, lane) = (shown.lines()[2], shown.lines()[3])
+  if lane.contains(farm.fields[0].name) { return }
+
+  // A year of one column a month has room for a total of 11 characters.
+  total = feed.amount(feed.Tonnes.units(wordy.area.units * wordy.feed.units)).trim_suffix(" t")
+  expect lane.contains("Q…")
+  expect (months.ends_with("OND") and months.size == columns)
+    or (months.ends_with("O N D") and months.size == columns - 1 and total.size > 11)
 }
