@@ -3,9 +3,6 @@
 ## Open questions about the spec
 - **Should undo have a redo, and say what it undid?** Here it has neither. `u` on the Flood page
   undoes the last edit of the plan, not the trial, and saves at once.
-- **How long are real names?** The crop picker and a field's details show 18 columns of a crop's
-  name, and the chart 12 of a field's, however wide the terminal is. So "Perennial ryegrass, year 1"
-  and "Perennial ryegrass, year 2" look the same there. The alternative is to widen those columns.
 
 ## Rules that must always hold
 1. A field never carries two crops at once, counting past plantings.
@@ -35,6 +32,8 @@
 - A flood takes the whole harvest of a standing crop. Later crops keep their dates.
 - A total that's too wide for its year in the chart drops its " t". If it's still too wide, it's cut
   off with "…". The printout has it in full.
+- In the chart, the years and their totals' digits get room first, then the fields' names, and then
+  wider months. On the Flood page, the names of fields and of crops share the spare room.
 - If the Flood page's table hasn't room for every year, it keeps the years with a loss, earliest
   first, and then the nearest from the flood's year on. The headline always has the whole loss.
 - The list of bare winters under the chart gets two rows, and ends with "…" if there are more.

@@ -32,6 +32,11 @@ plantings, and every crop keeps its dates.
 | 2 Fields, 3 Crops, 4 Families | `a` adds, `e` edits and `x` removes. A family holds the gap that you want between its crops |
 | 5 Flood | `←` `→` change the month, `↑` `↓` the height by 10 cm and `+` `-` by a metre. `e` lets you type them |
 
+In the chart, a field's details, the crop list and the Flood page, a column of names is as wide as its
+longest name, as far as there's room beside the years, dates, figures and warnings. A name that still
+doesn't fit ends in "…", so two that differ only after that look alike until you widen the terminal.
+A crop's block in the chart is only as wide as its months, and holds as much of the name as fits.
+
 ## What's proved
 
 - A field never carries two crops at once, counting past plantings.

@@ -5,11 +5,11 @@ import extra/tui { Color, Run, Style }
 import ./app { App, nearest }
 import ./calendar { Month, Period }
 import ./feed { Year }
-import ./plan { Crop, Plan }
+import ./plan { Crop, Field, Plan }
 import ./report
 import ./schedule { Timeline }
 
-const label_width = 18
+const min_label_width = 18
 
 // The rows that the chart needs besides its fields.
 pub const frame_rows = 4
@@ -22,29 +22,34 @@ const too_soon = Style { color: :red, reverse: true, bold: true }
 const family_colors: [u8; 8] = [179, 114, 73, 175, 110, 149, 141, 216]
 
 // The part of the plan that's on the screen. `later` is drawn as the year after the plan's last.
-data Window { years: List<Year>, period: Period, month_width: Int }
+data Window {
+  years: List<Year>,
+  totals: List<Text>,
+  period: Period,
+  label_width: Size,
+  month_width: Int,
+}
 
 // The room for text under a year, after the line that parts it from the year before.
 fn Window.year_width(self) -> Int { 12 * @month_width - 1 }
 
 pub fn show(edit state: App, timelines: [Timeline], columns: Size, field_rows: Size) {
   farm = state.farm.value
-  years = feed.years(farm, timelines)
-  window = window_for(farm, years, state.in_view, columns)
+  window = window_for(farm, timelines, state.in_view, columns)
   axis(farm, window)
 
   (first, end) = page(state.field, timelines.size, field_rows)
   for position in first..end {
     selected = if position == state.field { some(state.slot) } else { none }
     row(
-      label(timelines[position], selected is not none)
+      label(timelines[position].field, window.label_width, selected is not none)
         + lane(farm, timelines[position], window, selected)
     )
   }
 
-  totals = window.years.map(year => total(feed.from_farm(farm, timelines, year), window))
-  row([Run { text: fitted(" Feed", label_width) }] + under_years(totals, window))
-  legend()
+  totals = window.totals.map(amount => total(amount, window))
+  row([Run { text: fitted(" Feed", window.label_width) }] + under_years(totals, window))
+  legend(window.label_width, columns)
 
   if ui.is_pressed(:char('[')) { state.in_view = window.period.start - 1 }
   if ui.is_pressed(:char(']')) { state.in_view = window.period.end }
@@ -58,24 +63,36 @@ pub fn page(selected: Size, size: Size, room: Int) -> (Size, Size) {
   (first, first + shown)
 }
 
-fn window_for(farm: Plan, years: [Year], in_view: Month, columns: Size) -> Window {
-  room = columns - label_width
-  month_width = (room / (12 * years.size)).clamp(1, 4)
-  wanted = nearest(calendar.year_of(in_view) - farm.start.year, years.size)
-  (first, end) = page(wanted, years.size, room / (12 * month_width))
+// The years and their totals get their room first, then the fields' names, and then wider months.
+fn window_for(farm: Plan, timelines: [Timeline], in_view: Month, columns: Size) -> Window {
+  all_years = feed.years(farm, timelines)
+  wanted = nearest(calendar.year_of(in_view) - farm.start.year, all_years.size)
+  (first, end) = page(wanted, all_years.size, (columns - min_label_width) / 12)
+  years = copy all_years[first..end]
+  totals = years.map(year => feed.amount(feed.from_farm(farm, timelines, year)))
+
+  months = 12 * years.size
+  digits = widest(totals.map(amount => without_unit(amount)))
+  least_month_width = min((digits + 1).ceil_div(12), max((columns - min_label_width) / months, 1))
+  longest = widest(farm.fields.map(field => " {field.name}{height(field)}"))
+  label_width = name_width(longest, min_label_width, columns - months * least_month_width)
+
   start = calendar.january(farm.start.year + first)
   Window {
-    years: copy years[first..end],
-    period: Period { start, end: start + 12 * (end - first) },
-    month_width,
+    years,
+    totals,
+    period: Period { start, end: start + months },
+    label_width,
+    month_width: ((columns - label_width) / months).clamp(1, 4),
   }
 }
 
 fn axis(farm: Plan, window: Window) {
-  margin = Run { text: " ".repeat(label_width) }
+  margin = Run { text: " ".repeat(window.label_width) }
   row([margin] + under_years(window.years.map(year => "{year}"), window))
 
-  var months: List<Run> = [Run { text: fitted(" Field", label_width - 7) + "Height ", style: dim }]
+  titles = fitted(" Field", window.label_width - 7) + "Height "
+  var months: List<Run> = [Run { text: titles, style: dim }]
   for at in window.period.start..window.period.end {
     name = calendar.short_name(calendar.month_of_year(at))
     text = name.first_bytes(if window.month_width > 3 { 3 } else { 1 }).pad_end(window.month_width)
@@ -86,10 +103,11 @@ fn axis(farm: Plan, window: Window) {
 }
 
 // Where room is short, the unit goes before any digit does.
-fn total(tonnes: feed.Tonnes, window: Window) -> Text {
-  amount = feed.amount(tonnes)
-  if amount.size <= window.year_width() { amount } else { amount.trim_suffix(" t") }
+fn total(amount: Text, window: Window) -> Text {
+  if amount.size <= window.year_width() { amount } else { without_unit(amount) }
 }
+
+fn without_unit(amount: Str) -> Text { amount.trim_suffix(" t") }
 
 fn under_years(texts: [Text], window: Window) -> List<Run> {
   texts.flat_map(text => [
@@ -98,12 +116,13 @@ fn under_years(texts: [Text], window: Window) -> List<Run> {
   ])
 }
 
-fn label(timeline: Timeline, is_selected: Bool) -> List<Run> {
-  height = " {report.number(timeline.field.height)} ".pad_start(5)
-  name = fitted(timeline.field.name, label_width - 1 - height.size)
+fn height(field: Field) -> Text { " {report.number(field.height)} ".pad_start(5) }
+
+fn label(field: Field, width: Size, is_selected: Bool) -> List<Run> {
+  name = fitted(field.name, width - 1 - height(field).size)
   [
     Run { text: "{if is_selected { "▸" } else { " " }}{name}", style: Style { bold: is_selected } },
-    Run { text: height, style: dim },
+    Run { text: height(field), style: dim },
   ]
 }
 
@@ -152,15 +171,18 @@ fn bare_month(farm: Plan, at: Month, width: Size, is_rest: Bool, is_selected: Bo
   Run { text: mark.repeat(width), style: Style { ..style, reverse: is_selected } }
 }
 
-fn legend() {
-  row([
-    Run { text: " ".repeat(label_width) },
+// It begins under the lanes, unless that would push its end off the screen.
+fn legend(label_width: Size, columns: Size) {
+  marks: List<Run> = [
     Run { text: "· bare   z rest   ", style: dim },
     Run { text: "*", style: bare_winter },
     Run { text: " bare in winter   ", style: dim },
     Run { text: "!", style: too_soon },
     Run { text: " too soon", style: dim },
-  ])
+  ]
+
+  spare = max(columns - width_of(marks), 0)
+  row([Run { text: " ".repeat(min(label_width, spare)) }] + marks)
 }
 
 fn row(take runs: List<Run>) { ui.styled_text(runs, wraps: false) }
@@ -169,3 +191,10 @@ fn row(take runs: List<Run>) { ui.styled_text(runs, wraps: false) }
 pub fn fitted(text: Str, columns: Size) -> Text {
   unicode.pad_end(unicode.truncate(text, columns), columns)
 }
+
+// A column of names grows from its least width to hold the longest, as far as there's room.
+pub fn name_width(longest: Size, least: Size, room: Int) -> Size { max(min(longest, room), least) }
+
+pub fn widest(texts: [Text]) -> Size { texts.map(text => unicode.display_width(text)).max() else 0 }
+
+pub fn width_of(runs: [Run]) -> Size { runs.sum(run => unicode.display_width(run.text)) }

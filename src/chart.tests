@@ -56,14 +56,14 @@ test "every month has the diary's mark, however wide the months are" (sketch: Sk
   farm = sketch.farm()
   years = diary.columns(farm).size
   for month_width in 1..=4 {
-    var screen = screens.open(farm, size: (label_width + 12 * month_width * years, 24))
+    var screen = screens.open(farm, size: (min_label_width + 12 * month_width * years, 24))
     expect_chart(screen.render(), farm, 0, years, month_width)
   }
 }
 
 test "every month has the diary's mark, when the years are shown one at a time" (sketch: Sketch) {
   farm = sketch.farm()
-  var screen = screens.open(farm, size: (label_width + 12, 24))
+  var screen = screens.open(farm, size: (min_label_width + 12, 24))
   for year in 0..diary.columns(farm).size {
     expect_chart(screen.render(), farm, year, year + 1, 1)
     _ = screen.press("]")
@@ -92,7 +92,7 @@ test "a total that's short of room loses its unit before any digit" {
   farm.fields[0].lane.clear()
   farm.fields[0].area = plan.Hundredths.units(area)
   farm.crops[0].feed = plan.Hundredths.units(feed_per_hectare)
-  var screen = screens.open(farm, size: (label_width + 12, 24))
+  var screen = screens.open(farm, size: (min_label_width + 12, 24))
   expect screen.press("").contains(" Feed             ▏{shown}\n")
 }
 
@@ -162,12 +162,21 @@ fn Cell.mark(self) -> Text {
 fn cells_after_label(runs: [Run], width: Size) -> List<Cell> {
   var cells =
     runs.flat_map(run => run.text.char_list().map(char => Cell { char, style: run.style }))
-  cells.grow_to(label_width + width, Cell {})
-  copy cells[label_width..label_width + width]
+  cells.grow_to(min_label_width + width, Cell {})
+  copy cells[min_label_width..min_label_width + width]
 }
 
 // Returns the text under each year, without the line that parts it from the year before.
 fn by_year(cells: [Cell], month_width: Size) -> List<Text> {
   cells.chunks(12 * month_width)
     .map(year => "{year[1..].map(cell => "{cell.char}").join("").trim()}")
+}
+
+test "a long name doesn't narrow the months so far that a total loses a digit" {
+  var farm = Plan { ..farms.river_meadows(), years: 2 }
+  farm.fields[0].name = "River Meadow North, beyond the old mill"
+  (farm.fields[0].area, farm.crops[0].feed) = (15_076.66, 66.66)
+  var screen = screens.open(farm)
+  shown = screen.press("")
+  expect shown.contains("▸River Meadow North, beyon…   1 ▏") and shown.contains("▏1005110.1556 t")
 }

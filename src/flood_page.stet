@@ -15,6 +15,8 @@ const water = Style { color: :cyan, bold: true }
 const loss = Style { color: :red, bold: true }
 const label_width = 10
 const min_year_width = 13
+const usual_field_width = 19
+const usual_crop_width = 14
 
 // A column of the table of totals.
 data Total { year: Year, planned: Tonnes, lost: Tonnes }
@@ -58,13 +60,20 @@ fn fields_by_height(timelines: [Timeline], trial: Flood) {
   var order = List.filled_by(timelines.size, i => i)
   order.sort_by(i => -timelines[i].field.height.units)
   dry = timelines.count(timeline => not trial.covers(timeline.field))
+  rows = order.map(i => field_row(timelines[i], trial))
 
-  ui.scroll_list("fields", order.size + 1, takes_focus: false, row => {
-    if row == dry {
-      ui.label("{"≈".repeat(19)} {level(trial.height)} {"≈".repeat(44)}", style: water)
-    } else {
-      field_row(timelines[order[if row < dry { row } else { row - 1 }]], trial)
-    }
+  ui.with_size((columns, _rows) => {
+    // The list keeps a column for its scroll bar.
+    (field_width, crop_width) = name_widths(rows, columns - 1)
+    ui.scroll_list("fields", rows.size + 1, takes_focus: false, position => {
+      if position == dry {
+        (before, after) = ("≈".repeat(field_width), "≈".repeat(crop_width + 30))
+        ui.label("{before} {level(trial.height)} {after}", style: water)
+      } else {
+        row = rows[if position < dry { position } else { position - 1 }]
+        ui.label(row.text(field_width, crop_width), style: row.style)
+      }
+    })
   })
 
   // On a farm with many fields, follow the water. The timer starts again when its name changes.
@@ -73,22 +82,48 @@ fn fields_by_height(timelines: [Timeline], trial: Flood) {
 
 fn level(height: plan.Metres) -> Text { "{report.number(height)} m".pad_start(8) }
 
-fn field_row(timeline: Timeline, trial: Flood) {
+data FieldRow {
+  field: Text,
+  level: Text,
+  crop: Text = "Bare",
+  due: Text = "",
+  outcome: Text = "",
+  style: Style = Style { dim: true },
+}
+
+fn field_row(timeline: Timeline, trial: Flood) -> FieldRow {
   field = timeline.field
   standing = timeline.slots.first_where(slot => slot.period.has(trial.month))
-  var growing = "Bare", outcome = "", style = Style { dim: true }
+  var row = FieldRow { field: field.name, level: level(field.height) }
   if standing is some(slot) and slot.crop is some(crop) {
-    growing = "{unicode.truncate(crop.name, 14)}, due {calendar.name(slot.period.last())}"
     is_lost = trial.drowns(field, slot)
-    outcome = "{feed.amount(feed.harvest(field, slot))} {if is_lost { "lost" } else { "safe" }}"
-    style = if is_lost { loss } else { Style {} }
+    row.crop = crop.name
+    row.due = ", due {calendar.name(slot.period.last())}"
+    row.outcome = "{feed.amount(feed.harvest(field, slot))} {if is_lost { "lost" } else { "safe" }}"
+    row.style = if is_lost { loss } else { Style {} }
   }
 
-  ui.label(
-    "{chart.fitted(field.name, 19)} {level(field.height)}  {chart.fitted(growing, 28)}"
-      + " {outcome}".pad_start(15),
-    style: style,
-  )
+  row
+}
+
+fn FieldRow.text(self, field_width: Size, crop_width: Size) -> Text {
+  due = @due.pad_end(14)
+  growing = unicode.pad_end(unicode.truncate(@crop, crop_width) + due, crop_width + due.size)
+  "{chart.fitted(@field, field_width)} {@level}  {growing}" + " {@outcome}".pad_start(15)
+}
+
+// Returns the widths for the fields' names and the crops'. They share the spare room equally, and
+// each can have what the other doesn't need.
+fn name_widths(rows: [FieldRow], columns: Int) -> (Size, Size) {
+  longest_field = chart.widest(rows.map(row => row.field))
+  longest_crop = chart.widest(rows.map(row => row.crop))
+  usual = usual_field_width + usual_crop_width
+  room = max(columns - chart.widest(rows.map(row => row.text(0, 0))), usual)
+
+  field_share = min(longest_field, usual_field_width + (room - usual) / 2)
+  field_width =
+    chart.name_width(max(longest_field, usual_field_width), field_share, room - longest_crop)
+  (field_width, min(max(longest_crop, usual_crop_width), room - field_width))
 }
 
 fn totals_table(totals: [Total], flood_column: Int, columns: Size) {

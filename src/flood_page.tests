@@ -107,11 +107,15 @@ fn table_row(shown: Str, title: Str) -> Text {
 }
 
 test "a long crop name doesn't push its date into the amount that's lost" {
+  (name, shown) = each(
+    ("Italian ryegrass", "Italian ryegrass"),
+    ("Italian ryegrass with red clover", "Italian ryegrass with r…"),
+  )
   var farm = sample.farm(2027)
-  farm.replace_crop(6, plan.Crop { ..farm.crops[6], name: "Italian ryegrass", feed: 12.55 })
+  farm.replace_crop(6, plan.Crop { ..farm.crops[6], name, feed: 12.55 })
   farm.fields[3].area = 12.25
   var screen = screens.open(farm)
-  expect rows(screen.press("5")).contains("Italian ryegr…, due Mar 2027 153.7375 t lost")
+  expect rows(screen.press("5")).contains("{shown}, due Mar 2027 153.7375 t lost")
 }
 
 test "if there isn't room for every year, the losses stay under their own" {

@@ -13,6 +13,7 @@ import ./sample
 import ./schedule { Timeline }
 
 const warning = Style { color: :red, bold: true }
+const min_name_width = 18
 
 pub fn show(edit state: App) {
   if state.farm.fields.is_empty() { return welcome(edit state) }
@@ -23,7 +24,7 @@ pub fn show(edit state: App) {
 
     // The chart gets up to half of the rows, and the details get the rest.
     chart.show(edit state, timelines, columns, max(rows / 2 - chart.frame_rows, 1))
-    details(farm.value, timelines[state.field], state.field, state.slot)
+    details(farm.value, timelines[state.field], state.field, state.slot, columns)
   })
 
   ui.label("↑↓ field  ←→ step  < > reorder  [ ] other years", style: Style { dim: true })
@@ -72,15 +73,17 @@ fn edit_selected(edit state: App) {
   }
 }
 
-fn details(farm: Plan, timeline: Timeline, field: Size, selected: Size) {
-  title = "{report.heading(timeline.field)} ({field + 1} of {farm.fields.size})"
+fn details(farm: Plan, timeline: Timeline, field: Size, selected: Size, columns: Size) {
+  about = ": {report.measures(timeline.field)} ({field + 1} of {farm.fields.size})"
+  title_room = columns - 4  // There's a corner and a space at each end.
+  title =
+    unicode.truncate(timeline.field.name, max(title_room - about.size, min_name_width)) + about
   ui.panel(title, height: :fill, padding: (1, 0), () => {
-    ui.with_size((_columns, rows) => {
+    ui.with_size((inner_columns, rows) => {
       if timeline.slots.is_empty() { ui.label("Nothing is planned. Press a to add a crop.") }
       (first, end) = chart.page(selected, timeline.slots.size, rows)
-      for position in first..end {
-        slot_row(report.line(farm, timeline, position), position == selected)
-      }
+      lines = List.filled_by(end - first, i => report.line(farm, timeline, first + i))
+      slot_rows(lines, selected - first, inner_columns)
     })
 
     if selected < timeline.slots.size
@@ -92,12 +95,21 @@ fn details(farm: Plan, timeline: Timeline, field: Size, selected: Size) {
   })
 }
 
-fn slot_row(line: report.Line, is_selected: Bool) {
-  text = "{line.number.pad_start(4)}  {chart.fitted(line.what, 18)} {line.dates.pad_end(19)}"
-    + " {unicode.pad_start(line.feed, 10)} "
+fn slot_rows(lines: [report.Line], selected: Int, columns: Size) {
+  taken = lines.map(line => chart.width_of(slot_row(line, 0, false))).max() else 0
+  longest = chart.widest(lines.map(line => line.what))
+  name_width = chart.name_width(longest, min_name_width, columns - taken)
+  for i, line in lines {
+    ui.styled_text(slot_row(line, name_width, i == selected), wraps: false)
+  }
+}
+
+fn slot_row(line: report.Line, name_width: Size, is_selected: Bool) -> List<Run> {
+  text = "{line.number.pad_start(4)}  {chart.fitted(line.what, name_width)}"
+    + " {line.dates.pad_end(19)} {unicode.pad_start(line.feed, 10)} "
   var runs: List<Run> = [Run { text, style: Style { reverse: is_selected } }]
   if line.repeat is not none { runs.push(Run { text: " ! too soon", style: warning }) }
-  ui.styled_text(runs, wraps: false)
+  runs
 }
 
 fn winter_cover(farm: Plan, timeline: Timeline) {

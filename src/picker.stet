@@ -9,6 +9,13 @@ import ./gaps
 import ./plan { Crop, Plan }
 import ./schedule
 
+const min_width = 76
+const min_name_width = 18
+const max_windows_width = 17
+
+// The dialog's borders and padding, and the list's scroll bar.
+const frame_width = 5
+
 // The list opens at the `current` crop, or else at its top.
 pub fn open(edit state: App, purpose: Purpose, current: Str = "") {
   if state.farm.crops.is_empty() {
@@ -23,9 +30,19 @@ pub fn show(edit state: App, pick: Pick) {
   farm = copy state.farm
   field = farm.fields[state.field].name
   title = if pick.purpose is :past { "Past planting on {field}" } else { "Crop for {field}" }
-  ui.dialog("pick", title, width: :fixed(76), () => {
+  longest = chart.widest(farm.crops.map(crop => "{crop.name}"))
+  windows_width = width_for_windows(farm.crops, longest)
+  notes = farm.crops.map(crop => crop_notes(state, pick.purpose, crop, windows_width))
+  notes_width = notes.map(runs => chart.width_of(runs)).max() else 0
+  content_width = max(1 + longest + notes_width, unicode.display_width(title))
+  ui.dialog("pick", title, width: :fixed(max(content_width + frame_width, min_width)), () => {
     var selected = ui.list("crops", farm.crops.size, pick.selected, height: :at_most(12), i => {
-      crop_row(state, pick.purpose, farm.crops[i])
+      // The screen may be too narrow for the width that the dialog asked for.
+      ui.with_size(height: :fixed(1), (columns, _rows) => {
+        name_width = chart.name_width(longest, min_name_width, columns - 1 - notes_width)
+        name = Run { text: " {chart.fitted(farm.crops[i].name, name_width)}" }
+        ui.styled_text([name] + notes[i], wraps: false)
+      })
     })
 
     ui.on_event(event => {
@@ -52,19 +69,24 @@ fn choose(edit state: App, purpose: Purpose, crop: Crop) {
   }
 }
 
-fn crop_row(state: App, purpose: Purpose, crop: Crop) {
-  var runs: List<Run> = [
-    Run { text: " {chart.fitted(crop.name, 18)} " },
-    Run { text: "{chart.fitted("{crop.windows}", 17)} ", style: Style { dim: true } },
-  ]
+// Long names get the room that the sowing windows don't need.
+fn width_for_windows(crops: [Crop], longest_name: Size) -> Size {
+  if longest_name <= min_name_width { return max_windows_width }
+  min(chart.widest(crops.map(crop => "{crop.windows}")), max_windows_width)
+}
+
+// Returns what the list says after a crop's name.
+fn crop_notes(state: App, purpose: Purpose, crop: Crop, windows_width: Size) -> List<Run> {
+  windows = chart.fitted("{crop.windows}", windows_width)
+  runs: List<Run> = [Run { text: " {windows} ", style: Style { dim: true } }]
 
   position = match purpose {
     :add => state.insertion_point()
     :replace(step) => step
-    :past => return ui.styled_text(runs, wraps: false)
+    :past => return runs
   }
 
-  ui.styled_text(runs + preview(state.farm.value, state.field, position, crop), wraps: false)
+  runs + preview(state.farm.value, state.field, position, crop)
 }
 
 // A step's dates depend only on the steps before it, so the rest of the lane is left out.

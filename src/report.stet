@@ -49,9 +49,9 @@ spec fn is_marked_rightly(shown: Line, farm: Plan, timeline: Timeline, position:
 
 pub fn number(value: Hundredths) -> Text { value.text().without_trailing_zeros() }
 
-pub fn heading(field: Field) -> Text {
-  "{field.name}: {number(field.area)} ha, {number(field.height)} m high"
-}
+pub fn heading(field: Field) -> Text { "{field.name}: {measures(field)}" }
+
+pub fn measures(field: Field) -> Text { "{number(field.area)} ha, {number(field.height)} m high" }
 
 pub fn text(farm: Plan) -> Text {
   timelines = schedule.timelines(farm)
