@@ -39,6 +39,11 @@ test "the details have the diary's repeats and bare winters" (sketch: Sketch) {
   expect shown.replace("│", "").words().list().join(" ").contains("{last_words} ╰")
 }
 
+test "a field that's bare just after the plan's end is only said to be covered up to then" {
+  var screen = screens.open(farms.river_meadows())
+  expect screen.press(each("", down)).contains("│ Covered in winter up to Dec 2027 ")
+}
+
 test "a list of bare winters that doesn't fit shows that there are more" {
   var screen = screens.open(Plan { ..sample.farm(2027), years: 12 })
   expect screen.press("").contains("Nov 2034 - Feb 2035, Nov   … │")
