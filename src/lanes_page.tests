@@ -2,6 +2,7 @@ import ./diary
 import ./farms { Sketch }
 import ./sample
 import ./screens { down, left, right, up }
+import ./season
 
 test "the details give the selected field's dates and bare winters" {
   var screen = screens.open()
@@ -35,13 +36,25 @@ test "the details have the diary's repeats and bare winters" (sketch: Sketch) {
   }
 
   winters = diary.runs(field.bare_winter_months())
-  last_words = if winters == "" { "Covered every winter" } else { "Bare in winter: {winters}" }
+  covered = "Covered in winter up to Dec {farm.start.year + farm.years - 1}"
+  last_words = if winters == "" { covered } else { "Bare in winter: {winters}" }
   expect shown.replace("│", "").words().list().join(" ").contains("{last_words} ╰")
 }
 
 test "a field that's bare just after the plan's end is only said to be covered up to then" {
   var screen = screens.open(farms.river_meadows())
   expect screen.press(each("", down)).contains("│ Covered in winter up to Dec 2027 ")
+}
+
+test "cover is vouched for up to the last month that's checked, whatever the start and winter" (
+  sketch: Sketch,
+) {
+  var farm = sketch.farm()
+  (farm.crops[0].windows, farm.crops[0].months) = (season.all_year, 37)
+  farm.fields[0].lane = [:sow("Crop 0")]
+  last = diary.months(farm).last() else panic("a plan has a month")
+  var screen = screens.open(farm)
+  expect screen.press("").contains("│ Covered in winter up to {diary.dates(last, last)} ")
 }
 
 test "a list of bare winters that doesn't fit shows that there are more" {
