@@ -38,7 +38,8 @@
   first, and then the nearest from the flood's year on. The headline always has the whole loss.
 - The list of bare winters under the chart gets two rows, and ends with "…" if there are more.
 - A plan ends with a December. Crops that are harvested after that keep their dates, and their feed
-  is totaled under "Later". Checks for bare months and trial floods stop at that December.
+  is totaled under "Later". Checks for bare months and trial floods stop at that December. So
+  a field with no bare winter is only "Covered in winter up to" then.
 - A past planting has to be sown before the plan starts, but may still be standing then, and the lane
   waits for it. Its feed counts if it's harvested in the plan's first year or after.
 - A new plan starts this month (in UTC), and runs for four calendar years with a winter of Nov-Feb.

@@ -3,6 +3,7 @@ import unicode
 import extra/term_ui as ui
 import extra/tui { Run, Style }
 import ./app { App }
+import ./calendar
 import ./chart
 import ./cover
 import ./forms
@@ -115,7 +116,8 @@ fn slot_row(line: report.Line, name_width: Size, is_selected: Bool) -> List<Run>
 fn winter_cover(farm: Plan, timeline: Timeline) {
   spells = cover.bare_winters(farm, timeline.slots)
   if spells.is_empty() {
-    return ui.label("Covered every winter", style: Style { color: :green })
+    last = calendar.name(farm.period().last())
+    return ui.label("Covered in winter up to {last}", style: Style { color: :green })
   }
 
   listed = spells.map(spell => "{spell}").join(", ")
