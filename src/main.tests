@@ -82,6 +82,25 @@ test "each change is saved at once, and so is an undo" with scenarios {
   })
 }
 
+test "an undo on the Flood page can be redone after a trial, and each is saved" with scenarios {
+  with_farm(() => {
+    var smaller = sample.farm(2027)
+    _ = smaller.fields.remove(0)
+    process = open()
+    press(process, "2x", "Removed.")
+    press(process, "5u", "Undone. Press U to redo.")
+    expect screen(process).contains("Top Field") and read_file("farm.json") == saved_sample
+    press(process, "{screens.up}U", "Redone.")
+    expect not screen(process).contains("Top Field") and saved_plan() == smaller
+
+    process.type_text("U")
+    expect becomes_true(5s, () => not screen(process).contains("Redone."))
+    expect saved_plan() == smaller
+    press(process, "u", "Top Field")
+    expect read_file("farm.json") == saved_sample
+  })
+}
+
 test "a change that can't be saved is taken back, and can be tried again" with scenarios {
   with_farm(() => {
     process = open()
