@@ -113,6 +113,29 @@ test "a change that can't be saved is taken back, and can be tried again" with s
   })
 }
 
+test "what could be redone outlasts an edit or a redo that can't be saved" with scenarios {
+  with_farm(() => {
+    process = open()
+    press(process, "xu", "Undone.")
+    scenarios.write_file("farm.json", "half an edit")
+    press(process, each("U", "2x"), "the file is damaged")
+    scenarios.remove_file("farm.json")
+    press(process, "U", "Redone.")
+    expect saved_plan() == without_past_wheat()
+  })
+}
+
+test "a redo can't erase another copy's work" with scenarios {
+  with_farm(() => {
+    (first, second) = (open(), open())
+    press(first, "2xu", "Undone.")
+    press(second, "x", "Removed.")
+    press(first, "U", "something else has changed the file")
+    press(first, "U5", "A flood to")
+    expect saved_plan() == without_past_wheat()
+  })
+}
+
 test "of two copies that change the file at once, one wins and the other is told" with scenarios {
   with_farm(() => {
     copies = [open(), open()]

@@ -3,6 +3,7 @@ import ./farms { Sketch }
 import ./feed
 import ./plan { Crop, Family, Field, Hectares, Metres, Plan, TonnesPerHectare }
 import ./report
+import ./sample
 import ./season
 import ./screens { clear, down, enter, escape, left, right, up }
 
@@ -21,6 +22,7 @@ const moves: List<Text> = [
   "x",
   "s",
   "u",
+  "U",
   "t",
   "<",
   ">",
@@ -66,6 +68,47 @@ test "whatever is typed, the plan stays valid and undo leads back to the start" 
 
   while screen.state.can_undo() { screen.state.undo() }
   expect screen.state.farm.value == sketch.farm()
+}
+
+// Some of these change the plan, and some are refused or leave it as it is.
+table Errand    | keys: Str {
+  add_rest      | "1r3\r"
+  remove_step   | "1x"
+  remove_field  | "2x"
+  move_start    | "s\x15Mar 2028\r"
+  remove_crop   | "3x"
+  refused_form  | "1r0\r\x1b"
+  same_settings | "s\r"
+  try_flood     | "5+e\r"
+}
+
+type Turn = run(Errand) | undo(Page) | redo(Page)
+
+test "u and U walk back and forth through the plans that there have been" (turns: [Turn; 16]) {
+  var screen = screens.open(), plans: List<Plan> = [sample.farm(2027)], at = 0
+  for turn in turns {
+    match turn {
+      :run(errand) => {
+        _ = screen.press(errand.keys)
+        _ = screen.press(escape)
+        if screen.state.farm.value != plans[at] {
+          at += 1
+          plans = plans[..at] + [screen.state.farm.value]
+        }
+      }
+      :undo(page) => {
+        expect screen.press("{page.key}u").contains("Undone. Press U to redo.") == (at > 0)
+        if at > 0 { at -= 1 }
+      }
+      :redo(page) => {
+        expect screen.press("{page.key}U").contains("Redone.") == (at + 1 < plans.size)
+        if at + 1 < plans.size { at += 1 }
+      }
+    }
+
+    expect screen.state.farm.value == plans[at]
+    expect screen.press("").contains("U redo") == (at + 1 < plans.size)
+  }
 }
 
 type NameLength = Int where 1 <= it <= 40
