@@ -1,8 +1,7 @@
 # Notes
 
 ## Open questions about the spec
-- **Should undo have a redo, and say what it undid?** Here it has neither. `u` on the Flood page
-  undoes the last edit of the plan, not the trial, and saves at once.
+None.
 
 ## Rules that must always hold
 1. A field never carries two crops at once, counting past plantings.
@@ -17,6 +16,7 @@
 9. Moving the start later never changes a crop's dates, and never loses or repeats a crop. Every crop
    still in a lane has just the warning it had.
 10. Saving never overwrites a file that isn't a valid plan.
+11. Undo and then redo gives exactly the plan that the farmer had.
 
 ## Other rules that a user would notice
 - Time goes in whole months. A crop has its field from its sowing month through its harvest month,
@@ -62,6 +62,9 @@
 - If what's there isn't a valid plan, the change is taken back, and the message says that the screen
   has the only good copy, and to move the file away.
 - `x` removes without asking first, even a field with all its past plantings.
-- Undo goes back as far as the start of the session.
+- Undo goes back as far as the start of the session. `U` redoes as far as the undos went, on any
+  page, and saves each time. Both select the place where the change was made.
+- A new change to the plan drops what could be redone, and so does whatever drops the undo history.
+  A trial flood doesn't, and nor does an edit that's refused, taken back or changes nothing.
 - `p` replaces floodplain.txt in the working folder, unless a plan is kept there, or this one is
   going to be. The printout leaves out the trial flood.

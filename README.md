@@ -27,7 +27,7 @@ plantings, and every crop keeps its dates.
 
 | Page | Keys |
 |-|-|
-| Any | `1` to `5` choose a page, `s` sets the start, years and winter, `u` undoes, `p` prints to floodplain.txt, `q` quits |
+| Any | `1` to `5` choose a page, `s` sets the start, years and winter, `u` undoes, `U` redoes, `p` prints to floodplain.txt, `q` quits |
 | 1 Lanes | `↑` `↓` choose a field and `←` `→` a step. `a` adds a crop, `r` a rest and `h` a past planting. `e` edits, `x` removes, `<` `>` reorder, and `[` `]` show other years |
 | 2 Fields, 3 Crops, 4 Families | `a` adds, `e` edits and `x` removes. A family holds the gap that you want between its crops |
 | 5 Flood | `←` `→` change the month, `↑` `↓` the height by 10 cm and `+` `-` by a metre. `e` lets you type them |
@@ -54,7 +54,7 @@ A crop's block in the chart is only as wide as its months, and holds as much of 
   a field or the farm loses from a year is the whole harvest of the drowned crops that were due in
   it. That's never more than the year's feed, and higher water never takes less.
 - Choosing a trial flood's month and height never changes the plan, and a key that doesn't change
-  the plan doesn't save it. (`u` and `s` do change the plan, on the Flood page as on any other.)
+  the plan doesn't save it. (`u`, `U` and `s` do change the plan, on the Flood page as on any other.)
 - An edit or a form that's refused leaves the plan as it was.
 
 The proofs stop at the dates, warnings and amounts that are worked out. Putting those on the screen

@@ -30,6 +30,8 @@ pub type App {
   pub notice: Notice? = none,
   // The plan as it was before each change, for undo.
   earlier: List<Version> = [],
+  // The plan as it was before each undo since the last change, for redo.
+  undone: List<Version> = [],
 }
 
 pub type Dialog = pick(Pick) | form(Form)
@@ -41,6 +43,7 @@ pub type Purpose = add | replace(Size) | past
 // A message that's shown until the next key.
 pub type Notice = done(Text) | problem(Text)
 
+// The selection is where the change was made, so that both undo and redo show it.
 data Version { farm: Frozen<Plan>, field: Size, slot: Size }
 
 pub fn App.new(farm: Plan) -> App { App { farm: Frozen.of(farm), in_view: farm.period().start } }
@@ -69,6 +72,7 @@ pub fn App.change(edit self, edit_plan: fn(edit Plan) fails Refusal) {
   if changed == @farm.value { return }
 
   @earlier.push(Version { farm: @farm, field: @field, slot: @slot })
+  @undone.clear()
   @farm = Frozen.of(changed)
   @select(@field, @slot)
 }
@@ -80,12 +84,25 @@ pub fn App.remove(edit self, edit_plan: fn(edit Plan) fails Refusal) {
 }
 
 pub fn App.can_undo(self) -> Bool { not @earlier.is_empty() }
+pub fn App.can_redo(self) -> Bool { not @undone.is_empty() }
 
 pub fn App.undo(edit self) {
   version = @earlier.pop() else return
+  @undone.push(Version { ..version, farm: @farm })
+  @restore(version)
+  @notice = :done("Undone. Press U to redo.")
+}
+
+pub fn App.redo(edit self) {
+  version = @undone.pop() else return
+  @earlier.push(Version { ..version, farm: @farm })
+  @restore(version)
+  @notice = :done("Redone.")
+}
+
+fn App.restore(edit self, version: Version) {
   @farm = version.farm
   @select(version.field, version.slot)
-  @notice = :done("Undone.")
 }
 
 // Runs an action, and shows why if it's refused.

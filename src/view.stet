@@ -30,6 +30,9 @@ pub fn show(edit state: App) {
   }
 
   if state.can_undo() and ui.is_pressed(:char('u'), help: "undo") { state.undo() }
+
+  // The row of keys has no room for this one at 80 columns, so each undo's message names it.
+  if state.can_redo() and ui.is_pressed(:char('U')) { state.redo() }
   if ui.is_pressed(:char('q'), help: "quit") { ui.quit() }
   match state.notice {
     some(:done(message)) => ui.text(message, style: Style { color: :green })

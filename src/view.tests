@@ -107,7 +107,7 @@ test "u and U walk back and forth through the plans that there have been" (turns
     }
 
     expect screen.state.farm.value == plans[at]
-    expect screen.press("").contains("U redo") == (at + 1 < plans.size)
+    expect screen.state.can_redo() == (at + 1 < plans.size)
   }
 }
 
