@@ -55,7 +55,9 @@ A crop's block in the chart is only as wide as its months, and holds as much of 
   it. That's never more than the year's feed, and higher water never takes less.
 - Choosing a trial flood's month and height never changes the plan, and a key that doesn't change
   the plan doesn't save it. (`u`, `U` and `s` do change the plan, on the Flood page as on any other.)
-- An edit or a form that's refused leaves the plan as it was.
+- An edit or a form that's refused leaves the plan as it was, and what can be undone or redone.
+- An undo and then a redo give exactly the plan that you had, and the same history. That the keys do
+  them, and that each is saved, is only tested.
 
 The proofs stop at the dates, warnings and amounts that are worked out. Putting those on the screen
 or on paper is only tested. They also don't rule out a panic, such as on looking up a crop or a

@@ -105,6 +105,18 @@ fn App.restore(edit self, version: Version) {
   @select(version.field, version.slot)
 }
 
+// Nothing calls this. It's here for its claim, since a claim can't make calls that edit.
+pub fn redo_reverses_undo(state: App) -> Bool {
+  require state.can_undo()
+
+  claim result
+
+  var after = copy state
+  after.undo()
+  after.redo()
+  after.farm == state.farm and after.earlier == state.earlier and after.undone == state.undone
+}
+
 // Runs an action, and shows why if it's refused.
 pub fn App.attempt(edit self, action: fn(edit App) fails Refusal) {
   action(edit self) catch refusal { @notice = :problem(refusal.message) }
