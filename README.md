@@ -42,7 +42,10 @@ A crop's block in the chart is only as wide as its months, and holds as much of 
 - A field never carries two crops at once, counting past plantings.
 - Each crop is sown in the first month of one of its windows in which the plan has begun and the
   step before it is over, and stays for its own number of months.
-- A planned crop gets a warning exactly when an earlier crop of its family on that field, past or
+- When the start moves later, each field has the same crops as before, in the same order and with the
+  same dates. That the move is accepted, which crops become past, what's left of the rests, and that
+  the lanes' warnings stay the same, are only tested.
+ exactly when an earlier crop of its family on that field, past or
   planned, was harvested within the family's gap. The warning holds the latest such crop, its month
   of harvest, the months between them and the gap. A rest or a past planting never gets one.
 - A field's bare spells are exactly the plan's months with no crop, and its bare winters are exactly

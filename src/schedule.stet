@@ -29,6 +29,8 @@ pub fn fit(farm: Plan, field: Field) -> List<Slot> {
     is_first_fit(result[i], farm, field.lane[i - field.past.size], free_from(farm, result, i))
   }
 
+  claim is_fit(result, farm, field)
+
   // A field never carries two things at once.
   claim every j in 0..result.size {
     every i in 0..j { result[i].period.end <= result[j].period.start }
@@ -63,7 +65,7 @@ fn place(farm: Plan, step: Step, free: Month) -> Slot {
 }
 
 // The first month of the plan in which the slot before this position is over.
-spec fn free_from(farm: Plan, slots: [Slot], position: Int) -> Int {
+pub spec fn free_from(farm: Plan, slots: [Slot], position: Int) -> Int {
   start = calendar.month(farm.start)
   if 0 < position <= slots.size { max(start, slots[position - 1].period.end) } else { start }
 }
@@ -75,11 +77,38 @@ spec fn is_first_fit(slot: Slot, farm: Plan, step: Step, free: Int) -> Bool {
     :sow(name) => slot.crop is some(crop)
       and crop.name == name
       and farm.crops.has(crop)
+      and is_named(slot, farm, name)
       and free <= start
       and crop.windows.has(start)
       and (every at: Month {
         if free <= at < start { not crop.windows.has(at) }
       })
       and end == start + crop.months
+  }
+}
+
+spec fn is_named(slot: Slot, farm: Plan, name: Str) -> Bool {
+  farm.crops.first_where(crop => crop.name == name) is some(named) and slot.crop == named
+}
+
+// Whether these slots are right for the field. Only one list is, as `fit_is_unique` shows.
+pub spec fn is_fit(slots: [Slot], farm: Plan, field: Field) -> Bool {
+  slots.size == field.past.size + field.lane.size
+    and (every i, past in field.past {
+      slots[i].period == past.period() and is_named(slots[i], farm, past.crop)
+    })
+    and every i in field.past.size..slots.size {
+      is_first_fit(slots[i], farm, field.lane[i - field.past.size], free_from(farm, slots, i))
+    }
+}
+
+pub proof fn fit_is_unique(a: [Slot], b: [Slot], farm: Plan, field: Field, count: Int) {
+  require is_fit(a, farm, field) and is_fit(b, farm, field) and 0 <= count <= a.size
+
+  claim every i in 0..count { a[i] == b[i] }
+
+  if count > 0 {
+    fit_is_unique(a, b, farm, field, count - 1)
+    prove a[count - 1] == b[count - 1]
   }
 }
