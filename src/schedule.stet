@@ -107,8 +107,5 @@ pub proof fn fit_is_unique(a: [Slot], b: [Slot], farm: Plan, field: Field, count
 
   claim every i in 0..count { a[i] == b[i] }
 
-  if count > 0 {
-    fit_is_unique(a, b, farm, field, count - 1)
-    prove a[count - 1] == b[count - 1]
-  }
+  if count > 0 { fit_is_unique(a, b, farm, field, count - 1) }
 }
