@@ -33,11 +33,20 @@ fn main() {
   saved = io.read_text("farm.json")
   press(terminal, edit screen, "5", "would take 100 t of feed")
   press(terminal, edit screen, "p", "ready to print")
+  if io.read_text("farm.json") != saved { panic("the flood changed the plan") }
+
+  io.remove("farm.json")
+  press(terminal, edit screen, "s\x15Jan 2028\r", "5 crops became past plantings.")
+  moved = io.read_text("farm.json")
+  press(terminal, edit screen, "u", "Undone.")
+  press(terminal, edit screen, "U", "Redone.")
+  if io.read_text("farm.json") != moved { panic("the redo gave another plan") }
+  press(terminal, edit screen, "u", "Undone.")
   terminal.add("q".bytes)
 
   // Read to the end, since it can't end while the terminal's buffer is full.
   while tasks.limit_waits(10s, () => terminal.next()) is not none {}
   if not exec.wait_for_end(child) is :exited(0) { panic("it didn't end cleanly") }
-  if io.read_text("farm.json") != saved { panic("the flood changed the plan") }
+  if io.read_text("farm.json") != saved { panic("it didn't leave the plan as it was") }
   if not io.read_text("floodplain.txt").contains("River Ham") { panic("it didn't print") }
 }
