@@ -21,6 +21,7 @@ pub fn move_start(edit farm: Plan, start: YearMonth) {
   farm.fields = farm.fields.map(field => as_of(farm, field, start))
   farm.start = start
 
+  // What remains of the old slots is right for the new plan, and no other slots are.
   prove every i, field in before.fields {
     if schedule.fit(before, field) returns was {
       if start >= before.start {
@@ -57,6 +58,7 @@ fn as_of(farm: Plan, field: Field, start: YearMonth) -> Field {
   var moved = copy field
   moved.lane.clear()
   for position, step in field.lane {
+    // The next step finds the field free when it did before, or else at the new start.
     invariant if start >= farm.start {
       done = field.past.size + position
       (kept, later) = (remaining(slots[..done], month), Plan { ..farm, start })
