@@ -1,7 +1,10 @@
 # Notes
 
 ## Open questions about the spec
-None.
+- **Should quitting look at the file?** Here a missing or damaged file is noticed only at the next
+  change, so `q` with no change since says nothing. The alternative is to save or warn on the way out.
+- **Should the printout's "Bare in winter: never" name the last month too?** Here it doesn't, since
+  the printout's first line has the plan's dates. The alternative is the details' wording.
 
 ## Rules that must always hold
 1. A field never carries two crops at once, counting past plantings.

@@ -22,8 +22,12 @@ shows the bare months, totals each year's feed, and tells you how much of it a f
     tmp/main farm.json --print    # print the plan field by field
 
 A new plan is empty. Press `t` to try a sample farm, or enter your own on pages 2 and 3. Every change
-is saved at once. As the years go by, move the start on with `s`: the crops sown before it become past
-plantings, and every crop keeps its dates.
+is saved at once. As the years go by, move the start on with `s`: the crops sown before it become
+past plantings, and every crop keeps its dates.
+
+If the file goes missing while you work, your next change makes it anew. If it's damaged, changes
+are taken back, and the screen has the only good copy: move the file away and make a change before
+you quit.
 
 | Page | Keys |
 |-|-|
@@ -32,20 +36,21 @@ plantings, and every crop keeps its dates.
 | 2 Fields, 3 Crops, 4 Families | `a` adds, `e` edits and `x` removes. A family holds the gap that you want between its crops |
 | 5 Flood | `←` `→` change the month, `↑` `↓` the height by 10 cm and `+` `-` by a metre. `e` lets you type them |
 
-In the chart, a field's details, the crop list and the Flood page, a column of names is as wide as its
-longest name, as far as there's room beside the years, dates, figures and warnings. A name that still
-doesn't fit ends in "…", so two that differ only after that look alike until you widen the terminal.
-A crop's block in the chart is only as wide as its months, and holds as much of the name as fits.
+In the chart, a field's details, the crop list and the Flood page, a column of names is as wide as
+its longest name, as far as there's room beside the years, dates, figures and warnings. A name that
+still doesn't fit ends in "…", so two that differ only after that look alike until you widen the
+terminal. A crop's block in the chart is only as wide as its months, and holds as many letters of
+the name as fit.
 
 ## What's proved
 
 - A field never carries two crops at once, counting past plantings.
 - Each crop is sown in the first month of one of its windows in which the plan has begun and the
   step before it is over, and stays for its own number of months.
-- When the start moves later, each field has the same crops as before, in the same order and with the
-  same dates. That the move is accepted, which crops become past, what's left of the rests, and that
-  the lanes' warnings stay the same, are only tested.
- exactly when an earlier crop of its family on that field, past or
+- When the start moves later, each field has the same crops as before, in the same order and with
+  the same dates. That the move is accepted, which crops become past, what's left of the rests, and
+  that the lanes' warnings stay the same, are only tested.
+- A planned crop gets a warning exactly when an earlier crop of its family on that field, past or
   planned, was harvested within the family's gap. The warning holds the latest such crop, its month
   of harvest, the months between them and the gap. A rest or a past planting never gets one.
 - A field's bare spells are exactly the plan's months with no crop, and its bare winters are exactly
@@ -80,6 +85,11 @@ the crop list's previews, the Flood page and the printout are tested against a s
 starting month and winter. The chart is tried at one to four columns a month, and a year at a time.
 The Flood page's table is also tried with up to 36 years, and with any area and yield.
 
+Moving the start is tested against the same model, up to three times in a row. Undo and redo are
+tested against a list of the plans that there have been, and the columns of names with names of up
+to 90 columns, on screens of 80 to 200.
+
 These are only tested too: reading dates and windows, the wording of dates and amounts, the other
-screens, what each edit does, undo and saving. The tests of saving include crashes, a failing disk,
-two copies at once, and a whole session in which a trial flood writes nothing.
+screens, what each edit does, and saving. The tests of saving include crashes, a failing disk, two
+copies at once, and a whole session in which a trial flood writes nothing. They also delete, cut and
+replace the file between edits, and check that one that isn't a valid plan is never overwritten.
