@@ -251,9 +251,12 @@ test "a name is whole unless its rows fill the screen, and then it ends in …" 
   farm = wordy.farm()
   (field, crop) = (farm.fields[0].name, farm.crops[0].name)
   var screen = screens.open(farm, size: (columns, 24))
+
+  // The Flood page opens at the water's level, which may be far below the first field.
+  _ = screen.press("5")
   for (keys, marker, name) in [
-    ("5", ", due ", field),
-    ("5", ", due ", crop),
+    (screens.page_up, ", due ", field),
+    ("", ", due ", crop),
     ("1", " ha, ", field),
     ("1", " - Jul ", crop),
     ("a", "Crop for ", field),
