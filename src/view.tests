@@ -232,8 +232,9 @@ test "a long name costs no year, date, figure or warning" (wordy: Wordy, columns
 
 // Returns the numbers on a screen, and the words that warn.
 fn figures(shown: Str) -> List<Text> {
-  shown.replace("!", " ! ").words().list().map(word => "{word.trim_suffix("┃")}").filter(word => {
-    word.bytes.any(byte => byte.is_digit()) or word is "!" | "soon" | "lost" | "safe" | "▏Later"
+  spaced = shown.replace("!", " ! ").replace("▏", " ").replace("┃", " ")
+  spaced.words().map(word => "{word}").filter(word => {
+    word.bytes.any(byte => byte.is_digit()) or word is "!" | "soon" | "lost" | "safe" | "Later"
   })
 }
 
