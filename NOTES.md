@@ -1,10 +1,7 @@
 # Notes
 
 ## Open questions about the spec
-- **Should quitting look at the file?** Here a missing or damaged file is noticed only at the next
-  change, so `q` with no change since says nothing. The alternative is to save or warn on the way out.
-- **Should the printout's "Bare in winter: never" name the last month too?** Here it doesn't, since
-  the printout's first line has the plan's dates. The alternative is the details' wording.
+None.
 
 ## Rules that must always hold
 1. A field never carries two crops at once, counting past plantings.
@@ -13,13 +10,18 @@
    other crop is.
 4. Every month without a crop is shown as bare, and those in winter stand out.
 5. Each harvest counts once, in the year that it's taken.
-6. A trial flood takes only the crops that stand, in its month, on fields below its height.
+6. A trial flood takes only the crops that stand, in its month, on fields below its height, and
+   only if the water there is deeper than the crop survives.
 7. A trial flood never changes the saved plan, and no failure leaves that half written.
 8. A printout never takes the place of a plan.
 9. Moving the start later never changes a crop's dates, and never loses or repeats a crop. Every crop
    still in a lane has just the warning it had.
 10. Saving never overwrites a file that isn't a valid plan.
 11. Undo and then redo gives exactly the plan that the farmer had.
+12. No trial flood in a flood month, at or below the flood height, takes more from a year than the
+    Risk page says. The one that the page names takes exactly that.
+13. A crop is marked at risk exactly when some such trial takes it.
+14. Survives, Need, Floods in and Flood height never change a crop's dates or planned feed.
 
 ## Other rules that a user would notice
 - Time goes in whole months. A crop has its field from its sowing month through its harvest month,
@@ -32,7 +34,16 @@
   rounded.
 - A ley of several years is entered as several steps. Each is a new sowing, so its family's gap
   applies, and the Crops page says so.
-- A flood takes the whole harvest of a standing crop. Later crops keep their dates.
+- A flood that takes a crop takes its whole harvest. Later crops keep their dates.
+- A year's worst flood is the one, in a flood month within the plan, that takes most from that year's
+  feed. It may come in an earlier year, and the earliest wins a tie. "Later" has none.
+- Each year is held against the whole need, even if the plan starts partway through it. Spare feed
+  isn't carried over. Exactly enough is "0 t spare", and with a need of 0 there's no margin.
+- Past plantings, crops that give no feed and crops due after the plan's end can all be at risk. The
+  Risk page's list of a year's loss leaves out those that give no feed.
+- The crop list shows no marks when it's for a past planting, whose dates are still to be typed.
+- The top row drops the program's name if the pages' names and the plan's dates need the room.
+- If the Risk page's figures are too wide for one row, each year takes two.
 - A total that's too wide for its year in the chart drops its " t". If it's still too wide, it's cut
   off with "…". The printout has it in full.
 - In the chart, the years and their totals' digits get room first, then the fields' names, and then
@@ -42,28 +53,32 @@
 - The list of bare winters under the chart gets two rows, and ends with "…" if there are more.
 - A plan ends with a December. Crops that are harvested after that keep their dates, and their feed
   is totaled under "Later". Checks for bare months and trial floods stop at that December. So
-  a field with no bare winter is only "Covered in winter up to" then.
+  a field with no bare winter is only "Covered in winter up to" then. The printout, whose first line
+  has the plan's dates, says "Bare in winter: never".
 - A past planting has to be sown before the plan starts, but may still be standing then, and the lane
   waits for it. Its feed counts if it's harvested in the plan's first year or after.
 - A new plan starts this month (in UTC), and runs for four calendar years with a winter of Nov-Feb.
+- A new plan, or a file that doesn't give them, has a need of 0, floods in Oct-Mar and no flood
+  height. A crop survives no water unless it's given a depth.
 - The start doesn't follow the clock. When it's moved later, each crop sown before it becomes a past
   planting, even if it's still standing, and a message says how many did. A rest that's over goes,
   and one that's under way keeps its remaining months. One `u` takes all of that back.
 - Such a move is refused if one of those crops is due after 9999, which a past planting can't record.
 - Moving the start earlier refits every lane from the new month. It's refused unless every past
   planting was sown before that.
-- A field that's exactly as high as a flood stays dry.
+- A field that's exactly as high as a flood stays dry, and a crop survives exactly its own depth.
 - Names that differ only in case are the same. A crop or a family that's in use can't be removed.
 - A family that's first named in a crop's form has no gap until one is entered.
 - The sample farm is offered only to a plan with no fields or families, and replaces its settings.
 - Numbers have two places at most, and go up to 100,000 ha, 1,000 t/ha, 10,000 m either side of the
-  mark, 1,200 months and 100 years.
+  mark, 10,000 m of depth, a need of 10,000,000 t, 1,200 months and 100 years.
 - A change that can't be saved is taken back. If something else has changed the file, its plan is
   shown instead, and the undo history is dropped.
 - If the file is missing, the next change is saved in a new file of the same name. If that fails, the
   message says that the screen has the only good copy.
 - If what's there isn't a valid plan, the change is taken back, and the message says that the screen
   has the only good copy, and to move the file away.
+- Quitting doesn't look at the file, so one that's missing or damaged is noticed only at a change.
 - `x` removes without asking first, even a field with all its past plantings.
 - Undo goes back as far as the start of the session. `U` redoes as far as the undos went, on any
   page, and saves each time. Both select the place where the change was made.
@@ -71,3 +86,4 @@
   A trial flood doesn't, and nor does an edit that's refused, taken back or changes nothing.
 - `p` replaces floodplain.txt in the working folder, unless a plan is kept there, or this one is
   going to be. The printout leaves out the trial flood.
+- The printout ends with "Flood risk" only if there's a need or a flood height.
