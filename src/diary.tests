@@ -86,9 +86,15 @@ pub fn Diary.feed(self, column: Str) -> Tonnes {
   @entries.filter(entry => @column(entry) == column).sum(entry => @harvest(entry))
 }
 
+// Whether a flood to this height would take the entry's crop, if it came while that was standing.
+pub fn Diary.is_too_deep(self, entry: Entry, height: Metres) -> Bool {
+  entry.crop is some(crop) and height - @field.height > crop.survives
+}
+
 pub fn Diary.loss(self, month: YearMonth, height: Metres, column: Str) -> Tonnes {
   standing = @entry_in(month) else return 0
-  if @field.height < height and @column(standing) == column { @harvest(standing) } else { 0 }
+  is_lost = @is_too_deep(standing, height) and @column(standing) == column
+  if is_lost { @harvest(standing) } else { 0 }
 }
 
 pub fn Diary.bare_months(self) -> List<YearMonth> {

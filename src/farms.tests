@@ -2,6 +2,7 @@
 import time { YearMonth }
 import ./calendar { Month, MonthOfYear }
 import ./plan { Crop, Family, Field, Past, Plan, Step }
+import ./sample
 import ./season
 
 pub fn date(text: Str) -> YearMonth { calendar.parse_date(text) else panic("that isn't a date") }
@@ -17,6 +18,7 @@ pub data CropSketch {
   other: MonthOfYear,
   months: Short,
   feed: Small,
+  survives: Small,
 }
 
 pub type StepSketch = sow(Small) | rest(Short)
@@ -51,6 +53,7 @@ fn CropSketch.crop(self, name: Text) -> Crop {
     windows: season.Season.read("{@window + 1}, {@other + 1}") else panic("those are months"),
     months: @months,
     feed: plan.Hundredths.units(@feed * 333),
+    survives: plan.Hundredths.units(@survives * 100),
   }
 }
 
@@ -99,5 +102,12 @@ pub fn river_meadows() -> Plan {
     farm.fields.push(field)
   }
 
+  farm
+}
+
+// The sample farm, but with no crop that survives any water.
+pub fn tender_sample() -> Plan {
+  var farm = sample.farm(2027)
+  for edit crop in farm.crops { crop.survives = 0 }
   farm
 }

@@ -29,9 +29,9 @@ pub fn Flood.moved(self, farm: Plan, months: Int = 0, metres: Hundredths = 0) ->
 pub fn Flood.covers(self, field: Field) -> Bool { field.height < @height }
 
 pub fn Flood.drowns(self, field: Field, slot: Slot) -> Bool {
-  claim result == is_under_water(self, field, slot)
+  claim result == is_taken(self, field, slot)
 
-  @covers(field) and slot.crop is not none and slot.period.has(@month)
+  slot.period.has(@month) and slot.crop is some(crop) and @height - field.height > crop.survives
 }
 
 // Returns the feed that one field would lose from this year's total.
@@ -62,9 +62,10 @@ pub fn Flood.farm_loss(self, farm: Plan, timelines: [Timeline], year: Year) -> T
   timelines.sum(timeline => @field_loss(farm, timeline, year))
 }
 
-spec fn is_under_water(flood: Flood, field: Field, slot: Slot) -> Bool {
+spec fn is_taken(flood: Flood, field: Field, slot: Slot) -> Bool {
   field.height < flood.height
-    and slot.crop is not none
+    and slot.crop is some(crop)
+    and field.height.units + crop.survives.units < flood.height.units
     and slot.period.start <= flood.month < slot.period.end
 }
 
@@ -73,7 +74,7 @@ spec fn lost_units(flood: Flood, farm: Plan, timeline: Timeline, year: Year) -> 
 
   field = timeline.field
   timeline.slots.sum(slot => {
-    if is_under_water(flood, field, slot) { feed.slot_units(farm, field, slot, year) } else { 0 }
+    if is_taken(flood, field, slot) { feed.slot_units(farm, field, slot, year) } else { 0 }
   })
 }
 

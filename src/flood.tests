@@ -1,10 +1,9 @@
 import ./diary
 import ./farms { Sketch, Small }
-import ./sample
 
-// Returns what the sample farm loses in each of its four years, and later.
+// Returns what the sample farm loses in each of its four years, and later, if no crop stands water.
 fn losses(month: Str, height: Metres) -> List<Text> {
-  farm = sample.farm(2027)
+  farm = farms.tender_sample()
   timelines = schedule.timelines(farm)
   flood = Flood { month: farms.month(month), height }
   feed.years(farm, timelines).map(year => feed.amount(flood.farm_loss(farm, timelines, year)))
@@ -43,7 +42,7 @@ test "a flood takes the harvests of the crops in the water, and no others" (
   var expected = 0
   for i, field in sketch.fields {
     standing = timelines[i].slots.first_where(slot => slot.period.start <= month < slot.period.end)
-    if field.height < metres and standing?.crop is some(crop) {
+    if standing?.crop is some(crop) and 100 * (metres - field.height) > crop.survives.units {
       expected += farm.fields[i].area.units * crop.feed.units
     }
   }

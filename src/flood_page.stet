@@ -18,6 +18,9 @@ const min_year_width = 13
 const usual_field_width = 19
 const usual_crop_width = 14
 
+// What the widest figures leave for both names at 80 columns.
+const min_names_width = 24
+
 // A column of the table of totals.
 data Total { year: Year, planned: Tonnes, lost: Tonnes }
 
@@ -97,9 +100,10 @@ fn field_row(timeline: Timeline, trial: Flood) -> FieldRow {
   var row = FieldRow { field: field.name, level: level(field.height) }
   if standing is some(slot) and slot.crop is some(crop) {
     is_lost = trial.drowns(field, slot)
+    fate = if is_lost { "lost" } else if trial.covers(field) { "survives" } else { "safe" }
     row.crop = crop.name
     row.due = ", due {calendar.name(slot.period.last())}"
-    row.outcome = "{feed.amount(feed.harvest(field, slot))} {if is_lost { "lost" } else { "safe" }}"
+    row.outcome = "{feed.amount(feed.harvest(field, slot))} {fate}"
     row.style = if is_lost { loss } else { Style {} }
   }
 
@@ -118,7 +122,7 @@ fn name_widths(rows: [FieldRow], columns: Int) -> (Size, Size) {
   longest_field = chart.widest(rows.map(row => row.field))
   longest_crop = chart.widest(rows.map(row => row.crop))
   usual = usual_field_width + usual_crop_width
-  room = max(columns - chart.widest(rows.map(row => row.text(0, 0))), usual)
+  room = max(columns - chart.widest(rows.map(row => row.text(0, 0))), min_names_width)
 
   field_share = min(longest_field, usual_field_width + (room - usual) / 2)
   field_width =

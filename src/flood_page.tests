@@ -8,7 +8,7 @@ fn rows(shown: Str) -> Text {
 }
 
 test "a flood shows each field's loss, and what's left of each year's feed" {
-  var screen = screens.open()
+  var screen = screens.open(farms.tender_sample())
   shown = rows(screen.press("5" + right.repeat(12) + "+"))
   expect shown.contains("A flood to 3.8 m in Jan 2028 would take 164 t of feed.")
   expect shown.replace("≈", "").contains("""
@@ -41,7 +41,8 @@ test "the page agrees with the diary, field by field and year by year" (
     row = shown.lines().first_where(line => line.starts_with(field.field.name)) else "missing"
     if field.entry_in(month) is some(entry) and entry.crop is some(crop) {
       due = calendar.name(calendar.month(entry.last))
-      outcome = if field.field.height < height { "lost" } else { "safe" }
+      if_wet = if field.is_too_deep(entry, height) { "lost" } else { "survives" }
+      outcome = if field.field.height < height { if_wet } else { "safe" }
       expect row.ends_with("{crop.name}, due {due} {feed.amount(field.harvest(entry))} {outcome}")
     } else {
       expect row.ends_with("Bare")
@@ -111,7 +112,7 @@ test "a long crop name doesn't push its date into the amount that's lost" {
     ("Italian ryegrass", "Italian ryegrass"),
     ("Italian ryegrass with red clover", "Italian ryegrass with r…"),
   )
-  var farm = sample.farm(2027)
+  var farm = farms.tender_sample()
   farm.replace_crop(6, plan.Crop { ..farm.crops[6], name, feed: 12.55 })
   farm.fields[3].area = 12.25
   var screen = screens.open(farm)
@@ -119,7 +120,7 @@ test "a long crop name doesn't push its date into the amount that's lost" {
 }
 
 test "if there isn't room for every year, the losses stay under their own" {
-  var screen = screens.open(Plan { ..sample.farm(2027), years: 12 })
+  var screen = screens.open(Plan { ..farms.tender_sample(), years: 12 })
   expect rows(screen.press("5" + right.repeat(12) + "+")).contains("""
     Feed 2028 2029 2030 2031 2032
     Planned 403 t 332 t 236 t 93 t 0 t
@@ -129,7 +130,7 @@ test "if there isn't room for every year, the losses stay under their own" {
 }
 
 test "a loss that's due years after the flood is in the table" {
-  var farm = Plan { ..sample.farm(2027), years: 12 }
+  var farm = Plan { ..farms.tender_sample(), years: 12 }
   farm.crops[6].months = 72
   farm.fields = [farm.fields[3]]
   var screen = screens.open(farm)
@@ -140,7 +141,7 @@ test "a loss that's due years after the flood is in the table" {
 }
 
 test "large totals aren't pushed off the screen" {
-  var farm = sample.farm(2027)
+  var farm = farms.tender_sample()
   for edit field in farm.fields { field.area = 9999.99 }
   for edit crop in farm.crops { crop.feed = 12.37 }
   var screen = screens.open(farm)
@@ -153,10 +154,31 @@ test "large totals aren't pushed off the screen" {
 }
 
 test "a field is dry until the water is above it" {
-  var screen = screens.open()
+  var screen = screens.open(farms.tender_sample())
   expect screen.press("5-").contains("A flood to 1.8 m in Jan 2027 would take no feed.")
   expect screen.press(up).contains("A flood to 1.9 m in Jan 2027 would take 100 t of feed.")
   expect screen.press(down).contains("A flood to 1.8 m in Jan 2027 would take no feed.")
+}
+
+test "a crop survives until the water is deeper than it can stand" {
+  var screen = screens.open()
+  shown = rows(screen.press("5e\t{clear}4.3{enter}"))
+  expect shown.contains("A flood to 4.3 m in Jan 2027 would take no feed.")
+  expect shown.contains("River Ham 1.8 m Grass ley, due Mar 2027 100 t survives")
+  expect shown.contains("Top Field 14.5 m Wheat, due Jul 2027 48 t safe")
+
+  deeper = rows(screen.press("e\t{clear}4.31{enter}"))
+  expect deeper.contains("A flood to 4.31 m in Jan 2027 would take 100 t of feed.")
+  expect deeper.contains("River Ham 1.8 m Grass ley, due Mar 2027 100 t lost")
+}
+
+test "names give way so that the widest harvest is still seen to survive" {
+  var farm = sample.farm(2027)
+  (farm.fields[3].area, farm.fields[3].height) = (99_999.99, -9999.99)
+  farm.crops[6].feed = 999.99
+  var screen = screens.open(farm)
+  expect rows(screen.press("5"))
+    .contains("River Ham -9999.99 m Grass ley, due Mar 2027 99998990.0001 t survives")
 }
 
 test "a month and a height can be typed" {

@@ -59,6 +59,7 @@ pub fn crop(farm: Plan, position: Size?) -> Form {
       Input { label: "Sown in", value: windows, hint: "such as Mar-Apr, Sep" },
       Input { label: "Months", value: months, hint: "counting sowing and harvest" },
       Input { label: "Feed", value: shown(known?.feed), hint: "tonnes a hectare, or 0 for cover" },
+      Input { label: "Survives", value: shown(known?.survives else 0), hint: "metres of water" },
     ],
   }
 }
@@ -180,6 +181,7 @@ fn submit_crop(edit state: App, position: Size?, inputs: [Input]) {
     windows: inputs[2].season(),
     months: inputs[3].whole_number(1, max_months),
     feed: inputs[4].number(0, plan.max_yield),
+    survives: inputs[5].number(0, plan.max_metres),
   }
 
   state.change(farm => {

@@ -84,6 +84,7 @@ const crop_columns = [
   TableColumn { title: "Sown in" },
   TableColumn { title: "Months", width: :fixed(6), align: :right },
   TableColumn { title: "Feed", width: :fixed(11), align: :right },
+  TableColumn { title: "Survives", width: :fixed(9), align: :right },
 ]
 
 pub fn crops(edit state: App) {
@@ -94,7 +95,14 @@ pub fn crops(edit state: App) {
       + "sowing, so its family's gap applies."
   selected = list("crops", crop_columns, note, farm.crops.size, state.crop, row => {
     crop = farm.crops[row]
-    [crop.name, crop.family, "{crop.windows}", "{crop.months}", "{report.number(crop.feed)} t/ha"]
+    [
+      crop.name,
+      crop.family,
+      "{crop.windows}",
+      "{crop.months}",
+      "{report.number(crop.feed)} t/ha",
+      "{report.number(crop.survives)} m",
+    ]
   })
 
   state.crop = selected

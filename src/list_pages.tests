@@ -90,6 +90,24 @@ test "the advice on leys says that the gap applies to each step" {
     .contains("several times. Each step is a new sowing, so its family's gap applies.")
 }
 
+test "the depth that a crop survives is listed, starts at 0, and can be changed" {
+  var screen = screens.open()
+  shown = screens.words(screen.press(["3aPeas", "Legumes", "Mar", "5", "3", ""].join(enter)))
+  expect shown.contains("Grass ley Grasses Mar-Apr, Aug-Sep 12 10 t/ha 2.5 m")
+  expect shown.contains("Peas Legumes Mar 5 3 t/ha 0 m")
+
+  depth = each("0.01", "9999.99", "10000")
+  expect screens.words(screen.press("e\t\t\t\t\t{clear}{depth}{enter}"))
+    .contains("Peas Legumes Mar 5 3 t/ha {depth} m")
+}
+
+test "a depth outside 0 to 10,000 m is refused" {
+  var screen = screens.open()
+  expect screen.press("3e\t\t\t\t\t{clear}{each("-0.5", "10000.01", "deep")}{enter}")
+    .contains("Survives: type a number from 0 to 10000")
+  expect screen.state.farm.value == sample.farm(2027)
+}
+
 test "a new crop joins a family however its name is typed" {
   var screen = screens.open()
   _ = screen.press(["3aPeas", " legumes", "Mar", "5", "3", ""].join(enter))

@@ -17,6 +17,7 @@ pub const max_metres: Hundredths = 10_000
 pub type Hundredths = Decimal(2)
 pub type Hectares = Hundredths where 0.01 <= it <= max_hectares
 pub type Metres = Hundredths where -max_metres <= it <= max_metres
+pub type Depth = Hundredths where 0 <= it <= max_metres
 pub type TonnesPerHectare = Hundredths where 0 <= it <= max_yield
 pub type Length = Int where 1 <= it <= max_months
 pub type Gap = Int where 0 <= it <= max_months
@@ -26,7 +27,14 @@ pub type Years = Int where 1 <= it <= max_years
 pub data Family { name: Name, gap_months: Gap }
 
 // `months` counts both the month of sowing and the month of harvest.
-pub data Crop { name: Name, family: Name, windows: Season, months: Length, feed: TonnesPerHectare }
+pub data Crop {
+  name: Name,
+  family: Name,
+  windows: Season,
+  months: Length,
+  feed: TonnesPerHectare,
+  survives: Depth = 0,  // the deepest water that it can stand in
+}
 
 pub type Step = sow(Name) | rest(Length)
 

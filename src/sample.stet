@@ -27,7 +27,7 @@ pub fn farm(year: time.Year) -> Plan {
       crop("Kale", "Brassicas", "May-Jul", 8, 9),
       crop("Fodder beet", "Beets", "Apr-May", 7, 16),
       crop("Maize", "Maize", "Apr-May", 6, 14),
-      crop("Grass ley", "Grasses", "Mar-Apr, Aug-Sep", 12, 10),
+      Crop { ..crop("Grass ley", "Grasses", "Mar-Apr, Aug-Sep", 12, 10), survives: 2.5 },
       crop("Cover rye", "Grasses", "Sep-Nov", 5, 0),
     ],
     fields: [

@@ -11,6 +11,7 @@ test "a file that breaks a rule is refused" {
     (`"family": "Beets"`, `"family": "Roots"`),
     (`"Sep-Oct"`, `""`),
     (`"months": 11`, `"months": 0`),
+    (`"survives": 2.50`, `"survives": -0.5`),
     (`"rest": 6`, `"rest": -6`),
     (`"area": 6.00`, `"area": 0`),
     (`"harvested": "2027-07"`, `"harvested": "2026-08"`),
