@@ -29,6 +29,9 @@ pub data Sketch {
   start: MonthOfYear,
   more_years: Small,
   winter: (MonthOfYear, MonthOfYear),
+  need: u8,
+  floods_in: (MonthOfYear, MonthOfYear),
+  flood_height: Small?,
   gaps: [Short; 3],
   crops: [CropSketch; 3],
   fields: [FieldSketch; 2],
@@ -39,11 +42,18 @@ pub fn Sketch.farm(self) -> Plan {
   Plan {
     start,
     years: 1 + @more_years,
-    winter: season.Season.read("{@winter.0 + 1}-{@winter.1 + 1}") else panic("those are months"),
+    winter: months_between(@winter.0, @winter.1),
+    need: plan.Hundredths.units(Int(@need) * 33),
+    floods_in: months_between(@floods_in.0, @floods_in.1),
+    flood_height: @flood_height.map(metres => plan.Hundredths.units((metres + 1) * 100)),
     families: List.filled_by(3, i => Family { name: "Family {i}", gap_months: 2 * (@gaps[i] - 1) }),
     crops: List.filled_by(3, i => @crops[i].crop("Crop {i}")),
     fields: List.filled_by(2, i => @fields[i].field("Field {i}", start)),
   }
+}
+
+fn months_between(first: MonthOfYear, last: MonthOfYear) -> season.Season {
+  season.Season.read("{first + 1}-{last + 1}") else panic("those are months")
 }
 
 fn CropSketch.crop(self, name: Text) -> Crop {
@@ -111,3 +121,7 @@ pub fn tender_sample() -> Plan {
   for edit crop in farm.crops { crop.survives = 0 }
   farm
 }
+
+// The sample as it was saved and printed before plans had a need, a flood height or any depths.
+pub const old_file: [u8] = embed "../test/old_sample.json"
+pub const old_printout: [u8] = embed "../test/old_sample.txt"

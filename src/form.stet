@@ -16,7 +16,7 @@ pub type Subject =
   | settings
   | flood
 
-pub data Input { label: Text, value: Text, hint: Text }
+pub data Input { label: Text, value: Text, hint: Text, is_optional: Bool = false }
 
 pub data Form {
   subject: Subject,
@@ -25,6 +25,8 @@ pub data Form {
   opens_at: Size = 0,  // the input that has the cursor at first
   problem: Text = "",
 }
+
+pub fn Input.is_missing(self) -> Bool { @value.is_blank() and not @is_optional }
 
 fn Input.refusal(self, wanted: Str) -> Refusal { Refusal { message: "{@label}: type {wanted}." } }
 
@@ -46,6 +48,10 @@ pub fn Input.number(self, low: Hundredths, high: Hundredths) -> Hundredths {
   fail @refusal(
     "a number from {report.number(low)} to {report.number(high)}, to two places at most"
   )
+}
+
+pub fn Input.optional_number(self, low: Hundredths, high: Hundredths) -> Hundredths? {
+  if @value.is_blank() { none } else { @number(low, high) }
 }
 
 pub fn Input.name(self) -> Name {

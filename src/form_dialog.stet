@@ -35,9 +35,9 @@ pub fn show(edit state: App, take shown: Form) {
   })
 }
 
-// Enter goes to the first empty box, so that a new form can be filled in from top to bottom.
+// Enter goes to the first box that needs a value, so that a new form can be filled in from the top.
 fn enter(edit state: App, filled: Form) {
-  if filled.inputs.first_where(input => input.value.is_blank()) is some(empty) {
+  if filled.inputs.first_where(input => input.is_missing()) is some(empty) {
     return ui.focus(empty.label)
   }
 

@@ -85,6 +85,14 @@ pub fn settings(farm: Plan) -> Form {
       Input { label: "Start", value: start, hint: "the month when every lane begins" },
       Input { label: "Years", value: "{farm.years}", hint: "calendar years, with the first" },
       Input { label: "Winter", value: "{farm.winter}", hint: "when the ground should be covered" },
+      Input { label: "Need", value: shown(farm.need), hint: "tonnes of feed a calendar year" },
+      Input { label: "Floods in", value: "{farm.floods_in}", hint: "the months when floods come" },
+      Input {
+        label: "Flood height",
+        value: shown(farm.flood_height),
+        hint: "metres, or blank for none",
+        is_optional: true,
+      },
     ],
   }
 }
@@ -128,6 +136,9 @@ fn submit_settings(edit state: App, inputs: [Input]) {
     history.move_start(edit farm, inputs[0].date())
     farm.years = inputs[1].whole_number(1, plan.max_years)
     farm.winter = inputs[2].season()
+    farm.need = inputs[3].number(0, plan.max_need)
+    farm.floods_in = inputs[4].season()
+    farm.flood_height = inputs[5].optional_number(-plan.max_metres, plan.max_metres)
   })
 
   grown = history.planting_count(state.farm.value) - before

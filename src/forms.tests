@@ -3,7 +3,8 @@ import ./farms { Sketch }
 import ./gaps
 import ./sample
 import ./schedule
-import ./screens { clear, down, enter, escape, right }
+import ./screens { clear, down, enter, escape, right, set }
+import ./season
 
 test "a rest is added, and its length can be changed" {
   var screen = screens.open()
@@ -43,6 +44,37 @@ test "a past planting with impossible dates is refused" {
   var screen = screens.open()
   expect screen.press("h" + enter + sown + enter + harvested + enter).contains(problem)
   expect screen.state.farm.value == sample.farm(2027)
+}
+
+test "the need, the flood months and the flood height are each changed, and undone" {
+  farm = sample.farm(2027)
+  (keys, expected) = each(
+    (set(:need, "0"), Plan { ..farm, need: 0 }),
+    (set(:need, "10000000"), Plan { ..farm, need: 10_000_000 }),
+    (set(:floods_in, "Nov-Feb, Jun"), Plan { ..farm, floods_in: season.of("Jun, Nov-Feb") }),
+    (set(:flood_height, "0"), Plan { ..farm, flood_height: 0 }),
+    (set(:flood_height, "-1.25"), Plan { ..farm, flood_height: -1.25 }),
+    (set(:flood_height, ""), Plan { ..farm, flood_height: none }),
+    (set(:flood_height, "  "), Plan { ..farm, flood_height: none }),
+  )
+  var screen = screens.open()
+  _ = screen.press(keys)
+  expect screen.state.dialog is none and screen.state.farm.value == expected
+  _ = screen.press("s{enter}u")  // Saving the form again isn't another change.
+  expect screen.state.farm.value == farm
+}
+
+test "a bad need, flood month or flood height is refused, with the reason" {
+  (keys, problem) = each(
+    (set(:need, "-1"), "Need: type a number from 0 to 10000000"),
+    (set(:need, "10000000.01"), "Need: type a number from 0 to 10000000"),
+    (set(:need, "1.234"), "to two places at most"),
+    (set(:floods_in, "soon"), "Floods in: type months or ranges of them"),
+    (set(:flood_height, "10001"), "Flood height: type a number from -10000 to 10000"),
+  )
+  var screen = screens.open()
+  expect screen.press(keys).contains(problem)
+  expect screen.state.farm.value == sample.farm(2027) and not screen.state.can_undo()
 }
 
 fn start_in(month: Str) -> Text { "s{clear}{month}{enter}" }

@@ -14,11 +14,13 @@ pub const max_years = 100
 pub const max_hectares: Hundredths = 100_000
 pub const max_yield: Hundredths = 1000
 pub const max_metres: Hundredths = 10_000
+pub const max_need: Hundredths = 10_000_000
 pub type Hundredths = Decimal(2)
 pub type Hectares = Hundredths where 0.01 <= it <= max_hectares
 pub type Metres = Hundredths where -max_metres <= it <= max_metres
 pub type Depth = Hundredths where 0 <= it <= max_metres
 pub type TonnesPerHectare = Hundredths where 0 <= it <= max_yield
+pub type TonnesPerYear = Hundredths where 0 <= it <= max_need
 pub type Length = Int where 1 <= it <= max_months
 pub type Gap = Int where 0 <= it <= max_months
 pub type Years = Int where 1 <= it <= max_years
@@ -67,6 +69,9 @@ pub data Plan {
   start: YearMonth,
   years: Years = 4,
   winter: Season = season.of("Nov-Feb"),
+  need: TonnesPerYear = 0,  // the feed that the stock eats
+  floods_in: Season = season.of("Oct-Mar"),
+  flood_height: Metres? = none,  // the height to plan for
   families: List<Family> = [],
   crops: List<Crop> = [],
   fields: List<Field> = [],

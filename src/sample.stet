@@ -12,6 +12,8 @@ pub fn farm(year: time.Year) -> Plan {
   last_year = year - 1
   Plan {
     start: YearMonth { year, month: 1 },
+    need: 250,
+    flood_height: 4,
     families: [
       Family { name: "Cereals", gap_months: 12 },
       Family { name: "Legumes", gap_months: 36 },

@@ -15,6 +15,12 @@ pub const clear = "\x15"  // Ctrl-U
 pub const enter = "\r"
 pub const escape = "\x1b"
 
+// The boxes of the settings form, in order.
+pub type Setting = start | years | winter | need | floods_in | flood_height
+
+// Returns the keys that change one setting.
+pub fn set(box: Setting, value: Str) -> Text { "s{"\t".repeat(Int(box))}{clear}{value}{enter}" }
+
 pub type Screen { pub state: App, pub session: ui.Session }
 
 pub fn open(farm: Plan = sample.farm(2027), size: (Int, Int) = (80, 24)) -> Screen {

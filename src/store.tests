@@ -5,6 +5,12 @@ test "a plan reads back as it was written" (sketch: Sketch) {
   expect decode(encode(sketch.farm())) == sketch.farm()
 }
 
+test "an old file opens with no need, no flood height and no crop that survives water" {
+  opened = decode(farms.old_file)
+  expect opened == Plan { ..farms.tender_sample(), need: 0, flood_height: none }
+  expect "{opened.floods_in}" == "Oct-Mar"
+}
+
 test "a file that breaks a rule is refused" {
   (good, bad) = each(
     (`"sow": "Kale"`, `"sow": "Oats"`),
@@ -12,6 +18,8 @@ test "a file that breaks a rule is refused" {
     (`"Sep-Oct"`, `""`),
     (`"months": 11`, `"months": 0`),
     (`"survives": 2.50`, `"survives": -0.5`),
+    (`"need": 250.00`, `"need": -1`),
+    (`"flood_height": 4.00`, `"flood_height": 10001`),
     (`"rest": 6`, `"rest": -6`),
     (`"area": 6.00`, `"area": 0`),
     (`"harvested": "2027-07"`, `"harvested": "2026-08"`),
