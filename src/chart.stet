@@ -11,6 +11,9 @@ import ./schedule { Timeline }
 
 const min_label_width = 18
 
+// What the widest figures and both warnings leave for a crop's name at 80 columns.
+const min_crop_width = 10
+
 // The rows that the chart needs besides its fields.
 pub const frame_rows = 4
 
@@ -187,6 +190,20 @@ fn legend(label_width: Size, columns: Size) {
 
 fn row(take runs: List<Run>) { ui.styled_text(runs, wraps: false) }
 
+// The warnings that end a crop's row, in a field's details and in the crop list.
+pub fn warnings(is_too_soon: Bool, is_at_risk: Bool) -> List<Run> {
+  [
+    Run {
+      text: if is_too_soon { " ! too soon" } else { "" },
+      style: Style { color: :red, bold: true },
+    },
+    Run {
+      text: if is_at_risk { " {report.risk_mark}" } else { "" },
+      style: Style { color: :cyan, bold: true },
+    },
+  ]
+}
+
 // Pads or shortens the text to exactly this many columns.
 pub fn fitted(text: Str, columns: Size) -> Text {
   unicode.pad_end(unicode.truncate(text, columns), columns)
@@ -194,6 +211,11 @@ pub fn fitted(text: Str, columns: Size) -> Text {
 
 // A column of names grows from its least width to hold the longest, as far as there's room.
 pub fn name_width(longest: Size, least: Size, room: Int) -> Size { max(min(longest, room), least) }
+
+// A column of crops' names also gives up some of its usual width, if their warnings need the room.
+pub fn crop_width(longest: Size, usual: Size, room: Int) -> Size {
+  name_width(max(longest, usual), min_crop_width, room)
+}
 
 pub fn widest(texts: [Text]) -> Size { texts.map(text => unicode.display_width(text)).max() else 0 }
 

@@ -48,6 +48,10 @@ pub fn months(farm: Plan) -> List<YearMonth> {
   farm.start.through(YearMonth { year: farm.start.year + farm.years - 1, month: 12 })
 }
 
+pub fn flood_months(farm: Plan) -> List<YearMonth> {
+  months(farm).filter(month => farm.floods_in.has(month.month - 1))
+}
+
 // The titles of the columns of feed.
 pub fn columns(farm: Plan) -> List<Text> {
   var titles = List.filled_by(farm.years, i => "{farm.start.year + i}")
@@ -95,6 +99,11 @@ pub fn Diary.loss(self, month: YearMonth, height: Metres, column: Str) -> Tonnes
   standing = @entry_in(month) else return 0
   is_lost = @is_too_deep(standing, height) and @column(standing) == column
   if is_lost { @harvest(standing) } else { 0 }
+}
+
+pub fn Diary.is_at_risk(self, entry: Entry) -> Bool {
+  height = @farm.flood_height else return false
+  @is_too_deep(entry, height) and flood_months(@farm).any(month => @entry_in(month) == entry)
 }
 
 pub fn Diary.bare_months(self) -> List<YearMonth> {

@@ -14,7 +14,7 @@ import ./sample
 import ./schedule { Timeline }
 
 const warning = Style { color: :red, bold: true }
-const min_name_width = 18
+const usual_name_width = 18
 
 pub fn show(edit state: App) {
   if state.farm.fields.is_empty() { return welcome(edit state) }
@@ -78,7 +78,7 @@ fn details(farm: Plan, timeline: Timeline, field: Size, selected: Size, columns:
   about = ": {report.measures(timeline.field)} ({field + 1} of {farm.fields.size})"
   title_room = columns - 4  // There's a corner and a space at each end.
   title =
-    unicode.truncate(timeline.field.name, max(title_room - about.size, min_name_width)) + about
+    unicode.truncate(timeline.field.name, max(title_room - about.size, usual_name_width)) + about
   ui.panel(title, height: :fill, padding: (1, 0), () => {
     ui.with_size((inner_columns, rows) => {
       if timeline.slots.is_empty() { ui.label("Nothing is planned. Press a to add a crop.") }
@@ -99,7 +99,7 @@ fn details(farm: Plan, timeline: Timeline, field: Size, selected: Size, columns:
 fn slot_rows(lines: [report.Line], selected: Int, columns: Size) {
   taken = lines.map(line => chart.width_of(slot_row(line, 0, false))).max() else 0
   longest = chart.widest(lines.map(line => line.what))
-  name_width = chart.name_width(longest, min_name_width, columns - taken)
+  name_width = chart.crop_width(longest, usual_name_width, columns - taken)
   for i, line in lines {
     ui.styled_text(slot_row(line, name_width, i == selected), wraps: false)
   }
@@ -108,9 +108,8 @@ fn slot_rows(lines: [report.Line], selected: Int, columns: Size) {
 fn slot_row(line: report.Line, name_width: Size, is_selected: Bool) -> List<Run> {
   text = "{line.number.pad_start(4)}  {chart.fitted(line.what, name_width)}"
     + " {line.dates.pad_end(19)} {unicode.pad_start(line.feed, 10)} "
-  var runs: List<Run> = [Run { text, style: Style { reverse: is_selected } }]
-  if line.repeat is not none { runs.push(Run { text: " ! too soon", style: warning }) }
-  runs
+  [Run { text, style: Style { reverse: is_selected } }]
+    + chart.warnings(line.repeat is not none, line.is_at_risk)
 }
 
 fn winter_cover(farm: Plan, timeline: Timeline) {

@@ -20,7 +20,7 @@ test "a crop that comes too soon is marked, and explained when it's selected" {
     .contains("Too soon: 24 months after Beans (Sep 2026); the gap for Legumes is 36")
 }
 
-test "the details have the diary's repeats and bare winters" (sketch: Sketch) {
+test "the details have the diary's repeats, crops at risk and bare winters" (sketch: Sketch) {
   farm = sketch.farm()
   field = diary.of(farm, farm.fields[1])
 
@@ -33,6 +33,13 @@ test "the details have the diary's repeats and bare winters" (sketch: Sketch) {
   expect marked.size == repeats.size
   for i, entry in repeats {
     expect marked[i].contains(diary.dates(entry.first, entry.last))
+  }
+
+  flagged = shown.lines().filter(row => row.contains("≈ at risk"))
+  at_risk = field.entries.filter(entry => field.is_at_risk(entry))
+  expect flagged.size == at_risk.size
+  for i, entry in at_risk {
+    expect flagged[i].contains(diary.dates(entry.first, entry.last))
   }
 
   winters = diary.runs(field.bare_winter_months())

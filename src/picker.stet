@@ -7,11 +7,15 @@ import ./chart
 import ./forms
 import ./gaps
 import ./plan { Crop, Plan }
+import ./risk
 import ./schedule
 
 const min_width = 76
-const min_name_width = 18
+const usual_name_width = 18
 const max_windows_width = 17
+
+// What's left for a name at 80 columns, beside the widest windows and both warnings.
+const crowded_name_width = 15
 
 // The dialog's borders and padding, and the list's scroll bar.
 const frame_width = 5
@@ -31,7 +35,7 @@ pub fn show(edit state: App, pick: Pick) {
   field = farm.fields[state.field].name
   title = if pick.purpose is :past { "Past planting on {field}" } else { "Crop for {field}" }
   longest = chart.widest(farm.crops.map(crop => "{crop.name}"))
-  windows_width = width_for_windows(farm.crops, longest)
+  windows_width = width_for_windows(farm.value, longest)
   notes = farm.crops.map(crop => crop_notes(state, pick.purpose, crop, windows_width))
   notes_width = notes.map(runs => chart.width_of(runs)).max() else 0
   content_width = max(1 + longest + notes_width, unicode.display_width(title))
@@ -39,7 +43,7 @@ pub fn show(edit state: App, pick: Pick) {
     var selected = ui.list("crops", farm.crops.size, pick.selected, height: :at_most(12), i => {
       // The screen may be too narrow for the width that the dialog asked for.
       ui.with_size(height: :fixed(1), (columns, _rows) => {
-        name_width = chart.name_width(longest, min_name_width, columns - 1 - notes_width)
+        name_width = chart.crop_width(longest, usual_name_width, columns - 1 - notes_width)
         name = Run { text: " {chart.fitted(farm.crops[i].name, name_width)}" }
         ui.styled_text([name] + notes[i], wraps: false)
       })
@@ -70,9 +74,10 @@ fn choose(edit state: App, purpose: Purpose, crop: Crop) {
 }
 
 // Long names get the room that the sowing windows don't need.
-fn width_for_windows(crops: [Crop], longest_name: Size) -> Size {
-  if longest_name <= min_name_width { return max_windows_width }
-  min(chart.widest(crops.map(crop => "{crop.windows}")), max_windows_width)
+fn width_for_windows(farm: Plan, longest_name: Size) -> Size {
+  name_room = if farm.flood_height is none { usual_name_width } else { crowded_name_width }
+  if longest_name <= name_room { return max_windows_width }
+  min(chart.widest(farm.crops.map(crop => "{crop.windows}")), max_windows_width)
 }
 
 // Returns what the list says after a crop's name.
@@ -96,11 +101,9 @@ fn preview(farm: Plan, field: Size, position: Size, crop: Crop) -> List<Run> {
   trial.lane.push(:sow(crop.name))
   slots = schedule.fit(farm, trial)
   last = slots.size - 1
-  warning = if gaps.repeat_at(farm, slots, last) is none { "" } else { " ! too soon" }
-  [
-    Run { text: "{slots[last].period}".pad_end(19) },
-    Run { text: warning, style: Style { color: :red, bold: true } },
-  ]
+  is_too_soon = gaps.repeat_at(farm, slots, last) is not none
+  [Run { text: "{slots[last].period}".pad_end(19) }]
+    + chart.warnings(is_too_soon, risk.is_at_risk(farm, trial, slots[last]))
 }
 
 // Returns the next crop whose name begins with the letter, going round from the selected one.

@@ -1,5 +1,6 @@
 import ./diary
 import ./farms { Sketch }
+import ./report
 import ./sample
 import ./screens { down, enter, escape, right }
 
@@ -12,14 +13,42 @@ test "each crop is listed with the dates that it would get" {
   expect screen.state.dialog is none and screen.state.farm.value == sample.farm(2027)
 }
 
-test "a crop's preview has the dates and the mark that it gets in the lane" (sketch: Sketch) {
+test "a crop's preview has the dates and the marks that it gets in the lane" (sketch: Sketch) {
   farm = sketch.farm()
-  steps = diary.of(farm, farm.fields[1]).entries[farm.fields[1].past.size..]
+  field = diary.of(farm, farm.fields[1])
+  steps = field.entries[farm.fields[1].past.size..]
   for position, entry in steps {
     runs = preview(farm, 1, position, entry.crop else continue)
     expect runs[0].text.trim() == diary.dates(entry.first, entry.last)
     expect runs[1].text == if entry.is_too_soon { " ! too soon" } else { "" }
+    expect runs[2].text == if field.is_at_risk(entry) { " ≈ at risk" } else { "" }
   }
+}
+
+test "a crop can be both too soon and at risk, in the list, the details and the printout" {
+  var screen = screens.open()
+  listed = screens.words(screen.press(down + down + right + right + "a"))
+  expect listed.contains("Wheat Sep-Oct Sep 2028 - Jul 2029 ! too soon ≈ at risk │")
+  expect listed.contains("Maize Apr-May Apr 2029 - Sep 2029 │")
+  expect listed.contains("Grass ley Mar-Apr, Aug-Sep Sep 2028 - Aug 2029 │")
+
+  expect screens.words(screen.press(enter))
+    .contains("3 Wheat Sep 2028 - Jul 2029 64 t ! too soon ≈ at risk │")
+  expect screens.words(report.text(screen.state.farm.value))
+    .contains("3 Wheat Sep 2028 - Jul 2029 64 t ≈ at risk ! Too soon: 0 months after Wheat")
+}
+
+test "the room for both marks comes from the windows' padding before a name" {
+  var farm = Plan { ..farms.river_meadows(), years: 2, flood_height: 2 }
+  farm.families[0].gap_months = 1
+  name = "n".repeat(each(14..=20))
+  for i, renamed in [name, "Rye"] {
+    farm.replace_crop(i, Crop { ..farm.crops[i], name: renamed })
+  }
+
+  var screen = screens.open(farm)
+  expect screens.words(screen.press("a"))
+    .contains("{name} Jan Jan 2028 - Dec 2028 ! too soon ≈ at risk │")
 }
 
 test "a crop goes after the selected step, or first if a past planting is selected" {

@@ -4,12 +4,21 @@ import ./cover
 import ./feed
 import ./gaps
 import ./plan { Field, Hundredths, Plan }
+import ./risk
 import ./schedule { Timeline }
 
 const page_width = 78
+pub const risk_mark = "≈ at risk"
 
 // What's said of one slot, on paper and on the screen. Only `feed` may be empty.
-pub data Line { number: Text, what: Text, dates: Text, feed: Text, repeat: gaps.Repeat? }
+pub data Line {
+  number: Text,
+  what: Text,
+  dates: Text,
+  feed: Text,
+  repeat: gaps.Repeat?,
+  is_at_risk: Bool,
+}
 
 pub fn line(farm: Plan, timeline: Timeline, position: Size) -> Line {
   require position < timeline.slots.size
@@ -25,6 +34,7 @@ pub fn line(farm: Plan, timeline: Timeline, position: Size) -> Line {
     feed: if slot.crop is none { "" } else { feed.amount(feed.harvest(timeline.field, slot)) },
     // It's too late to do anything about a past planting's own gap.
     repeat: if step < 0 { none } else { gaps.repeat_at(farm, timeline.slots, position) },
+    is_at_risk: risk.is_at_risk(farm, timeline.field, slot),
   }
 }
 
@@ -87,7 +97,7 @@ fn plantings(farm: Plan, timeline: Timeline) -> Text {
   table = unicode.format_table(cells, [:right, :left, :left, :right])
   var out = ""
   for position, row in table.lines() {
-    out.add("{row}\n")
+    out.add(if all[position].is_at_risk { "{row}  {risk_mark}\n" } else { "{row}\n" })
     if all[position].repeat is some(repeat) { out.add("      ! Too soon: {repeat}\n") }
   }
 

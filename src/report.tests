@@ -70,6 +70,7 @@ fn expected_section(field: Diary, columns: [Text]) -> Text {
     words.push(if i < field.field.past.size { "past" } else { "{i - field.field.past.size + 1}" })
     words.push("{entry.crop?.name else "Rest"} {diary.dates(entry.first, entry.last)}")
     if entry.crop is not none { words.push(feed.amount(field.harvest(entry))) }
+    if field.is_at_risk(entry) { words.push("≈ at risk") }
     if entry.is_too_soon { words.push("!") }
   }
 

@@ -195,6 +195,7 @@ data Wordy {
   height: Metres,
   feed: TonnesPerHectare,
   has_warnings: Bool,
+  has_floods: Bool,
   has_scroll_bars: Bool,
 }
 
@@ -213,6 +214,7 @@ fn Wordy.farm(self) -> Plan {
   Plan {
     start: farms.date("Jan 2027"),
     years: @years,
+    flood_height: if @has_floods { plan.max_metres } else { none },
     families: [Family { name: "Rice", gap_months: if @has_warnings { 12 } else { 0 } }],
     crops: [crop] + List.filled_by(others, i => Crop { ..crop, name: "Crop {i}" }),
     fields: [field] + List.filled_by(others, i => Field.new("Plot {i}", 1, @height)),
@@ -230,11 +232,19 @@ test "a long name costs no year, date, figure or warning" (wordy: Wordy, columns
   expect previews(screen.press("a")) == previews(terse.press("a"))
 }
 
+test "neither warning hides the other, whatever the name and the harvest" (wordy: Wordy) {
+  farm = Wordy { ..wordy, years: 2, height: 0, has_warnings: true, has_floods: true }.farm()
+  var screen = screens.open(farm)
+  expect screen.press("").contains(" t  ! too soon ≈ at risk")
+  expect previews(screen.press("a"))[0] == "Jan 2028 - Jul 2028 ! too soon ≈ at risk"
+}
+
 // Returns the numbers on a screen, and the words that warn.
 fn figures(shown: Str) -> List<Text> {
   spaced = shown.replace("!", " ! ").replace("▏", " ").replace("┃", " ")
   spaced.words().map(word => "{word}").filter(word => {
-    word.bytes.any(byte => byte.is_digit()) or word is "!" | "soon" | "lost" | "safe" | "Later"
+    word.bytes.any(byte => byte.is_digit())
+      or word is "!" | "soon" | "lost" | "safe" | "risk" | "Later"
   })
 }
 
