@@ -64,6 +64,38 @@ pub fn columns(farm: Plan) -> List<Text> {
   titles
 }
 
+// Tries a flood in every flood month, and returns the first that takes most from the year.
+pub fn worst_flood(farm: Plan, year: Int) -> (YearMonth, Tonnes)? {
+  height = try farm.flood_height
+  diaries = of_farm(farm)
+  trials = flood_months(farm).map(month => {
+    (month, diaries.sum(diary => diary.loss(month, height, "{year}")))
+  })
+
+  trials.first_where(trial => trial.1 > 0 and trials.all(other => other.1 <= trial.1))
+}
+
+// The table of flood risk, with one space between its words.
+pub fn risk_table(farm: Plan) -> Text {
+  var words: List<Text> = ["Year Planned Worst flood Lost Left Margin"]
+  for year in farm.start.year..farm.start.year + farm.years {
+    var left = of_farm(farm).sum(diary => diary.feed("{year}"))
+    words.push("{year} {feed.amount(left)}")
+    if worst_flood(farm, year) is some((month, lost)) {
+      left -= lost
+      words.push("{dates(month, month)} {feed.amount(lost)}")
+    } else {
+      words.push("- -")
+    }
+
+    spare = left.units - 100 * farm.need.units
+    margin = feed.amount(Tonnes.units(spare.abs())) + if spare < 0 { " short" } else { " spare" }
+    words.push("{feed.amount(left)} {if farm.need == 0 { "-" } else { margin }}")
+  }
+
+  words.join(" ")
+}
+
 fn Diary.column(self, entry: Entry) -> Text {
   if entry.last.year < @farm.start.year + @farm.years { "{entry.last.year}" } else { "Later" }
 }

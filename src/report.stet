@@ -1,8 +1,10 @@
 // The plan in words, field by field, for printing.
 import unicode
+import ./calendar
 import ./cover
 import ./feed
 import ./gaps
+import ./outlook { Outlook }
 import ./plan { Field, Hundredths, Plan }
 import ./risk
 import ./schedule { Timeline }
@@ -84,7 +86,42 @@ pub fn text(farm: Plan) -> Text {
     ["{year}", feed.amount(feed.from_farm(farm, timelines, year))]
   })
 
-  out + underlined("Feed from the whole farm") + unicode.format_table(totals, [:left, :right])
+  out.add(underlined("Feed from the whole farm") + unicode.format_table(totals, [:left, :right]))
+  if farm.need > 0 or farm.flood_height is not none {
+    cells = risk_table(farm, outlook.by_year(farm, timelines))
+    out.add(underlined("Flood risk") + risk_settings(farm).join("\n") + "\n\n")
+    out.add(unicode.format_table(cells, [:left, :right, :right, :right, :right, :right]))
+  }
+
+  out
+}
+
+pub fn risk_settings(farm: Plan) -> List<Text> {
+  height = if farm.flood_height is some(metres) { "{number(metres)} m" } else { "none" }
+  ["Need: {number(farm.need)} t a year", "Floods in: {farm.floods_in}", "Flood height: {height}"]
+}
+
+// Returns a row of titles, and then a row for each year.
+pub fn risk_table(farm: Plan, outlooks: [Outlook]) -> List<List<Text>> {
+  var rows: List<List<Text>> = [["Year", "Planned", "Worst flood", "Lost", "Left", "Margin"]]
+  for each in outlooks {
+    (month, lost) = match each.worst {
+      some(flood) => (calendar.name(flood.month), feed.amount(each.lost))
+      none => ("-", "-")
+    }
+
+    margin = if each.margin(farm.need) is some(found) { "{found}" } else { "-" }
+    rows.push([
+      "{each.year}",
+      feed.amount(each.planned),
+      month,
+      lost,
+      feed.amount(each.left()),
+      margin,
+    ])
+  }
+
+  rows
 }
 
 fn underlined(title: Str) -> Text { "\n{title}\n{"=".repeat(unicode.display_width(title))}\n" }

@@ -3,7 +3,7 @@ import ./farms { Sketch }
 import ./sample
 
 test "the plan prints field by field, and then the totals" {
-  var farm = Plan { ..sample.farm(2027), years: 2 }
+  var farm = Plan { ..sample.farm(2027), years: 2, need: 0, flood_height: none }
   farm.fields = [farm.fields[1], Field.new("Salt Marsh", 2.25, -0.5)]
   farm.fields[0].lane = [:sow("Barley"), :rest(2), :sow("Beans"), :sow("Wheat")]
   expect text(farm) == """
@@ -40,6 +40,32 @@ test "the plan prints field by field, and then the totals" {
     """
 }
 
+test "the sample's printout ends with its flood risk" {
+  expect text(sample.farm(2027)).ends_with("""
+    Later      93 t
+
+    Flood risk
+    ==========
+    Need: 250 t a year
+    Floods in: Oct-Mar
+    Flood height: 4 m
+
+    Year   Planned  Worst flood   Lost      Left         Margin
+    2027  284.75 t            -      -  284.75 t  34.75 t spare
+    2028     403 t     Oct 2027   64 t     339 t     89 t spare
+    2029     332 t     Oct 2029  218 t     114 t    136 t short
+    2030     236 t     Mar 2030   55 t     181 t     69 t short
+
+    """)
+}
+
+test "the flood risk is printed if there's a need or a flood height, even one of 0 m" {
+  farm = Plan { ..sample.farm(2027), need: 0, flood_height: none }
+  expect text(farm).bytes == farms.old_printout
+  expect text(Plan { ..farm, need: 0.01 }).contains("Flood risk")
+  expect text(Plan { ..farm, flood_height: 0 }).contains("Flood risk")
+}
+
 test "a past planting isn't blamed for its own gap" {
   var farm = sample.farm(2027)
   (sown, harvested) = (farms.date("Oct 2026"), farms.date("Dec 2026"))
@@ -60,7 +86,16 @@ test "the printout says what the diary does" (sketch: Sketch) {
   printed = rows.join(" ").replace("=", "").words().list().join(" ")
   sections = diaries.map(field => expected_section(field, columns))
   totals = columns.map(column => "{column} {feed.amount(diaries.sum(field => field.feed(column)))}")
-  expect printed.ends_with("{sections.join(" ")} Feed from the whole farm {totals.join(" ")}")
+  expect printed.ends_with(
+    "{sections.join(" ")} Feed from the whole farm {totals.join(" ")}{expected_risk(farm)}"
+  )
+}
+
+fn expected_risk(farm: Plan) -> Text {
+  if farm.need == 0 and farm.flood_height is none { return "" }
+  height = farm.flood_height.map(metres => "{number(metres)} m") else "none"
+  " Flood risk Need: {number(farm.need)} t a year Floods in: {farm.floods_in} "
+    + "Flood height: {height} {diary.risk_table(farm)}"
 }
 
 fn expected_section(field: Diary, columns: [Text]) -> Text {
