@@ -11,6 +11,7 @@ pub table Page | key: Char | title: Str {
   crops        | '3'       | "Crops"
   families     | '4'       | "Families"
   flood        | '5'       | "Flood"
+  risk         | '6'       | "Risk"
 }
 
 pub type App {
@@ -19,9 +20,10 @@ pub type App {
   // The selected field, and the selected slot of its timeline. Each is 0 if there are none.
   pub readonly field: Size = 0,
   pub readonly slot: Size = 0,
-  // The selected rows of the Crops and Families pages, whose lists keep them in range.
+  // The selected rows of the Crops, Families and Risk pages, whose lists keep them in range.
   pub crop: Size = 0,
   pub family: Size = 0,
+  pub year: Size = 0,
   // The chart shows the years around this month.
   pub in_view: Month,
   // The flood that was last tried. It isn't part of the plan, and is never saved.

@@ -30,7 +30,7 @@ fn press(process: HostProcess, keys: Str, expected: Str) {
 
 fn open(file: Str = "farm.json") -> HostProcess {
   process = start_command(file, has_terminal: true)
-  press(process, "", "Floodplain")
+  press(process, "", "1 Lanes")
   process
 }
 

@@ -2,12 +2,14 @@
 import extra/term_ui as ui
 import extra/tui { Run, Style }
 import ./app { App, Page }
+import ./chart
 import ./flood_page
 import ./form_dialog
 import ./forms
 import ./lanes_page
 import ./list_pages
 import ./picker
+import ./risk_page
 
 // This runs again after every key, so the state may change only inside a handler.
 pub fn show(edit state: App) {
@@ -23,6 +25,7 @@ pub fn show(edit state: App) {
     :crops => list_pages.crops(edit state)
     :families => list_pages.families(edit state)
     :flood => trial_flood(edit state)
+    :risk => flood_risk(edit state)
   }
 
   if ui.is_pressed(:char('s'), help: "settings") {
@@ -58,6 +61,16 @@ fn trial_flood(edit state: App) {
   }
 }
 
+fn flood_risk(edit state: App) {
+  claim state.farm == (old state).farm
+
+  (year, outlook) = risk_page.show(state.farm.value, state.year)
+  state.year = year
+  if outlook.worst is some(worst) and ui.is_pressed(:enter, help: "try this flood") {
+    (state.trial, state.page) = (worst, :flood)
+  }
+}
+
 fn page_titles(edit state: App) {
   var runs: List<Run> = [Run { text: " Floodplain ", style: Style { color: :cyan, bold: true } }]
   for page in Page.all {
@@ -69,8 +82,11 @@ fn page_titles(edit state: App) {
     if ui.is_pressed(:char(page.key)) { state.page = page }
   }
 
-  ui.row(() => {
-    ui.styled_text(runs, wraps: false)
-    ui.label("{state.farm.period()}", style: Style { dim: true }, align: :right, width: :fill)
-  })
+  // The program's name goes if the pages and the dates need its room.
+  dates = "{state.farm.period()}"
+  ui.with_size(height: :fixed(1), (columns, _rows) => ui.row(() => {
+    first = if chart.width_of(runs) + dates.size <= columns { 0 } else { 1 }
+    ui.styled_text(runs[first..], wraps: false)
+    ui.label(dates, style: Style { dim: true }, align: :right, width: :fill)
+  }))
 }

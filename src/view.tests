@@ -15,6 +15,7 @@ const moves: List<Text> = [
   "3",
   "4",
   "5",
+  "6",
   "a",
   "r",
   "h",
@@ -109,6 +110,14 @@ test "u and U walk back and forth through the plans that there have been" (turns
     expect screen.state.farm.value == plans[at]
     expect screen.state.can_redo() == (at + 1 < plans.size)
   }
+}
+
+test "the top row has every page and the dates, and the program's name if there's room" {
+  columns = each(80..=90)
+  var screen = screens.open(size: (columns, 24))
+  pages = "1 Lanes 2 Fields 3 Crops 4 Families 5 Flood 6 Risk Jan 2027 - Dec 2030"
+  expect screens.words(screen.press("").lines()[0])
+    == if columns < 88 { pages } else { "Floodplain {pages}" }
 }
 
 type NameLength = Int where 1 <= it <= 40
