@@ -6,6 +6,7 @@ import extra/tui
 import server/scenarios {
   CommandResult, HostProcess, becomes_true, read_file, run_command, start_command,
 }
+import ./farms
 import ./sample
 import ./screens
 
@@ -287,6 +288,37 @@ test "a trial flood leaves the file as it was" with scenarios {
     press(process, "5++\x1b[C", "A flood to 4.8 m in Feb 2027 would take 100 t")
     quit(process)
     expect read_file("farm.json") == saved_sample.trim()
+  })
+}
+
+test "trying a year's worst flood leaves the file as it was" with scenarios {
+  with_farm(() => {
+    scenarios.write_file("farm.json", saved_sample.trim())
+    process = open()
+    press(process, "6{screens.down}{screens.down}\r+", "A flood to 5 m in Oct 2029")
+    press(process, "6", "Flood height: 4 m")
+    quit(process)
+    expect read_file("farm.json") == saved_sample.trim()
+  })
+}
+
+test "an old file prints and floods as it did, and is saved only once it's changed" with scenarios {
+  with_farm(() => {
+    scenarios.write_file("farm.json", farms.old_file)
+    expect run_command("farm.json --print").stdout.bytes == farms.old_printout
+    process = open()
+    press(process, screens.down.repeat(3), "River Ham: 10 ha")
+    expect not screen(process).contains("at risk")
+    press(process, "5", "A flood to 2.8 m in Jan 2027 would take 100 t of feed.")
+    press(process, "6", "Press s to set a flood height.")
+    expect screens.words(screen(process)).contains(
+      "2027 284.75 t - - 284.75 t - 2028 403 t - - 403 t - 2029 332 t - - 332 t - "
+        + "2030 236 t - - 236 t -"
+    )
+    expect scenarios.read_file_bytes("farm.json") == farms.old_file
+
+    press(process, screens.set(:flood_height, "4"), "Flood height: 4 m")
+    expect saved_plan() == Plan { ..farms.tender_sample(), need: 0 }
   })
 }
 

@@ -26,6 +26,20 @@ pub fn Outlook.margin(self, need: TonnesPerYear) -> Margin? {
   if @left() >= needed { :spare(@left() - needed) } else { :short(needed - @left()) }
 }
 
+pub data Loss { field: Text, crop: Text, tonnes: Tonnes }
+
+// Returns the crops that make up the year's loss, so none that gives no feed.
+pub fn Outlook.losses(self, farm: Plan, timelines: [Timeline]) -> List<Loss> {
+  worst = @worst else return []
+  timelines.filter_map(timeline => {
+    tonnes = worst.field_loss(farm, timeline, :year(@year))
+    if tonnes == 0 { return none }
+    crop = timeline.slots.first_where(slot => slot.period.has(worst.month))?.crop
+      else panic("a field that loses feed has a crop standing")
+    Loss { field: timeline.field.name, crop: crop.name, tonnes }
+  })
+}
+
 // Returns an outlook for each of the plan's years. This runs at every key on the Risk page, so it
 // goes through the slots once, and doesn't try each flood on the whole farm.
 pub fn by_year(farm: Plan, timelines: [Timeline]) -> List<Outlook> {

@@ -3,7 +3,8 @@ import extra/term_ui as ui
 import extra/tui { Style }
 import ./app
 import ./chart
-import ./outlook { Outlook }
+import ./feed
+import ./outlook { Loss, Outlook }
 import ./plan { Plan }
 import ./report
 import ./schedule
@@ -16,16 +17,24 @@ pub fn show(farm: Plan, selected: Size) -> (Size, Outlook) {
   timelines = schedule.timelines(farm)
   outlooks = outlook.by_year(farm, timelines)
   var chosen = app.nearest(selected, outlooks.size)
+
+  // These come first, or the list of years would take them.
+  if ui.is_pressed(:page_up) { scroll_crops(outlooks[chosen].year, pages: -1) }
+  if ui.is_pressed(:page_down) { scroll_crops(outlooks[chosen].year, pages: 1) }
+
   ui.column(height: :fill, gap: 1, padding: (1, 1), () => {
     ui.column(() => {
       ui.text(report.risk_settings(farm).join("   "), style: Style { bold: true })
       if farm.flood_height is none { ui.label("Press s to set a flood height.") }
     })
 
-    ui.with_size((columns, rows) => { chosen = years(farm, outlooks, chosen, columns, rows / 2) })
+    ui.with_size((columns, rows) => {
+      chosen = years(farm, outlooks, chosen, columns, rows / 2)
+      crops_lost(outlooks[chosen].year, outlooks[chosen].losses(farm, timelines))
+    })
   })
 
-  ui.label("↑↓ year", style: dim)
+  ui.label("↑↓ year  PgUp PgDn scroll the crops", style: dim)
   (chosen, outlooks[chosen])
 }
 
@@ -52,4 +61,35 @@ fn lay_out(rows: [List<Text>], room: Int) -> List<List<Text>> {
     if spare > 0 { return [cells.join(gap)] }
     [cells[..4].join(gap), cells[4..].join(gap).pad_start(max(room, 0))]
   })
+}
+
+fn crops_lost(year: Int, losses: [Loss]) {
+  amounts = losses.map(loss => feed.amount(loss.tonnes))
+  amount_width = chart.widest(amounts)
+  longest_field = chart.widest(losses.map(loss => loss.field))
+  longest_crop = chart.widest(losses.map(loss => loss.crop))
+  ui.panel("Lost from {year}", height: :fill, padding: (1, 0), () => {
+    if losses.is_empty() { return ui.label("Nothing is lost.") }
+
+    ui.with_size((columns, _rows) => {
+      // The names share what's left by the amounts, two gaps and a scroll bar.
+      room = max(columns - amount_width - 5, 0)
+      field_width = min(longest_field, max(room - longest_crop, room / 2))
+      crop_width = min(longest_crop, room - field_width)
+      ui.scroll_list(list_name(year), losses.size, takes_focus: false, i => {
+        ui.label(
+          "{chart.fitted(losses[i].field, field_width)}  {chart.fitted(losses[i].crop, crop_width)}"
+            + "  {amounts[i].pad_start(amount_width)}"
+        )
+      })
+    })
+  })
+}
+
+// Each year has a list of its own, so that it opens at its top.
+fn list_name(year: Int) -> Text { "lost from {year}" }
+
+fn scroll_crops(year: Int, pages: Int) {
+  (first, end) = ui.visible_items(list_name(year))
+  ui.scroll_by(list_name(year), pages * (end - first))
 }

@@ -1,7 +1,7 @@
 import ./diary
 import ./farms { Sketch }
 import ./sample
-import ./screens { down, enter, set, up, words }
+import ./screens { down, enter, page_down, page_up, set, up, words }
 
 const sample_table = words("""
   Year Planned Worst flood Lost Left Margin
@@ -95,4 +95,51 @@ test "every figure is whole at 80 columns, however large" (
   for edit crop in farm.crops { crop.feed = feed_per_hectare }
   var screen = screens.open(farm)
   expect words(screen.press("6")).contains(diary.risk_table(farm))
+}
+
+// Returns the rows of the panel under the table.
+fn listed(shown: Str) -> List<Text> {
+  rows = shown.lines().filter(row => row.starts_with(" │"))
+  rows.map(row => words(row.replace("│", "").replace("┃", ""))).filter(row => not row.is_empty())
+}
+
+test "the chosen year's loss is listed crop by crop, without those that give no feed" {
+  var screen = screens.open()
+  expect listed(screen.press("6")) == ["Nothing is lost."]
+  expect listed(screen.press(down + down))
+    == ["Long Meadow Fodder beet 128 t", "River Ham Kale 90 t"]
+  expect listed(screen.press(down)) == ["River Ham Barley 55 t"]
+}
+
+test "each year's crops are those that the diary loses from it" (sketch: Sketch) {
+  farm = sketch.farm()
+  var screen = screens.open(farm)
+  for year in 2027..2027 + farm.years {
+    rows = listed(screen.press(if year == 2027 { "6" } else { down }))
+    if (diary.worst_flood(farm, year), farm.flood_height) is (some((month, _)), some(height)) {
+      expect rows == diary.of_farm(farm).filter_map(field => {
+        lost = field.loss(month, height, "{year}")
+        crop = try field.entry_in(month)?.crop
+        if lost > 0 { "{field.field.name} {crop.name} {feed.amount(lost)}" } else { none }
+      })
+    } else {
+      expect rows == ["Nothing is lost."]
+    }
+  }
+}
+
+test "a long list of crops scrolls, and long names leave room for the tonnes" {
+  var farm = Plan { ..sample.farm(2027), years: each(4, 100) }
+  farm.replace_crop(4, plan.Crop { ..farm.crops[4], name: "Beet".repeat(20) })
+  meadow = copy farm.fields[2]
+  farm.fields = List.filled(30, meadow)
+  for i in 0..30 { farm.fields[i].name = "{i} {"Meadow".repeat(20)}" }
+
+  var screen = screens.open(farm)
+  first_page = listed(screen.press("6" + down + down))
+  var seen = Set.of(first_page)
+  for _ in 0..6 { seen.extend(listed(screen.press(page_down))) }
+  expect seen.size == 30 and seen.all(row => row.contains("… Beet") and row.ends_with("… 128 t"))
+  expect listed(screen.press(page_up.repeat(6))) == first_page
+  expect listed(screen.press(page_down + up))[0].starts_with("0 Meadow")
 }
