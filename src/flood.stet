@@ -31,7 +31,10 @@ pub fn Flood.covers(self, field: Field) -> Bool { field.height < @height }
 pub fn Flood.drowns(self, field: Field, slot: Slot) -> Bool {
   claim result == is_taken(self, field, slot)
 
-  slot.period.has(@month) and slot.crop is some(crop) and @height - field.height > crop.survives
+  @covers(field)
+    and slot.period.has(@month)
+    and slot.crop is some(crop)
+    and @height - field.height > crop.survives
 }
 
 // Returns the feed that one field would lose from this year's total.

@@ -7,6 +7,7 @@ import ./calendar
 import ./chart
 import ./feed { Tonnes, Year }
 import ./flood { Flood }
+import ./outlook
 import ./plan { Plan }
 import ./report
 import ./schedule { Timeline }
@@ -29,12 +30,7 @@ fn Total.left(self) -> Tonnes { @planned - @lost }
 // Returns the trial as the keys leave it. The plan is only lent, so this page can't change it.
 pub fn show(farm: Plan, trial: Flood) -> Flood {
   timelines = schedule.timelines(farm)
-  totals = feed.years(farm, timelines).map(year => Total {
-    year,
-    planned: feed.from_farm(farm, timelines, year),
-    lost: trial.farm_loss(farm, timelines, year),
-  })
-
+  totals = yearly_totals(farm, timelines, trial)
   lost = totals.sum(total => total.lost)
 
   ui.column(height: :fill, gap: 1, padding: (1, 1), () => {
@@ -57,6 +53,24 @@ pub fn show(farm: Plan, trial: Flood) -> Flood {
   if ui.is_pressed(:char('+')) { return trial.moved(farm, metres: 1) }
   if ui.is_pressed(:char('-')) { return trial.moved(farm, metres: -1) }
   trial
+}
+
+// Going through every slot once for each year would make the keys lag on a large farm.
+fn yearly_totals(farm: Plan, timelines: [Timeline], trial: Flood) -> List<Total> {
+  outlooks = outlook.by_year(farm, timelines)
+  standing = timelines.map(timeline => Timeline {
+    field: timeline.field,
+    slots: timeline.slots.filter(slot => slot.period.has(trial.month)),
+  })
+
+  feed.years(farm, timelines).map(year => Total {
+    year,
+    planned: match year {
+      :year(number) => outlooks[number - farm.start.year].planned
+      :later => feed.from_farm(farm, timelines, year)
+    },
+    lost: trial.farm_loss(farm, standing, year),
+  })
 }
 
 fn fields_by_height(timelines: [Timeline], trial: Flood) {
