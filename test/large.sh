@@ -19,3 +19,10 @@ awk 'BEGIN {
 "$PROGRAM" large.json --print > large.txt
 test "$(grep -c 'Too soon: 6 months after Oats' large.txt)" = 19800
 test "$(tail -n 1 large.txt)" = "2126  20000000000 t"
+
+# The same plan with the largest need, and a flood that covers all but the highest field.
+sed 's/^{/{"need": 10000000, "flood_height": 200,/' large.json > flooded.json
+"$PROGRAM" flooded.json --print > flooded.txt
+test "$(grep -c 'at risk' flooded.txt)" = 19900
+test "$(tail -n 1 flooded.txt | tr -s ' ')" = \
+  "2126 20000000000 t Mar 2126 19900000000 t 100000000 t 90000000 t spare"

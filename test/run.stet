@@ -31,7 +31,10 @@ fn main() {
   press(terminal, edit screen, "", "There are no fields yet.")
   press(terminal, edit screen, "t", "Top Field")
   saved = io.read_text("farm.json")
-  press(terminal, edit screen, "5", "would take 100 t of feed")
+  press(terminal, edit screen, "5", "100 t survives")
+  press(terminal, edit screen, "++", "would take 100 t of feed")
+  press(terminal, edit screen, "6", "136 t short")
+  press(terminal, edit screen, "\x1b[B\x1b[B\r", "in Oct 2029 would take 218 t of feed")
   press(terminal, edit screen, "p", "ready to print")
   if io.read_text("farm.json") != saved { panic("the flood changed the plan") }
 
