@@ -65,7 +65,7 @@ pub fn Flood.farm_loss(self, farm: Plan, timelines: [Timeline], year: Year) -> T
   timelines.sum(timeline => @field_loss(farm, timeline, year))
 }
 
-spec fn is_taken(flood: Flood, field: Field, slot: Slot) -> Bool {
+pub spec fn is_taken(flood: Flood, field: Field, slot: Slot) -> Bool {
   field.height < flood.height
     and slot.crop is some(crop)
     and field.height.units + crop.survives.units < flood.height.units

@@ -26,6 +26,7 @@ pub fn line(farm: Plan, timeline: Timeline, position: Size) -> Line {
   require position < timeline.slots.size
 
   claim is_marked_rightly(result, farm, timeline, position)
+  claim result.is_at_risk == risk.could_be_taken(farm, timeline.field, timeline.slots[position])
 
   slot = timeline.slots[position]
   step = position - timeline.field.past.size
@@ -43,6 +44,9 @@ pub fn line(farm: Plan, timeline: Timeline, position: Size) -> Line {
 pub fn lines(farm: Plan, timeline: Timeline) -> List<Line> {
   claim result.size == timeline.slots.size
   claim every position, each in result { is_marked_rightly(each, farm, timeline, position) }
+  claim every position, slot in timeline.slots {
+    result[position].is_at_risk == risk.could_be_taken(farm, timeline.field, slot)
+  }
 
   List.filled_by(timeline.slots.size, position => line(farm, timeline, position))
 }
