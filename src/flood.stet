@@ -72,7 +72,7 @@ pub spec fn is_taken(flood: Flood, field: Field, slot: Slot) -> Bool {
     and slot.period.start <= flood.month < slot.period.end
 }
 
-spec fn lost_units(flood: Flood, farm: Plan, timeline: Timeline, year: Year) -> Int {
+pub spec fn lost_units(flood: Flood, farm: Plan, timeline: Timeline, year: Year) -> Int {
   claim 0 <= result <= feed.field_units(farm, timeline, year)
 
   field = timeline.field
