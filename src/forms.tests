@@ -77,6 +77,29 @@ test "a bad need, flood month or flood height is refused, with the reason" {
   expect screen.state.farm.value == sample.farm(2027) and not screen.state.can_undo()
 }
 
+test "the need, the floods and a crop's depth change no dates or planned feed" (
+  sketch: Sketch,
+  other: Sketch,
+  survives: plan.Depth,
+) {
+  farm = sketch.farm()
+  Plan { need, floods_in, flood_height, .. } = other.farm()
+  var wanted = Plan { ..farm, need, floods_in, flood_height }
+  wanted.crops[0].survives = survives
+
+  var state = App.new(farm)
+  submit(edit state, settings(wanted))
+  submit(edit state, crop(wanted, 0))
+  expect state.farm.value == wanted
+
+  // The printout has every date and total.
+  expect without_risk(report.text(wanted)) == without_risk(report.text(farm))
+}
+
+fn without_risk(printout: Str) -> Text {
+  printout.cut_text("\nFlood risk").0.replace("  ≈ at risk", "")
+}
+
 fn start_in(month: Str) -> Text { "s{clear}{month}{enter}" }
 
 // Returns the past plantings after the one that each of the sample's fields begins with.
