@@ -88,10 +88,7 @@ fn add_field(edit tallies: List<Tally>, farm: Plan, timeline: Timeline) {
   claim has_every_month(tallies, farm)
   claim has_added(tallies, old tallies, farm, timeline.field, timeline.slots)
 
-  for done, slot in timeline.slots {
-    invariant has_every_month(tallies, farm)
-    invariant has_added(tallies, old tallies, farm, timeline.field, timeline.slots[..done])
-
+  for slot in timeline.slots {
     if feed.harvest_year(farm, slot) is :year(year) and year >= farm.start.year {
       tallies[year - farm.start.year].add(farm, timeline.field, slot)
     }
@@ -130,8 +127,6 @@ fn Tally.outlook(self, farm: Plan, year: Int) -> Outlook {
   var found = Outlook { year, planned: @planned, worst: none, lost: 0 }
   height = farm.flood_height else return found
   for i, lost in @lost {
-    invariant is_first_peak(found, @lost[..i], farm)
-
     month = farm.period().start + i
     if lost > found.lost and farm.floods_in.has(month) {
       found = Outlook { ..found, worst: Flood { month, height }, lost }
@@ -182,20 +177,11 @@ proof fn first_peak_is_worst(outlook: Outlook, tally: Tally, farm: Plan, timelin
   claim is_never_exceeded(outlook, farm, timelines) and names_first_worst(outlook, farm, timelines)
 
   year = feed.Year.year(outlook.year)
-  height = farm.flood_height else return
   prove every trial: Flood {
     if risk.is_planned_for(farm, trial) {
       taken_units(trial, farm, timelines, year)
         <= tally.lost[trial.month - farm.period().start].units
     }
-  } by {
-    highest = Flood { month: trial.month, height }
-    prove every timeline in timelines {
-      flood.lost_units(trial, farm, timeline, year)
-        <= flood.lost_units(highest, farm, timeline, year)
-    }
-
-    prove taken_units(trial, farm, timelines, year) <= taken_units(highest, farm, timelines, year)
   }
 }
 
