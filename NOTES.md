@@ -42,6 +42,7 @@ None.
 - Past plantings, crops that give no feed and crops due after the plan's end can all be at risk. The
   Risk page's list of a year's loss leaves out those that give no feed.
 - The crop list shows no marks when it's for a past planting, whose dates are still to be typed.
+- In a field's details and the crop list, names are cut before either warning is.
 - The top row drops the program's name if the pages' names and the plan's dates need the room.
 - If the Risk page's figures are too wide for one row, each year takes two.
 - A total that's too wide for its year in the chart drops its " t". If it's still too wide, it's cut

@@ -3,6 +3,8 @@
 A crop rotation planner for a farm whose low fields flood. You put crops and rests in order in a lane
 for each field. It fits the dates to your sowing windows, marks related crops that come too soon,
 shows the bare months, totals each year's feed, and tells you how much of it a flood would take.
+Give it your stock's need and a flood height, and it shows whether they're fed after each year's
+worst flood.
 
 ```
                   ▏2027       ▏2028       ▏2029       ▏2030       ▏Later
@@ -31,10 +33,24 @@ you quit.
 
 | Page | Keys |
 |-|-|
-| Any | `1` to `5` choose a page, `s` sets the start, years and winter, `u` undoes, `U` redoes, `p` prints to floodplain.txt, `q` quits |
+| Any | `1` to `6` choose a page, `s` sets the start, years, winter, need, flood months and flood height, `u` undoes, `U` redoes, `p` prints to floodplain.txt, `q` quits |
 | 1 Lanes | `↑` `↓` choose a field and `←` `→` a step. `a` adds a crop, `r` a rest and `h` a past planting. `e` edits, `x` removes, `<` `>` reorder, and `[` `]` show other years |
-| 2 Fields, 3 Crops, 4 Families | `a` adds, `e` edits and `x` removes. A family holds the gap that you want between its crops |
+| 2 Fields, 3 Crops, 4 Families | `a` adds, `e` edits and `x` removes. A family holds the gap that you want between its crops, and a crop the depth of water that it survives |
 | 5 Flood | `←` `→` change the month, `↑` `↓` the height by 10 cm and `+` `-` by a metre. `e` lets you type them |
+| 6 Risk | `↑` `↓` choose a year, and `PgUp` `PgDn` scroll the crops that it loses. Enter tries its worst flood on the Flood page |
+
+A year's worst flood is the one flood, of your flood height and in one of your flood months, that
+takes most from its feed. A crop that any such flood within the plan would take is marked
+"≈ at risk" in its field's details, the crop list and the printout. If there's a need or a flood
+height, the printout ends with the Risk page's table:
+
+```
+Year   Planned  Worst flood   Lost      Left         Margin
+2027  284.75 t            -      -  284.75 t  34.75 t spare
+2028     403 t     Oct 2027   64 t     339 t     89 t spare
+2029     332 t     Oct 2029  218 t     114 t    136 t short
+2030     236 t     Mar 2030   55 t     181 t     69 t short
+```
 
 In the chart, a field's details, the crop list and the Flood page, a column of names is as wide as
 its longest name, as far as there's room beside the years, dates, figures and warnings. A name that
@@ -58,11 +74,22 @@ the name as fit.
 - A harvest is its field's area times its crop's yield. A year's feed, for a field or the farm, is
   the sum of the harvests taken in that year, and "Later" has those after the plan's end. Together,
   the totals count every harvest from January of the plan's first year on, once.
-- A flood drowns a crop exactly when it's in the ground that month on a field below the water. What
-  a field or the farm loses from a year is the whole harvest of the drowned crops that were due in
-  it. That's never more than the year's feed, and higher water never takes less.
+- A flood drowns a crop exactly when it's in the ground that month and the water on its field is
+  deeper than it survives. What a field or the farm loses from a year is the whole harvest of the
+  drowned crops that were due in it. That's never more than the year's feed, and higher water never
+  takes less. The Flood page picks out the standing crops before it adds them up, and that step is
+  only tested.
+- No flood in a flood month within the plan, at or below the flood height, takes more from a year
+  than the loss that's worked out for the Risk page. The flood that's named takes exactly that, and
+  every earlier one takes less. None is named exactly when nothing can be lost. The margin is the
+  year's feed less that loss and the need, and is short only below zero. The list of the crops that
+  make up the loss is only tested.
+- A crop is at risk exactly when some such flood takes it.
+- The need, the flood months, the flood height and the depths that crops survive change no crop's
+  dates or harvest. That their boxes change nothing else in the plan is only tested.
 - Choosing a trial flood's month and height never changes the plan, and a key that doesn't change
   the plan doesn't save it. (`u`, `U` and `s` do change the plan, on the Flood page as on any other.)
+  Nor does choosing a year on the Risk page, or trying its flood.
 - An edit or a form that's refused leaves the plan as it was, and what can be undone or redone.
 - An undo and then a redo give exactly the plan that you had, and the same history. That the keys do
   them, and that each is saved, is only tested.
@@ -80,10 +107,14 @@ That names are distinct, that every crop and family that's named exists, and tha
 were sown before the plan starts, is checked at each edit and whenever a file is read.
 
 The chart's marks and totals, the warnings and bare winters under it, the counts on the Fields page,
-the crop list's previews, the Flood page and the printout are tested against a slow model
+the crop list's previews, the Flood and Risk pages and the printout are tested against a slow model
 (src/diary.tests). Those tests use generated farms of two fields and up to three years, with any
-starting month and winter. The chart is tried at one to four columns a month, and a year at a time.
-The Flood page's table is also tried with up to 36 years, and with any area and yield.
+starting month, winter and run of flood months. The chart is tried at one to four columns a month,
+and a year at a time. The Flood page's table is also tried with up to 36 years, and both pages'
+tables with any area and yield.
+
+That a file from before the Risk page opens and prints as it did is tested with the sample as that
+program saved and printed it (test/old_sample.json and test/old_sample.txt).
 
 Moving the start is tested against the same model, up to three times in a row. Undo and redo are
 tested against a list of the plans that there have been, and the columns of names with names of up
