@@ -1,7 +1,12 @@
 # Notes
 
 ## Open questions about the spec
-None.
+- What should happen if, without a cover, the next crop would be sown before the cover is, or in the
+  same month? The ticket gives both those dates, but a field can't carry both (rule 1), and the cover
+  has its own window (rule 2). For now the cover is sown, and the crop waits for the first month of
+  its windows after that. So Barley, Cover rye, Wheat gives the rye September alone, and the wheat
+  October. At worst the crop waits a year: from January, Cover rye and then Barley puts the barley
+  in the next year's March. The other choice is to leave such a cover unsown, with a warning.
 
 ## Rules that must always hold
 1. A field never carries two crops at once, counting past plantings.
@@ -22,6 +27,8 @@ None.
     Risk page says. The one that the page names takes exactly that.
 13. A crop is marked at risk exactly when some such trial takes it.
 14. Survives, Need, Floods in and Flood height never change a crop's dates or planned feed.
+15. No bare month lies between a cover in a lane and a crop that's its next step.
+16. A plan with no covers has exactly the dates and the printout that it had before there were covers.
 
 ## Other rules that a user would notice
 - Time goes in whole months. A crop has its field from its sowing month through its harvest month,
@@ -30,6 +37,13 @@ None.
   crop is related to itself. A past planting is never marked for its own gap.
 - A short gap only warns. The crop keeps its dates.
 - A rest is bare. A green fallow is a crop that gives no feed.
+- A cover is sown as any crop is. If its next step is a crop, even another cover, that's sown when
+  it would have been without the cover (but see the open question), and the cover stays through the
+  month before. Before a rest, or at the end of its lane, it stays for its Months.
+- A cover's last month counts as its harvest month. A past planting keeps its dates, cover or not.
+- Cover is yes or no, in capitals or not, and anything else is refused, even a blank. So is a cover
+  with a Feed above 0, in the form or in a file. A crop that gives no feed needn't be a cover.
+- The Crops page says "cover" in place of a cover's feed.
 - A crop is harvested once, in its last month, for its field's area times its yield. Nothing is
   rounded.
 - A ley of several years is entered as several steps. Each is a new sowing, so its family's gap
@@ -60,7 +74,8 @@ None.
   waits for it. Its feed counts if it's harvested in the plan's first year or after.
 - A new plan starts this month (in UTC), and runs for four calendar years with a winter of Nov-Feb.
 - A new plan, or a file that doesn't give them, has a need of 0, floods in Oct-Mar and no flood
-  height. A crop survives no water unless it's given a depth.
+  height. A crop survives no water unless it's given a depth, and isn't a cover unless it's made
+  one. The sample farm has no covers.
 - The start doesn't follow the clock. When it's moved later, each crop sown before it becomes a past
   planting, even if it's still standing, and a message says how many did. A rest that's over goes,
   and one that's under way keeps its remaining months. One `u` takes all of that back.
