@@ -322,6 +322,28 @@ test "an old file prints and floods as it did, and is saved only once it's chang
   })
 }
 
+test "a file from before covers prints as it did, and its pages leave it alone" with scenarios {
+  with_farm(() => {
+    scenarios.write_file("farm.json", farms.file_before_covers)
+    expect saved_plan() == sample.farm(2027)
+    expect run_command("farm.json --print").stdout.bytes == farms.printout_before_covers
+    process = open()
+    for (key, shown) in [
+      ("2", "Area"),
+      ("3", "Sown in"),
+      ("4", "Gap"),
+      ("5", "A flood to"),
+      ("6", "Margin"),
+      ("1", "Top Field: 6 ha"),
+    ] {
+      press(process, key, shown)
+    }
+
+    quit(process)
+    expect scenarios.read_file_bytes("farm.json") == farms.file_before_covers
+  })
+}
+
 test "p writes the plan as text, or says why it can't" with scenarios {
   with_farm(() => {
     process = open()
