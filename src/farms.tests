@@ -122,6 +122,13 @@ pub fn tender_sample() -> Plan {
   farm
 }
 
+// The sample farm, but with its Cover rye as a cover.
+pub fn covered_sample() -> Plan {
+  var farm = sample.farm(2027)
+  farm.crops[7].is_cover = true
+  farm
+}
+
 // The sample as it was saved and printed before plans had a need, a flood height or any depths.
 pub const old_file: [u8] = embed "../test/old_sample.json"
 pub const old_printout: [u8] = embed "../test/old_sample.txt"

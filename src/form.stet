@@ -54,6 +54,14 @@ pub fn Input.optional_number(self, low: Hundredths, high: Hundredths) -> Hundred
   if @value.is_blank() { none } else { @number(low, high) }
 }
 
+pub fn Input.yes_or_no(self) -> Bool {
+  match @value.trim().lower_ascii() {
+    "yes" => true
+    "no" => false
+    else => fail @refusal("yes or no")
+  }
+}
+
 pub fn Input.name(self) -> Name {
   Name.of(copy unicode.trim(@value)) else fail @refusal("a name, without control characters")
 }

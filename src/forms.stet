@@ -60,6 +60,12 @@ pub fn crop(farm: Plan, position: Size?) -> Form {
       Input { label: "Months", value: months, hint: "counting sowing and harvest" },
       Input { label: "Feed", value: shown(known?.feed), hint: "tonnes a hectare, or 0 for cover" },
       Input { label: "Survives", value: shown(known?.survives else 0), hint: "metres of water" },
+      Input {
+        label: "Cover",
+        value: if known?.is_cover else false { "yes" } else { "no" },
+        hint: "yes to stay until the next crop",
+        is_optional: true,  // so that a blank is submitted, and refused with the reason
+      },
     ],
   }
 }
@@ -193,6 +199,7 @@ fn submit_crop(edit state: App, position: Size?, inputs: [Input]) {
     months: inputs[3].whole_number(1, max_months),
     feed: inputs[4].number(0, plan.max_yield),
     survives: inputs[5].number(0, plan.max_metres),
+    is_cover: inputs[6].yes_or_no(),
   }
 
   state.change(farm => {

@@ -100,7 +100,7 @@ pub fn crops(edit state: App) {
       crop.family,
       "{crop.windows}",
       "{crop.months}",
-      "{report.number(crop.feed)} t/ha",
+      if crop.is_cover { "cover" } else { "{report.number(crop.feed)} t/ha" },
       "{report.number(crop.survives)} m",
     ]
   })

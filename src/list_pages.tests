@@ -1,7 +1,7 @@
 import ./diary
 import ./farms { Sketch }
 import ./sample
-import ./screens { clear, down, enter }
+import ./screens { clear, down, enter, set_cover }
 
 test "the fields are listed with their faults" {
   var screen = screens.open()
@@ -106,6 +106,47 @@ test "a depth outside 0 to 10,000 m is refused" {
   expect screen.press("3e\t\t\t\t\t{clear}{each("-0.5", "10000.01", "deep")}{enter}")
     .contains("Survives: type a number from 0 to 10000")
   expect screen.state.farm.value == sample.farm(2027)
+}
+
+test "a crop is made a cover, in capitals or not, and listed as one" {
+  var screen = screens.open()
+  before = screen.press("3")
+  shown = screen.press(set_cover(7, each("yes", "YES", " Yes ")))
+  expect screen.state.dialog is none and screen.state.farm.value == farms.covered_sample()
+  expect screens.words(shown).contains("Cover rye Grasses Sep-Nov 5 cover 0 m")
+  expect shown.lines()[..20] == before.replace(" 0 t/ha", "  cover").lines()[..20]
+
+  _ = screen.press("e{enter}u")  // Saving the form again isn't another change.
+  expect screen.state.farm.value == sample.farm(2027)
+}
+
+test "Cover is a crop's last box, and starts as no" {
+  var screen = screens.open()
+  rows = screen.press("3a").lines().map(row => screens.words(row))
+  survives = rows.find_where(row => row.contains("Survives 0")) else panic("it has that box")
+  expect rows[survives + 1].contains("Cover no yes to stay until the next crop")
+  _ = screen.press(["Mustard", "Brassicas", "Aug", "3", "0", ""].join(enter))
+  expect not screen.state.farm.crop("Mustard").is_cover
+}
+
+test "a cover with feed is refused, and so is anything but yes or no" {
+  (keys, problem) = each(
+    (set_cover(7, "maybe"), "Cover: type yes or no."),
+    (set_cover(7, "y"), "Cover: type yes or no."),
+    (set_cover(7, ""), "Cover: type yes or no."),
+    (set_cover(3, "yes"), "A cover gives no feed, so Kale can't be one with a Feed above 0."),
+    ("3{down.repeat(7)}e\t\t\t\t{clear}2{enter}", "A cover gives no feed, so Cover rye can't"),
+    ("3{down.repeat(7)}e\t\t\t\t{clear}0.01{enter}", "A cover gives no feed, so Cover rye can't"),
+  )
+  var screen = screens.open(farms.covered_sample())
+  expect screen.press(keys).contains(problem)
+  expect screen.state.farm.value == farms.covered_sample() and not screen.state.can_undo()
+}
+
+test "a cover is made an ordinary crop again" {
+  var screen = screens.open(farms.covered_sample())
+  _ = screen.press(set_cover(7, each("NO", "no")))
+  expect screen.state.dialog is none and screen.state.farm.value == sample.farm(2027)
 }
 
 test "a new crop joins a family however its name is typed" {

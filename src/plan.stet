@@ -36,6 +36,7 @@ pub data Crop {
   months: Length,
   feed: TonnesPerHectare,
   survives: Depth = 0,  // the deepest water that it can stand in
+  is_cover: Bool = false,
 }
 
 pub type Step = sow(Name) | rest(Length)
@@ -162,6 +163,12 @@ pub fn Plan.check(self) {
   for crop in @crops {
     if not @families.any(family => family.name == crop.family) {
       fail Refusal { message: "{crop.name} needs the family {crop.family}." }
+    }
+
+    if crop.is_cover and crop.feed > 0 {
+      fail Refusal {
+        message: "A cover gives no feed, so {crop.name} can't be one with a Feed above 0.",
+      }
     }
   }
 

@@ -22,6 +22,11 @@ pub type Setting = start | years | winter | need | floods_in | flood_height
 // Returns the keys that change one setting.
 pub fn set(box: Setting, value: Str) -> Text { "s{"\t".repeat(Int(box))}{clear}{value}{enter}" }
 
+// Returns the keys that change the Cover box of the crop in this row, if the first is selected.
+pub fn set_cover(row: Size, value: Str) -> Text {
+  "3{down.repeat(row)}e{"\t".repeat(6)}{clear}{value}{enter}"
+}
+
 pub type Screen { pub state: App, pub session: ui.Session }
 
 pub fn open(farm: Plan = sample.farm(2027), size: (Int, Int) = (80, 24)) -> Screen {

@@ -11,6 +11,10 @@ test "an old file opens with no need, no flood height and no crop that survives 
   expect "{opened.floods_in}" == "Oct-Mar"
 }
 
+test "an old file opens with no covers" {
+  expect not decode(each(farms.old_file, farms.file_before_covers)).crops.any(crop => crop.is_cover)
+}
+
 test "a file that breaks a rule is refused" {
   (good, bad) = each(
     (`"sow": "Kale"`, `"sow": "Oats"`),
@@ -18,6 +22,7 @@ test "a file that breaks a rule is refused" {
     (`"Sep-Oct"`, `""`),
     (`"months": 11`, `"months": 0`),
     (`"survives": 2.50`, `"survives": -0.5`),
+    (`"is_cover": false`, `"is_cover": true`),
     (`"need": 250.00`, `"need": -1`),
     (`"flood_height": 4.00`, `"flood_height": 10001`),
     (`"rest": 6`, `"rest": -6`),
