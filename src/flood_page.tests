@@ -172,6 +172,12 @@ test "a crop survives until the water is deeper than it can stand" {
   expect deeper.contains("River Ham 1.8 m Grass ley, due Mar 2027 100 t lost")
 }
 
+test "a flood takes a cover in the months that it stays on" {
+  var screen = screens.open(farms.covered_sample())
+  expect rows(screen.press("5e{clear}Apr 2029\t{clear}4{enter}"))
+    .contains("River Ham 1.8 m Cover rye, due Apr 2029 0 t lost")
+}
+
 test "names give way so that the widest harvest is still seen to survive" {
   var farm = sample.farm(2027)
   (farm.fields[3].area, farm.fields[3].height) = (99_999.99, -9999.99)

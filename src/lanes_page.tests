@@ -1,7 +1,8 @@
 import ./diary
 import ./farms { Sketch }
+import ./report
 import ./sample
-import ./screens { down, left, right, up }
+import ./screens { down, enter, left, right, set, set_cover, up }
 import ./season
 
 test "the details give the selected field's dates and bare winters" {
@@ -106,4 +107,64 @@ test "the keys are listed in two rows of a standard terminal" {
     "↑↓ field  ←→ step  < > reorder  [ ] other years",
     "a crop  r rest  h past  e edit  x remove  s settings  u undo  q quit",
   ]
+}
+
+const river_ham = down.repeat(3)
+
+test "a cover fills the months up to the next crop, and doesn't hold it back" {
+  var screen = screens.open()
+  (long_meadow, risks) = (screen.press(down + down).lines()[9..20].join("\n"), screen.press("6"))
+  _ = screen.press(set_cover(7, "yes"))
+  expect screen.press("6").lines()[..22] == risks.lines()[..22]
+  expect screen.press("1").contains(long_meadow)
+
+  ham = screens.words(screen.press(down))
+  expect ham.contains("3 Cover rye Oct 2028 - Apr 2029")
+    and ham.contains("4 Kale May 2029 - Dec 2029")
+  expect ham.contains("▏Maize▏Cover ▏Kale───**Barley··**")
+  expect report.text(screen.state.farm.value)
+    .contains("Bare:           Jan 2030 - Feb 2030, Sep 2030 - Dec 2030\n")
+
+  top = screens.words(screen.press(up.repeat(3) + right.repeat(5)))
+  expect top.contains("3 Cover rye Nov 2029 - Feb 2030")
+    and top.contains("4 Barley Mar 2030 - Aug 2030")
+  expect top.contains("5 Wheat Sep 2030 - Jul 2031 48 t ! too soon")
+  expect top.contains("Too soon: 0 months after Barley (Aug 2030)")
+
+  _ = screen.press("u")
+  expect report.text(screen.state.farm.value).bytes == farms.printout_before_covers
+}
+
+test "a cover goes back to its own months once a rest follows it, or nothing does" {
+  var screen = screens.open(farms.covered_sample())
+  rested = screens.words(screen.press(river_ham + right.repeat(3) + "r1" + enter))
+  expect rested.contains("3 Cover rye Oct 2028 - Feb 2029") and rested.contains("4 Rest Mar 2029 ")
+  expect rested.contains("5 Kale May 2029 - Dec 2029")
+
+  expect screens.words(screen.press("u" + right + right + "x")).contains("Oct 2028 - Apr 2029")
+  expect screens.words(screen.press("x")).contains("3 Cover rye Oct 2028 - Feb 2029")
+  expect screen.lane().size == 3
+}
+
+test "a gap is counted from a cover's last month" {
+  var screen = screens.open(farms.covered_sample())
+  _ = screen.press("4{down.repeat(5)}e\t{screens.clear}12{enter}")
+  shown = screens.words(screen.press("1{river_ham}{right.repeat(5)}eg{enter}"))
+  expect shown.contains("5 Grass ley Mar 2030 - Feb 2031 100 t ! too soon")
+  expect shown.contains("Too soon: 10 months after Cover rye (Apr 2029)")
+
+  plain = screens.words(screen.press(set_cover(7, "no") + "1"))
+  expect plain.contains("5 Grass ley Mar 2030 - Feb 2031 100 t │")
+    and not plain.contains("Too soon: ")
+}
+
+test "a cover that has become a past planting keeps its dates, whatever follows it" {
+  var screen = screens.open(farms.covered_sample())
+  moved = screens.words(screen.press(set(:start, "Jan 2029") + river_ham + right.repeat(4)))
+  expect moved.contains("past Cover rye Oct 2028 - Apr 2029")
+  expect moved.contains("1 Kale May 2029 - Dec 2029")
+
+  shown = screens.words(screen.press("x"))
+  expect shown.contains("past Cover rye Oct 2028 - Apr 2029")
+  expect shown.contains("1 Barley Mar 2030 - Aug 2030")
 }

@@ -83,6 +83,19 @@ test "each change is saved at once, and so is an undo" with scenarios {
   })
 }
 
+test "a cover is saved, undone and redone, and has its dates in the next session" with scenarios {
+  with_farm(() => {
+    process = open()
+    press(process, screens.set_cover(7, "yes") + "1", "Nov 2029 - Feb 2030")
+    expect saved_plan() == farms.covered_sample()
+    press(process, "u", "Nov 2029 - Mar 2030")
+    expect read_file("farm.json") == saved_sample
+    press(process, "U", "Redone.")
+    quit(process)
+    press(open(), screens.down.repeat(3), "Oct 2028 - Apr 2029")
+  })
+}
+
 test "an undo on the Flood page can be redone after a trial, and each is saved" with scenarios {
   with_farm(() => {
     var smaller = sample.farm(2027)

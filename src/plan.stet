@@ -35,8 +35,8 @@ pub data Crop {
   windows: Season,
   months: Length,
   feed: TonnesPerHectare,
-  survives: Depth = 0,  // the deepest water that it can stand in
-  is_cover: Bool = false,
+  survives: Depth = 0,     // the deepest water that it can stand in
+  is_cover: Bool = false,  // if a crop follows it, it stays until then, whatever its `months`
 }
 
 pub type Step = sow(Name) | rest(Length)

@@ -30,6 +30,18 @@ test "a crop that stands in no flood month isn't at risk" {
     == ["Long Meadow: Wheat", "Long Meadow: Cover rye", "River Ham: Cover rye", "River Ham: Kale"]
 }
 
+test "a cover is at risk in the months that it stays on" {
+  expect crops_at_risk(Plan { ..farms.covered_sample(), floods_in: season.of("Apr") }) == [
+    "Long Meadow: Maize",
+    "Long Meadow: Wheat",
+    "Long Meadow: Fodder beet",
+    "Long Meadow: Maize",
+    "River Ham: Maize",
+    "River Ham: Cover rye",
+    "River Ham: Barley",
+  ]
+}
+
 test "with no flood height, nothing is at risk, even below the mark" {
   var farm = Plan { ..sample.farm(2027), flood_height: none }
   farm.fields[3].height = -10

@@ -43,7 +43,7 @@ pub fn fit(farm: Plan, field: Field) -> List<Slot> {
   for done, step in field.lane {
     invariant slots.size == field.past.size + done and free == free_from(farm, slots, slots.size)
 
-    slot = place(farm, step, free)
+    slot = place(farm, step, field.lane.get(done + 1), free)
     free = slot.period.end
     slots.push(slot)
   }
@@ -51,7 +51,7 @@ pub fn fit(farm: Plan, field: Field) -> List<Slot> {
   slots
 }
 
-fn place(farm: Plan, step: Step, free: Month) -> Slot {
+fn place(farm: Plan, step: Step, next: Step?, free: Month) -> Slot {
   claim is_first_fit(result, farm, step, free)
 
   match step {
@@ -59,8 +59,18 @@ fn place(farm: Plan, step: Step, free: Month) -> Slot {
     :sow(name) => {
       crop = farm.crop(name)
       start = crop.windows.first_from(free)
-      Slot { period: Period { start, end: start + crop.months }, crop }
+      Slot { period: Period { start, end: end_of(farm, crop, start, next) }, crop }
     }
+  }
+}
+
+// A cover stays until the next crop's window. That's the one the crop would have had without it,
+// unless the cover isn't sown by then: the two can't share the field, so the crop has to wait.
+fn end_of(farm: Plan, crop: Crop, sown: Month, next: Step?) -> Month {
+  if crop.is_cover and next is some(:sow(name)) {
+    farm.crop(name).windows.first_from(sown + 1)
+  } else {
+    sown + crop.months
   }
 }
 

@@ -3,8 +3,7 @@ import ./farms { Sketch }
 import ./sample
 
 // Returns the dates of a lane on the sample's field at this position.
-fn dates(position: Size, lane: List<Step>) -> List<Text> {
-  farm = sample.farm(2027)
+fn dates(position: Size, lane: List<Step>, farm: Plan = sample.farm(2027)) -> List<Text> {
   var field = copy farm.fields[position]
   field.lane = lane
   fit(farm, field)[field.past.size..].map(slot => "{slot.period}")
@@ -29,6 +28,35 @@ test "a crop can follow in the month after a harvest, but not in the same month"
 test "a rest can push a crop later in its window, or into the next one" {
   expect dates(1, [:rest(3), :sow("Barley")])[1] == "Apr 2027 - Sep 2027"
   expect dates(1, [:rest(4), :sow("Barley")])[1] == "Mar 2028 - Aug 2028"
+}
+
+// Returns the dates of a lane on Church Piece, which is free from January 2027, with rye as a
+// cover.
+fn covered(lane: List<Step>) -> Text { dates(1, lane, farms.covered_sample()).join(", ") }
+
+test "a cover stays until the next crop, whether that's longer or shorter than its months" {
+  expect covered([:rest(8), :sow("Cover rye"), :sow("Kale")])
+    == "Jan 2027 - Aug 2027, Sep 2027 - Apr 2028, May 2028 - Dec 2028"
+  expect covered([:rest(8), :sow("Cover rye"), :sow("Beans")])
+    == "Jan 2027 - Aug 2027, Sep 2027, Oct 2027 - May 2028"
+}
+
+test "a cover stays for its months before a rest, or at the end of its lane" {
+  expect covered([:sow("Cover rye")]) == "Sep 2027 - Jan 2028"
+  expect covered([:sow("Cover rye"), :rest(1), :sow("Kale")])
+    == "Sep 2027 - Jan 2028, Feb 2028, May 2028 - Dec 2028"
+}
+
+test "a crop that would come before its cover, or with it, waits until the cover has been sown" {
+  expect covered([:sow("Cover rye"), :sow("Barley")]) == "Sep 2027 - Feb 2028, Mar 2028 - Aug 2028"
+  expect covered([:sow("Cover rye"), :sow("Wheat")]) == "Sep 2027, Oct 2027 - Aug 2028"
+  expect covered([:sow("Maize"), :sow("Cover rye"), :sow("Wheat")])
+    == "Apr 2027 - Sep 2027, Oct 2027 - Aug 2028, Sep 2028 - Jul 2029"
+}
+
+test "a cover gives way to another cover as to any crop" {
+  expect covered([:sow("Cover rye"), :sow("Cover rye"), :sow("Kale")])
+    == "Sep 2027, Oct 2027 - Apr 2028, May 2028 - Dec 2028"
 }
 
 test "the dates agree with a farmer who walks through the calendar" (sketch: Sketch) {
