@@ -6,7 +6,7 @@ import ./app { App, Pick, Purpose }
 import ./chart
 import ./forms
 import ./gaps
-import ./plan { Crop, Plan }
+import ./plan { Crop, Plan, Step }
 import ./risk
 import ./schedule
 
@@ -85,25 +85,27 @@ fn crop_notes(state: App, purpose: Purpose, crop: Crop, windows_width: Size) -> 
   windows = chart.fitted("{crop.windows}", windows_width)
   runs: List<Run> = [Run { text: " {windows} ", style: Style { dim: true } }]
 
-  position = match purpose {
-    :add => state.insertion_point()
-    :replace(step) => step
+  (position, following) = match purpose {
+    :add => (state.insertion_point(), state.insertion_point())
+    :replace(step) => (step, step + 1)
     :past => return runs
   }
 
-  runs + preview(state.farm.value, state.field, position, crop)
+  next = state.farm.fields[state.field].lane.get(following)
+  runs + preview(state.farm.value, state.field, position, crop, next)
 }
 
-// A step's dates depend only on the steps before it, so the rest of the lane is left out.
-fn preview(farm: Plan, field: Size, position: Size, crop: Crop) -> List<Run> {
+// A step's dates depend only on the steps before it and the next, so the others are left out.
+fn preview(farm: Plan, field: Size, position: Size, crop: Crop, next: Step?) -> List<Run> {
   var trial = copy farm.fields[field]
   trial.lane.truncate(position)
   trial.lane.push(:sow(crop.name))
+  if next is some(step) { trial.lane.push(step) }
   slots = schedule.fit(farm, trial)
-  last = slots.size - 1
-  is_too_soon = gaps.repeat_at(farm, slots, last) is not none
-  [Run { text: "{slots[last].period}".pad_end(19) }]
-    + chart.warnings(is_too_soon, risk.is_at_risk(farm, trial, slots[last]))
+  at = trial.past.size + position
+  is_too_soon = gaps.repeat_at(farm, slots, at) is not none
+  [Run { text: "{slots[at].period}".pad_end(19) }]
+    + chart.warnings(is_too_soon, risk.is_at_risk(farm, trial, slots[at]))
 }
 
 // Returns the next crop whose name begins with the letter, going round from the selected one.

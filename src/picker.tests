@@ -18,11 +18,50 @@ test "a crop's preview has the dates and the marks that it gets in the lane" (sk
   field = diary.of(farm, farm.fields[1])
   steps = field.entries[farm.fields[1].past.size..]
   for position, entry in steps {
-    runs = preview(farm, 1, position, entry.crop else continue)
+    runs =
+      preview(farm, 1, position, entry.crop else continue, farm.fields[1].lane.get(position + 1))
     expect runs[0].text.trim() == diary.dates(entry.first, entry.last)
     expect runs[1].text == if entry.is_too_soon { " ! too soon" } else { "" }
     expect runs[2].text == if field.is_at_risk(entry) { " ≈ at risk" } else { "" }
   }
+}
+
+test "a cover is listed with the dates that it would get before the next step" {
+  var screen = screens.open(farms.covered_sample())
+  expect screens.words(screen.press("a")).contains("Cover rye Sep-Nov Sep 2027 - Apr 2028")
+  shown = screens.words(screen.press("c" + enter))
+  expect shown.contains("1 Cover rye Sep 2027 - Apr 2028")
+  expect shown.contains("2 Kale May 2028 - Dec 2028")
+  expect shown.contains("Bare in winter: Jan 2029 - Feb 2029 │")
+
+  // In place of the kale, it would come before the fodder beet.
+  expect screens.words(screen.press("u" + right + "e"))
+    .contains("Cover rye Sep-Nov Sep 2027 - Mar 2028")
+}
+
+test "whichever crop is added or swapped in, it gets the dates and marks that were listed" (
+  sketch: Sketch,
+  slot: farms.Short,
+  chosen: farms.Small,
+  is_added: Bool,
+) {
+  var state = App.new(sketch.farm())
+  state.select(0, slot - 1)
+  purpose: Purpose = if not is_added and state.selection() is :step(position) {
+    :replace(position)
+  } else {
+    :add
+  }
+
+  crop = copy state.farm.crops[chosen]
+  runs = crop_notes(state, purpose, crop, max_windows_width)
+
+  choose(edit state, purpose, crop)
+  field = diary.of(state.farm.value, state.farm.fields[0])
+  entry = field.entries[state.slot]
+  expect runs[1].text.trim() == diary.dates(entry.first, entry.last)
+  expect runs[2].text == if entry.is_too_soon { " ! too soon" } else { "" }
+  expect runs[3].text == if field.is_at_risk(entry) { " ≈ at risk" } else { "" }
 }
 
 test "a crop can be both too soon and at risk, in the list, the details and the printout" {
