@@ -19,12 +19,27 @@ pub fn of(farm: Plan, field: Field) -> Diary {
 
   var today = farm.start
   while entries.any(entry => entry.last >= today) { today = after(today, 1) }
+
+  // If the last step was a cover, this is when the field would have been free without it.
+  var without_cover: YearMonth? = none
   for step in field.lane {
+    var free = today
     entry = match step {
       :rest(months) => Entry { crop: none, first: today, last: after(today, months - 1) }
       :sow(name) => {
         crop = farm.crop(name)
-        while not crop.windows.has(today.month - 1) { today = after(today, 1) }
+        if without_cover is some(earlier) {
+          edit cover = entries[entries.size - 1]
+          (free, today) = (earlier, earlier)
+          while not crop.windows.has(today.month - 1) or today <= cover.first {
+            today = after(today, 1)
+          }
+
+          cover.last = after(today, -1)
+        } else {
+          while not crop.windows.has(today.month - 1) { today = after(today, 1) }
+        }
+
         gap_began = after(today, -farm.family(crop.family).gap_months)
         is_too_soon =
           entries.any(other => other.crop?.family == crop.family and other.last >= gap_began)
@@ -32,6 +47,7 @@ pub fn of(farm: Plan, field: Field) -> Diary {
       }
     }
 
+    without_cover = if entry.crop?.is_cover else false { free } else { none }
     today = after(entry.last, 1)
     entries.push(entry)
   }

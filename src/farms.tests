@@ -19,6 +19,7 @@ pub data CropSketch {
   months: Short,
   feed: Small,
   survives: Small,
+  is_cover: Bool,  // only if it gives no feed
 }
 
 pub type StepSketch = sow(Small) | rest(Short)
@@ -64,6 +65,7 @@ fn CropSketch.crop(self, name: Text) -> Crop {
     months: @months,
     feed: plan.Hundredths.units(@feed * 333),
     survives: plan.Hundredths.units(@survives * 100),
+    is_cover: @is_cover and @feed == 0,
   }
 }
 

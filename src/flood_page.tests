@@ -80,6 +80,7 @@ test "on a farm of any size, the table has every loss, in full and under its own
   farm.years *= stretch
   for edit crop in farm.crops { crop.months *= stretch }
   (farm.fields[0].area, farm.crops[0].feed) = (area, feed_per_hectare)
+  if feed_per_hectare > 0 { farm.crops[0].is_cover = false }
   (diaries, months) = (diary.of_farm(farm), diary.months(farm))
   month = months[months_in % months.size]
   var screen = screens.open(farm, size: (width, 24))

@@ -1,4 +1,6 @@
 import time { YearMonth }
+import ./cover
+import ./diary
 import ./farms { Sketch }
 import ./sample
 
@@ -59,8 +61,49 @@ test "a cover gives way to another cover as to any crop" {
     == "Sep 2027, Oct 2027 - Apr 2028, May 2028 - Dec 2028"
 }
 
-test "the dates agree with a farmer who walks through the calendar" (sketch: Sketch) {
-  farm = sketch.farm()
+// A generated farm whose first crop is a cover, so that most lanes have one.
+fn with_cover(sketch: Sketch) -> Plan {
+  var farm = sketch.farm()
+  (farm.crops[0].feed, farm.crops[0].is_cover) = (0, true)
+  farm
+}
+
+test "with covers, the dates are the diary's" (sketch: Sketch) {
+  farm = with_cover(sketch)
+  for field in farm.fields {
+    expect fit(farm, field).map(slot => "{slot.period}")
+      == diary.of(farm, field).entries.map(entry => diary.dates(entry.first, entry.last))
+  }
+}
+
+test "a cover leaves no bare month before the next crop, and delays none that comes after its sowing" (
+  sketch: Sketch,
+) {
+  farm = with_cover(sketch)
+  field = farm.fields[0]
+  slots = fit(farm, field)
+  for at in field.past.size..slots.size - 1 {
+    if slots[at].crop?.is_cover != true or slots[at + 1].crop is none { continue }
+    for month in slots[at].period.start..slots[at + 1].period.start {
+      expect not cover.is_bare(slots, month)
+    }
+
+    var without = copy field
+    _ = without.lane.remove(at - field.past.size)
+    plain = fit(farm, without)
+    if plain[at].period.start > slots[at].period.start {
+      expect slots[at + 1..] == plain[at..]
+    } else {
+      expect 1 <= slots[at].period.length() <= 12
+    }
+  }
+}
+
+test "with no covers, the dates agree with a farmer who walks through the calendar" (
+  sketch: Sketch,
+) {
+  var farm = sketch.farm()
+  for edit crop in farm.crops { crop.is_cover = false }
   farm.check()
 
   field = farm.fields[0]
