@@ -63,7 +63,7 @@ fn as_of(farm: Plan, field: Field, start: YearMonth) -> Field {
       done = field.past.size + position
       (kept, later) = (remaining(slots[..done], month), Plan { ..farm, start })
       free = schedule.free_from(farm, slots, done)
-      schedule.is_fit(kept, later, moved)
+      schedule.is_fit_before(kept, later, moved, field.lane.get(position))
         and schedule.free_from(later, kept, kept.size) == max(month, free)
         and (moved.lane.is_empty() or free >= month)
         and every past in moved.past { past.period().end <= free }
