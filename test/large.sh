@@ -26,3 +26,11 @@ sed 's/^{/{"need": 10000000, "flood_height": 200,/' large.json > flooded.json
 test "$(grep -c 'at risk' flooded.txt)" = 19900
 test "$(tail -n 1 flooded.txt | tr -s ' ')" = \
   "2126 20000000000 t Mar 2126 19900000000 t 100000000 t 90000000 t spare"
+
+# The first plan again, with a cover after each crop of oats. Only the last rye has its own 2 months.
+rye='{"name": "Rye", "family": "Cereals", "windows": "Sep", "months": 2, "feed": 0, "is_cover": true}'
+sed -e "s/\"crops\": \[/&$rye,/" -e 's/{"sow": "Oats"}/&,{"sow": "Rye"}/g' large.json > covered.json
+"$PROGRAM" covered.json --print > covered.txt
+test "$(grep -c 'Rye  *Sep .... - Feb ' covered.txt)" = 19800
+test "$(grep -c '^Bare: *Jan 2027 - Feb 2027, Nov 2126 - Dec 2126$' covered.txt)" = 200
+test "$(tail -n 1 covered.txt)" = "2126  20000000000 t"

@@ -38,6 +38,14 @@ fn main() {
   press(terminal, edit screen, "p", "ready to print")
   if io.read_text("farm.json") != saved { panic("the flood changed the plan") }
 
+  press(
+    terminal,
+    edit screen,
+    "3{"\x1b[B".repeat(7)}e\t\t\t\t\t\t\x15yes\r1",
+    "Nov 2029 - Feb 2030",
+  )
+  press(terminal, edit screen, "u", "Nov 2029 - Mar 2030")
+
   io.remove("farm.json")
   press(terminal, edit screen, "s\x15Jan 2028\r", "5 crops became past plantings.")
   moved = io.read_text("farm.json")
