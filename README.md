@@ -35,9 +35,16 @@ you quit.
 |-|-|
 | Any | `1` to `6` choose a page, `s` sets the start, years, winter, need, flood months and flood height, `u` undoes, `U` redoes, `p` prints to floodplain.txt, `q` quits |
 | 1 Lanes | `↑` `↓` choose a field and `←` `→` a step. `a` adds a crop, `r` a rest and `h` a past planting. `e` edits, `x` removes, `<` `>` reorder, and `[` `]` show other years |
-| 2 Fields, 3 Crops, 4 Families | `a` adds, `e` edits and `x` removes. A family holds the gap that you want between its crops, and a crop the depth of water that it survives |
+| 2 Fields, 3 Crops, 4 Families | `a` adds, `e` edits and `x` removes. A family holds the gap that you want between its crops, and a crop the depth of water that it survives and whether it's a cover |
 | 5 Flood | `←` `→` change the month, `↑` `↓` the height by 10 cm and `+` `-` by a metre. `e` lets you type them |
 | 6 Risk | `↑` `↓` choose a year, and `PgUp` `PgDn` scroll the crops that it loses. Enter tries its worst flood on the Flood page |
+
+Set a crop's Cover to yes to leave it in until you need the field. A cover gives no feed, and the
+Crops page says "cover" in that column. If its next step is a crop, that's sown when it would have
+been without the cover, and the cover stays through the month before, whatever its Months. Before a
+rest, or at the end of its lane, it stays for its Months. If the cover wouldn't be sown before the
+next crop is due, it's sown all the same, and that crop waits for its next sowing month, which may
+be a year on.
 
 A year's worst flood is the one flood, of your flood height and in one of your flood months, that
 takes most from its feed. A crop that any such flood within the plan would take is marked
@@ -62,7 +69,11 @@ the name as fit.
 
 - A field never carries two crops at once, counting past plantings.
 - Each crop is sown in the first month of one of its windows in which the plan has begun and the
-  step before it is over, and stays for its own number of months.
+  step before it is over. It stays for its own number of months, unless it's a cover whose next step
+  is a crop. So a plan with no covers gets its dates by the rule that it always did.
+- No bare month lies between a cover in a lane and a crop that's its next step. That crop is sown in
+  the first month of its windows after the cover's sowing, so within a year. If it would have been
+  sown after that sowing anyway, it has just the date it would have had without the cover.
 - When the start moves later, each field has the same crops as before, in the same order and with
   the same dates. That the move is accepted, which crops become past, what's left of the rests, and
   that the lanes' warnings stay the same, are only tested.
@@ -103,18 +114,20 @@ That a printout never takes a plan's place is only tested.
 
 ## What's only tested or checked
 
-That names are distinct, that every crop and family that's named exists, and that past plantings
-were sown before the plan starts, is checked at each edit and whenever a file is read.
+That names are distinct, that every crop and family that's named exists, that no cover gives feed,
+and that past plantings were sown before the plan starts, is checked at each edit and whenever a
+file is read.
 
 The chart's marks and totals, the warnings and bare winters under it, the counts on the Fields page,
 the crop list's previews, the Flood and Risk pages and the printout are tested against a slow model
 (src/diary.tests). Those tests use generated farms of two fields and up to three years, with any
-starting month, winter and run of flood months. The chart is tried at one to four columns a month,
-and a year at a time. The Flood page's table is also tried with up to 36 years, and both pages'
-tables with any area and yield.
+starting month, winter and run of flood months, and with covers or without. The chart is tried at
+one to four columns a month, and a year at a time. The Flood page's table is also tried with up to
+36 years, and both pages' tables with any area and yield.
 
 That a file from before the Risk page opens and prints as it did is tested with the sample as that
-program saved and printed it (test/old_sample.json and test/old_sample.txt).
+program saved and printed it (test/old_sample.json and test/old_sample.txt). The same goes for a file
+from before covers (test/sample_before_covers.json and .txt).
 
 Moving the start is tested against the same model, up to three times in a row. Undo and redo are
 tested against a list of the plans that there have been, and the columns of names with names of up
