@@ -67,47 +67,57 @@ the name as fit.
 
 ## What's proved
 
+Dates:
 - A field never carries two crops at once, counting past plantings.
-- Each crop is sown in the first month of one of its windows in which the plan has begun and the
-  step before it is over. It stays for its own number of months, unless it's a cover whose next step
-  is a crop. So a plan with no covers gets its dates by the rule that it always did.
-- No bare month lies between a cover in a lane and a crop that's its next step. That crop is sown in
-  the first month of its windows after the cover's sowing, so within a year. If it would have been
-  sown after that sowing anyway, it has just the date it would have had without the cover.
+- Each crop in a lane is sown in its first sowing month once the plan has begun and the step before
+  it is over. It stays for its Months, unless it's a cover whose next step is a crop.
+- Such a cover stays until that crop is sown, so no bare month lies between them.
+- That crop keeps the date it would have had without the cover, provided the cover is sown before
+  that date. Otherwise it waits for its first sowing month after the cover is sown, which can be a
+  year later.
 - When the start moves later, each field has the same crops as before, in the same order and with
-  the same dates. That the move is accepted, which crops become past, what's left of the rests, and
-  that the lanes' warnings stay the same, are only tested.
-- A planned crop gets a warning exactly when an earlier crop of its family on that field, past or
-  planned, was harvested within the family's gap. The warning holds the latest such crop, its month
-  of harvest, the months between them and the gap. A rest or a past planting never gets one.
+  the same dates. Which crops become past, what's left of the rests, and that the lanes' warnings
+  stay the same, are only tested.
+
+Warnings and feed:
+- A crop in a lane is marked "too soon" exactly when it's sown less than its family's gap after a
+  harvest of that family on that field, past or planned. The warning gives the latest such crop, its
+  month of harvest, the whole months between them and the gap. A rest or a past planting is never
+  marked.
 - A field's bare spells are exactly the plan's months with no crop, and its bare winters are exactly
   those of them in winter. Both are in order, with no month twice and no run split in two.
 - A harvest is its field's area times its crop's yield. A year's feed, for a field or the farm, is
   the sum of the harvests taken in that year, and "Later" has those after the plan's end. Together,
   the totals count every harvest from January of the plan's first year on, once.
+
+Floods:
 - A flood drowns a crop exactly when it's in the ground that month and the water on its field is
   deeper than it survives. What a field or the farm loses from a year is the whole harvest of the
-  drowned crops that were due in it. That's never more than the year's feed, and higher water never
-  takes less. The Flood page picks out the standing crops before it adds them up, and that step is
-  only tested.
-- No flood in a flood month within the plan, at or below the flood height, takes more from a year
-  than the loss that's worked out for the Risk page. The flood that's named takes exactly that, and
-  every earlier one takes less. None is named exactly when nothing can be lost. The margin is the
-  year's feed less that loss and the need, and is short only below zero. The list of the crops that
-  make up the loss is only tested.
-- A crop is at risk exactly when some such flood takes it.
+  drowned crops that were due in it. That's never more than the year's feed, and higher water in the
+  same month never takes less. The Flood page picks out the standing crops before it adds them up,
+  and that step is only tested.
+- A crop is "at risk" exactly when a flood that you plan for would take it. That's a flood in one of
+  your flood months, at or below your flood height, between the plan's start and its end. A crop
+  that only a later flood would take isn't marked.
+- No one flood that you plan for takes more from a year than the Risk page's loss. The worst flood
+  that it names takes exactly that, and every earlier one takes less. If nothing can be lost, it
+  names none. The list of the crops that make up the loss is only tested.
+- A year's margin is its feed less that loss and the need, and is "short" only below zero.
 - The need, the flood months, the flood height and the depths that crops survive change no crop's
-  dates or harvest. That their boxes change nothing else in the plan is only tested.
-- Choosing a trial flood's month and height never changes the plan, and a key that doesn't change
-  the plan doesn't save it. (`u`, `U` and `s` do change the plan, on the Flood page as on any other.)
-  Nor does choosing a year on the Risk page, or trying its flood.
-- An edit or a form that's refused leaves the plan as it was, and what can be undone or redone.
-- An undo and then a redo give exactly the plan that you had, and the same history. That the keys do
-  them, and that each is saved, is only tested.
+  dates or harvest.
 
-The proofs stop at the dates, warnings and amounts that are worked out. Putting those on the screen
-or on paper is only tested. They also don't rule out a panic, such as on looking up a crop or a
-family that doesn't exist, which the check below is there to prevent.
+Changes to the plan:
+- The Flood page, its form and the Risk page never change the plan themselves. (`u`, `U` and `s` do,
+  there as on any page.) A key that doesn't change the plan doesn't save it.
+- An edit or a form that's refused leaves the plan as it was, and what can be undone or redone.
+- An undo and then a redo give exactly the plan that you had, and the same history. That an undo by
+  itself brings back the plan from before the change is only tested.
+
+The proofs start from the plan, and stop at the dates, warnings and amounts that are worked out from
+it. What lies on either side is only tested: that each key and box does the right thing, that a good
+edit is accepted and saved, the crop list's previews, and putting the answers on the screen or on
+paper. Nor do the proofs rule out a crash, such as on looking up a crop or a family that doesn't
+exist, which the check below is there to prevent.
 
 The compiler checks that files are written only by two library calls that replace a whole file.
 That a printout never takes a plan's place is only tested.
