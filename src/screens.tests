@@ -45,6 +45,8 @@ pub fn Screen.press(edit self, keys: Str) -> Text {
   @render().text()
 }
 
+pub fn Screen.highlighted(edit self) -> Text { ui.highlighted_text(@render()) }
+
 pub fn Screen.lane(self) -> List<Step> { @state.farm.fields[@state.field].lane }
 
 // Returns the text with one space between its words, however it was padded or wrapped.
