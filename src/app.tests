@@ -1,3 +1,4 @@
+import ./edits { Action, selected }
 import ./sample
 import ./screens { clear, down, enter, set, set_cover, up }
 
@@ -37,4 +38,60 @@ test "u selects the year that a shorter plan took from the Risk page" {
   expect screen.press("6{down.repeat(3)}{set(:years, "2")}").contains("Lost from 2028")
   expect screen.press("u").contains("Lost from 2030")
   expect screen.press("{up.repeat(3)}U").contains("Lost from 2028")
+}
+
+data Made { page: Page, before: List<Size>, after: List<Size> }
+type Turn = act(Action) | undo | redo
+
+test "on a change's page, u selects what was selected before it, and U what was after it" (
+  actions: [(Page, Action); 8],
+  turns: [(Page, Turn); 16],
+) {
+  var screen = screens.open(), done = List<Made>(), undone = List<Made>()
+  for number, (page, turn) in actions.map(((on, action)) => (on, Turn.act(action))) + turns[..] {
+    _ = screen.press("{page.key}")
+    before = copy screen.state
+    match turn {
+      :act(action) => {
+        _ = screen.press(action.keys(number))
+        if screen.state.farm == before.farm { continue }
+        on = screen.state.page
+        done.push(Made {
+          page: on,
+          before: selected(before, on),
+          after: selected(screen.state, on),
+        })
+
+        undone.clear()
+      }
+      :undo => {
+        made = done.pop() else continue
+        _ = screen.press("u")
+        expect screen.state.page == page and selected(screen.state, made.page) == made.before
+        undone.push(made)
+      }
+      :redo => {
+        made = undone.pop() else continue
+        _ = screen.press("U")
+        expect screen.state.page == page and selected(screen.state, made.page) == made.after
+        done.push(made)
+      }
+    }
+  }
+}
+
+test "u and U straight after a change leave every page's selection as the change did" (
+  actions: [(Page, Action); 12],
+) {
+  var screen = screens.open()
+  for number, (page, action) in actions {
+    before = copy screen.state.farm
+    _ = screen.press("{page.key}{action.keys(number)}")
+    if screen.state.farm == before { continue }
+    changed = copy screen.state
+    _ = screen.press("uU")
+    for any_page in Page.all {
+      expect selected(screen.state, any_page) == selected(changed, any_page)
+    }
+  }
 }
