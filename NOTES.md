@@ -29,6 +29,7 @@
 14. Survives, Need, Floods in and Flood height never change a crop's dates or planned feed.
 15. No bare month lies between a cover in a lane and a crop that's its next step.
 16. A plan with no covers has exactly the dates and the printout that it had before there were covers.
+17. Undo and then redo, straight after a change, leaves selected just what the change did.
 
 ## Other rules that a user would notice
 - Time goes in whole months. A crop has its field from its sowing month through its harvest month,
@@ -97,7 +98,10 @@
 - Quitting doesn't look at the file, so one that's missing or damaged is noticed only at a change.
 - `x` removes without asking first, even a field with all its past plantings.
 - Undo goes back as far as the start of the session. `U` redoes as far as the undos went, on any
-  page, and saves each time. Both select the place where the change was made.
+  page, and saves each time. Neither turns the page.
+- On the page where a change was made, `u` selects what was selected just before it, and `U` what was
+  just after it. The field and its row go back like that whatever the change's page. A crop, a family
+  or a year on another page stays selected, unless the change itself moved that selection.
 - A new change to the plan drops what could be redone, and so does whatever drops the undo history.
   A trial flood doesn't, and nor does an edit that's refused, taken back or changes nothing.
 - `p` replaces floodplain.txt in the working folder, unless a plan is kept there, or this one is

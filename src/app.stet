@@ -45,8 +45,12 @@ pub type Purpose = add | replace(Size) | past
 // A message that's shown until the next key.
 pub type Notice = done(Text) | problem(Text)
 
-// The selection is where the change was made, so that both undo and redo show it.
-data Version { farm: Frozen<Plan>, field: Size, slot: Size }
+// What's selected on every page.
+pub data Cursor { field: Size, slot: Size, crop: Size, family: Size, year: Size }
+
+// The plan on the other side of a change, with the page where that was made, and what was selected
+// just before and just after it.
+data Version { farm: Frozen<Plan>, page: Page, before: Cursor, after: Cursor }
 
 pub fn App.new(farm: Plan) -> App { App { farm: Frozen.of(farm), in_view: farm.period().start } }
 
@@ -63,20 +67,42 @@ pub fn App.select(edit self, field: Int, slot: Int) {
   if slots.get(@slot) is some(chosen) { @in_view = chosen.period.start }
 }
 
+fn App.cursor(self) -> Cursor {
+  Cursor { field: @field, slot: @slot, crop: @crop, family: @family, year: @year }
+}
+
+fn App.move_to(edit self, cursor: Cursor) {
+  @select(cursor.field, cursor.slot)
+  @crop = nearest(cursor.crop, @farm.crops.size)
+  @family = nearest(cursor.family, @farm.families.size)
+  @year = nearest(cursor.year, @farm.years)
+}
+
 // Every edit goes through here. If it's refused, or leaves a plan whose parts don't agree, nothing
-// changes.
+// changes. An edit that moves the selection has to do it here, or a redo won't.
+pub fn App.change_and_select(edit self, edit_both: fn(edit Plan, edit Cursor) fails Refusal) {
+  claim if fails { identical(self, old self) }
+
+  before = @cursor()
+  var changed = copy @farm.value, cursor = copy before
+  edit_both(edit changed, edit cursor)
+  changed.check()
+  if changed == @farm.value {
+    // The selection still goes with a step that's moved past its twin.
+    if cursor != before { @move_to(cursor) }
+    return
+  }
+
+  farm = replace(edit @farm, Frozen.of(changed))
+  @move_to(cursor)
+  @earlier.push(Version { farm, page: @page, before, after: @cursor() })
+  @undone.clear()
+}
+
 pub fn App.change(edit self, edit_plan: fn(edit Plan) fails Refusal) {
   claim if fails { identical(self, old self) }
 
-  var changed = copy @farm.value
-  edit_plan(edit changed)
-  changed.check()
-  if changed == @farm.value { return }
-
-  @earlier.push(Version { farm: @farm, field: @field, slot: @slot })
-  @undone.clear()
-  @farm = Frozen.of(changed)
-  @select(@field, @slot)
+  @change_and_select((farm, _cursor) => edit_plan(edit farm))
 }
 
 // A change that takes something away. It isn't confirmed first, since it can be undone.
@@ -91,20 +117,31 @@ pub fn App.can_redo(self) -> Bool { not @undone.is_empty() }
 pub fn App.undo(edit self) {
   version = @earlier.pop() else return
   @undone.push(Version { ..version, farm: @farm })
-  @restore(version)
+  @restore(version, version.before)
   @notice = :done("Undone. Press U to redo.")
 }
 
 pub fn App.redo(edit self) {
   version = @undone.pop() else return
   @earlier.push(Version { ..version, farm: @farm })
-  @restore(version)
+  @restore(version, version.after)
   @notice = :done("Redone.")
 }
 
-fn App.restore(edit self, version: Version) {
-  @farm = version.farm
-  @select(version.field, version.slot)
+// The Crops, Families and Risk pages follow only a change that was made there, or moved their row.
+fn App.restore(edit self, version: Version, wanted: Cursor) {
+  Version { farm, page, before, after } = version
+  @farm = farm
+  @move_to(Cursor {
+    ..wanted,
+    crop: if page == :crops or before.crop != after.crop { wanted.crop } else { @crop },
+    family: if page == :families or before.family != after.family {
+      wanted.family
+    } else {
+      @family
+    },
+    year: if page == :risk or before.year != after.year { wanted.year } else { @year },
+  })
 }
 
 // Nothing calls this. It's here for its claim, since a claim can't make calls that edit.
@@ -145,8 +182,10 @@ pub fn App.insertion_point(self) -> Size {
 pub fn App.add_step(edit self, step: Step) {
   field = @field
   position = @insertion_point()
-  @change(farm => farm.fields[field].lane.insert(position, step))
-  @select(field, @farm.fields[field].past.size + position)
+  @change_and_select((farm, cursor) => {
+    farm.fields[field].lane.insert(position, step)
+    cursor.slot = farm.fields[field].past.size + position
+  })
 }
 
 pub fn App.replace_step(edit self, position: Size, step: Step) {
@@ -157,13 +196,10 @@ pub fn App.replace_step(edit self, position: Size, step: Step) {
 // Records a past planting, in place of the one at `position` if that's given.
 pub fn App.put_past(edit self, position: Size?, planting: Past) {
   field = @field
-  var placed = 0
-  @change(farm => {
+  @change_and_select((farm, cursor) => {
     if position is some(replaced) { farm.fields[field].remove_past(replaced) }
-    placed = farm.fields[field].add_past(planting)
+    cursor.slot = farm.fields[field].add_past(planting)
   })
-
-  @select(field, placed)
 }
 
 // Swaps the selected step with the one that's this far from it, if there is one.
@@ -171,8 +207,10 @@ pub fn App.move_step(edit self, by: Int) {
   :step(position) = @selection() else return
   field = @field
   if not 0 <= position + by < @farm.fields[field].lane.size { return }
-  @change(farm => farm.fields[field].lane.swap(position, position + by))
-  @select(field, @slot + by)
+  @change_and_select((farm, cursor) => {
+    farm.fields[field].lane.swap(position, position + by)
+    cursor.slot += by
+  })
 }
 
 pub fn App.remove_slot(edit self) {

@@ -182,8 +182,10 @@ fn submit_field(edit state: App, position: Size?, inputs: [Input]) {
       (changed.name, changed.area, changed.height) = (name, area, height)
     })
   } else {
-    state.change(farm => farm.fields.push(Field.new(name, area, height)))
-    state.select(state.farm.fields.size - 1, 0)
+    state.change_and_select((farm, cursor) => {
+      farm.fields.push(Field.new(name, area, height))
+      (cursor.field, cursor.slot) = (farm.fields.size - 1, 0)
+    })
   }
 }
 
@@ -202,15 +204,16 @@ fn submit_crop(edit state: App, position: Size?, inputs: [Input]) {
     is_cover: inputs[6].yes_or_no(),
   }
 
-  state.change(farm => {
+  state.change_and_select((farm, cursor) => {
     if known.is_empty() {
       farm.families.push(Family { name: typed_family, gap_months: 0 })
+      cursor.family = farm.families.size - 1
     }
 
     if position is some(at) { farm.replace_crop(at, entered) } else { farm.crops.push(entered) }
+    cursor.crop = position else (farm.crops.size - 1)
   })
 
-  state.crop = position else (state.farm.crops.size - 1)
   if known.is_empty() {
     asks_gap = family(state.farm.families.size - 1, typed_family, none)
     state.dialog = :form(Form { ..asks_gap, opens_at: 1 })
@@ -219,13 +222,13 @@ fn submit_crop(edit state: App, position: Size?, inputs: [Input]) {
 
 fn submit_family(edit state: App, position: Size?, inputs: [Input]) {
   entered = Family { name: inputs[0].name(), gap_months: inputs[1].whole_number(0, max_months) }
-  state.change(farm => {
+  state.change_and_select((farm, cursor) => {
     if position is some(at) {
       farm.replace_family(at, entered)
     } else {
       farm.families.push(entered)
     }
-  })
 
-  state.family = position else (state.farm.families.size - 1)
+    cursor.family = position else (farm.families.size - 1)
+  })
 }
