@@ -176,6 +176,36 @@ test "a copy that was behind goes on from the other's plan" with scenarios {
   })
 }
 
+const check_selection = "Check what's selected."
+
+test "after a refused x, the next x removes the same field" with scenarios {
+  with_farm(() => {
+    (first, second) = (open(), open())
+    press(first, screens.set(:years, "5"), "Dec 2031")
+    press(second, "2{screens.down.repeat(3)}x", "Can't save")
+    expect not screens.words(screen(second)).contains(check_selection)
+    press(second, "x", "Removed.")
+
+    var expected = Plan { ..sample.farm(2027), years: 5 }
+    expected.fields.truncate(3)
+    expect saved_plan() == expected
+  })
+}
+
+test "a refused x keeps its field, or says that it's gone and selects the first" with scenarios {
+  (removed, title) = each(
+    (0, "Long Meadow: 8 ha, 3.2 m high (2 of 3)"),
+    (2, "Top Field: 6 ha, 14.5 m high (1 of 3)"),
+  )
+  with_farm(() => {
+    (first, second) = (open(), open())
+    press(first, "2{screens.down.repeat(removed)}x", "Removed.")
+    press(second, "2{screens.down.repeat(2)}x", "Can't save")
+    expect screens.words(screen(second)).contains(check_selection) == (removed == 2)
+    press(second, "1", title)
+  })
+}
+
 test "a file that's damaged meanwhile isn't overwritten" with scenarios {
   with_farm(() => {
     process = open()
