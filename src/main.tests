@@ -6,6 +6,8 @@ import extra/tui
 import server/scenarios {
   CommandResult, HostProcess, becomes_true, read_file, run_command, start_command,
 }
+import ./app { Page }
+import ./edits { Action, Presses }
 import ./farms
 import ./sample
 import ./screens
@@ -204,6 +206,73 @@ test "a refused x keeps its field, or says that it's gone and selects the first"
     expect screens.words(screen(second)).contains(check_selection) == (removed == 2)
     press(second, "1", title)
   })
+}
+
+// Changes a setting after another copy has saved its plan, and returns the interface as that leaves
+// it.
+fn refused_change(mine: App, theirs: Plan) -> App {
+  io.save("farm.json", store.encode(mine.farm.value))
+  var state = State { app: mine, stored: store.load("farm.json") }
+  io.save("farm.json", store.encode(theirs))
+
+  var session = ui.Session.new((80, 24))
+  session.send_keys(screens.set(:need, "1"), uses_alt: false)
+  _ = session.render((edit provider) => with ui.View = edit provider {
+    show_and_save("farm.json", edit state)
+  })
+
+  expect state.app.farm.value == theirs and store.load("farm.json").plan == theirs
+  expect state.app.page == mine.page and state.app.dialog is none and not state.app.can_undo()
+  state.app
+}
+
+fn asks_to_check(state: App) -> Bool {
+  state.notice is some(:problem(message)) and message.ends_with(check_selection)
+}
+
+// What each row of a page's list is called.
+fn names(farm: Plan, page: Page) -> List<Text> {
+  match page {
+    :lanes | :fields => farm.fields.map(field => "{field.name}")
+    :crops => farm.crops.map(crop => "{crop.name}")
+    :families => farm.families.map(family => "{family.name}")
+    :flood => []
+    :risk => List.filled_by(farm.years, i => "{farm.start.year + i}")
+  }
+}
+
+test "whatever another copy has done, what was selected stays so, or the farmer is told" (
+  presses: [Presses; 4],
+  actions: [(Page, Action); 8],
+) with Fs, Disk, FileInfo, FileControl = FakeDisk.new() {
+  var other = screens.open()
+  for i, key in ["1", "3", "4", "6"] { _ = other.press(key + Action.fall(presses[i]).keys(0)) }
+  var mine = copy other.state
+  for number, (page, action) in actions { _ = other.press("{page.key}{action.keys(number)}") }
+  (was, now) = (copy mine.farm.value, other.state.farm.value)
+  if now == was { return }
+
+  for page in Page.all {
+    mine.page = page
+    shown = refused_change(mine, now)
+    var needs_check = false
+    for list in [Page.fields, :crops, :families, :risk] {
+      found = names(now, list).find(names(was, list)[edits.selected(mine, list)[0]])
+      expect edits.selected(shown, list) == [found else 0]
+      if list == page { needs_check = found is none }
+    }
+
+    (before, after) = (was.fields[mine.field], now.fields.get(shown.field))
+    has_row = after is some(field)
+      and field.name == before.name
+      and mine.slot < field.past.size + field.lane.size
+    expect shown.slot == if has_row { mine.slot } else { 0 }
+    if page == :lanes {
+      needs_check = not has_row or after?.past != before.past or after?.lane != before.lane
+    }
+
+    expect asks_to_check(shown) == needs_check
+  }
 }
 
 test "a file that's damaged meanwhile isn't overwritten" with scenarios {
