@@ -90,7 +90,11 @@
 - Numbers have two places at most, and go up to 100,000 ha, 1,000 t/ha, 10,000 m either side of the
   mark, 10,000 m of depth, a need of 10,000,000 t, 1,200 months and 100 years.
 - A change that can't be saved is taken back. If something else has changed the file, its plan is
-  shown instead, and the undo history is dropped.
+  shown instead, any dialog closes, and the undo history is dropped. The page and the trial flood stay.
+  So do the selected field, crop, family and year, by name, and the lane's row, by position. In place
+  of one that's gone, the first is selected.
+- That message adds "Check what's selected." if what was selected on the page in view is gone, or on
+  the Lanes page if the selected field's steps or past plantings have changed.
 - If the file is missing, the next change is saved in a new file of the same name. If that fails, the
   message says that the screen has the only good copy.
 - If what's there isn't a valid plan, the change is taken back, and the message says that the screen

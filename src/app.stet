@@ -1,8 +1,9 @@
 // The state of the interface, and what the user can do to it. It uses no ports.
+import unicode
 import ./calendar { Month }
 import ./flood { Flood }
 import ./form { Form }
-import ./plan { Field, Past, Plan, Refusal, Step }
+import ./plan { Field, Name, Past, Plan, Refusal, Step }
 import ./schedule
 
 pub table Page | key: Char | title: Str {
@@ -154,6 +155,55 @@ pub fn redo_reverses_undo(state: App) -> Bool {
   after.undo()
   after.redo()
   after.farm == state.farm and after.earlier == state.earlier and after.undone == state.undone
+}
+
+// Goes on from a plan that another copy has saved, on the same page and with the same things
+// selected. Returns true if what's selected on this page may not be what the farmer chose.
+pub fn App.adopt(edit self, farm: Plan) -> Bool {
+  claim @farm.value == farm and @page == old @page
+  claim not @can_undo() and not @can_redo()
+
+  was = replace(edit @farm, Frozen.of(farm))
+
+  // Going back would erase the other copy's work, and a dialog holds positions in the old plan.
+  (@earlier, @undone, @dialog) = ([], [], none)
+
+  field = find_again(was.fields, @field, farm.fields, each => each.name)
+  crop = find_again(was.crops, @crop, farm.crops, each => each.name)
+  family = find_again(was.families, @family, farm.families, each => each.name)
+  years_in = was.start.year + @year - farm.start.year
+  year = if years_in < farm.years { Size.of(years_in) } else { none }
+
+  var slot = 0, has_lane_changed = false
+  if was.fields.get(@field) is some(before) and field is some(found) {
+    after = farm.fields[found]
+    has_lane_changed = after.past != before.past or after.lane != before.lane
+    if @slot < after.past.size + after.lane.size { slot = @slot }
+  }
+
+  @move_to(Cursor {
+    field: field else 0,
+    slot,
+    crop: crop else 0,
+    family: family else 0,
+    year: year else 0,
+  })
+
+  match @page {
+    :lanes => field is none or has_lane_changed
+    :fields => field is none
+    :crops => crop is none
+    :families => family is none
+    :flood => false
+    :risk => year is none
+  }
+}
+
+// Returns where the selected item is now, or none if it's gone. An empty list had none to lose.
+fn find_again<T>(was: [T], selected: Size, now: [T], name: fn(T) -> Name) -> Size? {
+  if was.is_empty() { return 0 }
+  key = unicode.name_key(name(was[selected]))
+  now.find_where(item => unicode.name_key(name(item)) == key)
 }
 
 // Runs an action, and shows why if it's refused.

@@ -106,9 +106,9 @@ fn recover(path: Path, edit state: State, cause: io.Error) -> Text {
   }
 
   if found.plan is some(farm) {
-    // The undo history is dropped, since going back would erase the other program's work.
-    if farm != state.app.farm.value { state.app = App.new(farm) }
+    needs_check = farm != state.app.farm.value and state.app.adopt(farm)
     state.stored = found
+    if needs_check { return "{as_last_saved} Check what's selected." }
   } else if state.stored.plan is not none {
     return "{reason}. The file is missing, and this is the only good copy."
   }

@@ -275,6 +275,26 @@ test "whatever another copy has done, what was selected stays so, or the farmer 
   }
 }
 
+test "a name is found again in any place or capitals, and an empty list has none to lose"
+    with Fs, Disk, FileInfo, FileControl = FakeDisk.new() {
+  var theirs = sample.farm(2027)
+  theirs.fields[1].name = "CHURCH PIECE"
+  theirs.replace_crop(1, plan.Crop { ..theirs.crops[1], name: "barley" })
+  theirs.replace_family(1, plan.Family { name: "legumes", gap_months: 1 })
+  theirs.fields.reverse()
+  theirs.crops.reverse()
+  theirs.families.reverse()
+
+  (page, position) = each((Page.fields, 2), (Page.crops, 6), (Page.families, 4))
+  var screen = screens.open(), empty = screens.open(Plan { start: theirs.start })
+  _ = screen.press("{page.key}{screens.down}")
+  _ = empty.press("{page.key}")
+  for (mine, expected) in [(screen.state, position), (empty.state, 0)] {
+    shown = refused_change(mine, theirs)
+    expect edits.selected(shown, page) == [expected] and not asks_to_check(shown)
+  }
+}
+
 test "a file that's damaged meanwhile isn't overwritten" with scenarios {
   with_farm(() => {
     process = open()
