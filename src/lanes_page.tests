@@ -168,3 +168,50 @@ test "a cover that has become a past planting keeps its dates, whatever follows 
   expect shown.contains("past Cover rye Oct 2028 - Apr 2029")
   expect shown.contains("1 Barley Mar 2030 - Aug 2030")
 }
+
+const add_rye = "ac{enter}"
+const barley_held_back = "Held back: Barley from Mar 2027 to Mar 2028, by Cover rye"
+
+fn held_back_rows(shown: Str) -> List<Text> {
+  shown.lines()
+    .filter(row => row.contains("Held back"))
+    .map(row => screens.words(row.replace("│", "")))
+}
+
+test "a cover that puts a crop back a year is reported, whichever step is selected" {
+  var screen = screens.open(farms.covered_sample())
+  expect held_back_rows(report.text(screen.state.farm.value) + screen.press("")).is_empty()
+  shown = screen.press(down + add_rye + left + right.repeat(each(0..7)))
+  expect held_back_rows(shown) == [barley_held_back]
+  expect screens.words(shown).contains("Feed ▏260 t")
+}
+
+test "of two crops that are held back, the details have the selected one or the first, and the printout both" {
+  ley_held_back = "Held back: Grass ley from Sep 2028 to Mar 2029, by Cover rye"
+  var screen = screens.open(farms.covered_sample())
+  step = each(0..8)
+  shown = screen.press(down + add_rye + right + add_rye + left.repeat(3) + right.repeat(step))
+  expect held_back_rows(shown) == [if step == 4 { ley_held_back } else { barley_held_back }]
+  expect held_back_rows(report.text(screen.state.farm.value))
+    == ["! {barley_held_back}", "! {ley_held_back}"]
+}
+
+test "moving the start changes what's held back, and then clears it" {
+  var screen = screens.open(farms.covered_sample())
+  expect held_back_rows(screen.press(down + add_rye + set(:start, "Apr 2027")))
+    == ["Held back: Barley from Apr 2027 to Mar 2028, by Cover rye"]
+
+  // By October, the cover is a past planting.
+  expect held_back_rows(screen.press(set(:start, each("May 2027", "Oct 2027")))).is_empty()
+}
+
+test "a crop that's both too soon and held back has both lines, on the screen and on paper" {
+  too_soon = "Too soon: 1 month after Barley (Aug 2030); the gap for Cereals is 12"
+  held_back = "Held back: Wheat from Sep 2030 to Oct 2030, by Cover rye"
+  var screen = screens.open(farms.covered_sample())
+  shown = screen.press(right.repeat(4) + add_rye + right)
+  expect screens.words(shown.replace("│", ""))
+    .contains("{too_soon} {held_back} Bare in winter: Nov 2027 - Feb 2028, Jan 2029 - Feb 2029 ╰")
+  expect report.text(screen.state.farm.value)
+    .contains("Oct 2030 - Aug 2031  48 t\n      ! {too_soon}\n      ! {held_back}\n")
+}
