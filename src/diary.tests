@@ -154,6 +154,21 @@ pub fn Diary.is_at_risk(self, entry: Entry) -> Bool {
   @is_too_deep(entry, height) and flood_months(@farm).any(month => @entry_in(month) == entry)
 }
 
+// If a cover is the step before this entry, writes the diary again without it, and compares the
+// two.
+pub fn Diary.held_back(self, position: Size) -> Text? {
+  if position <= @field.past.size { return none }
+  entry = @entries[position]
+  (crop, cover) = (try entry.crop, try @entries[position - 1].crop)
+  if not cover.is_cover { return none }
+
+  var without = copy @field
+  _ = without.lane.remove(position - 1 - @field.past.size)
+  due = of(@farm, without).entries[position - 1].first
+  if due >= entry.first { return none }
+  "Held back: {crop.name} from {dates(due, due)} to {dates(entry.first, entry.first)}, by {cover.name}"
+}
+
 pub fn Diary.bare_months(self) -> List<YearMonth> {
   months(@farm).filter(month => @entry_in(month)?.crop is none)
 }

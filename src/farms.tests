@@ -53,6 +53,13 @@ pub fn Sketch.farm(self) -> Plan {
   }
 }
 
+// The same farm with its first crops as covers, so that lanes often have them, and runs of them.
+pub fn Sketch.farm_with_covers(self, count: Small) -> Plan {
+  var farm = @farm()
+  for edit crop in farm.crops[..count] { (crop.feed, crop.is_cover) = (0, true) }
+  farm
+}
+
 fn months_between(first: MonthOfYear, last: MonthOfYear) -> season.Season {
   season.Season.read("{first + 1}-{last + 1}") else panic("those are months")
 }

@@ -215,3 +215,18 @@ test "a crop that's both too soon and held back has both lines, on the screen an
   expect report.text(screen.state.farm.value)
     .contains("Oct 2030 - Aug 2031  48 t\n      ! {too_soon}\n      ! {held_back}\n")
 }
+
+test "the details report a crop just when the diary has it earlier without its cover" (
+  sketch: Sketch,
+) {
+  farm = sketch.farm_with_covers(each(1, 2))
+  field = diary.of(farm, farm.fields[0])
+  warnings = List.filled_by(field.entries.size, position => field.held_back(position))
+  first = warnings.filter_map(warning => warning).first()
+  var screen = screens.open(farm)
+  for own in warnings {
+    rows = held_back_rows(screen.press(""))
+    expect rows.size <= 1 and rows.first() == (own else first)
+    _ = screen.press(right)
+  }
+}

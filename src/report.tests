@@ -78,7 +78,7 @@ test "long lists are broken to fit the page" (sketch: Sketch) {
 }
 
 test "the printout says what the diary does" (sketch: Sketch) {
-  farm = sketch.farm()
+  farm = sketch.farm_with_covers(each(0..3))
   (diaries, columns) = (diary.of_farm(farm), diary.columns(farm))
 
   // What a warning goes on to say is proved, so only its place is compared.
@@ -107,6 +107,7 @@ fn expected_section(field: Diary, columns: [Text]) -> Text {
     if entry.crop is not none { words.push(feed.amount(field.harvest(entry))) }
     if field.is_at_risk(entry) { words.push("≈ at risk") }
     if entry.is_too_soon { words.push("!") }
+    if field.held_back(i) is some(warning) { words.push("! {warning}") }
   }
 
   for (label, months) in [

@@ -61,15 +61,8 @@ test "a cover gives way to another cover as to any crop" {
     == "Sep 2027, Oct 2027 - Apr 2028, May 2028 - Dec 2028"
 }
 
-// A generated farm whose first crop is a cover, so that most lanes have one.
-fn with_cover(sketch: Sketch) -> Plan {
-  var farm = sketch.farm()
-  (farm.crops[0].feed, farm.crops[0].is_cover) = (0, true)
-  farm
-}
-
 test "with covers, the dates are the diary's" (sketch: Sketch) {
-  farm = with_cover(sketch)
+  farm = sketch.farm_with_covers(1)
   for field in farm.fields {
     expect fit(farm, field).map(slot => "{slot.period}")
       == diary.of(farm, field).entries.map(entry => diary.dates(entry.first, entry.last))
@@ -79,7 +72,7 @@ test "with covers, the dates are the diary's" (sketch: Sketch) {
 test "a cover leaves no bare month before the next crop, and delays none that comes after its sowing" (
   sketch: Sketch,
 ) {
-  farm = with_cover(sketch)
+  farm = sketch.farm_with_covers(1)
   field = farm.fields[0]
   slots = fit(farm, field)
   for at in field.past.size..slots.size - 1 {

@@ -248,6 +248,33 @@ test "neither warning hides the other, whatever the name and the harvest" (wordy
   expect previews(screen.press("a"))[0] == "Jan 2028 - Jul 2028 ! too soon ≈ at risk"
 }
 
+test "a crop that's held back keeps its dates and every other warning, whatever the names" (
+  wordy: Wordy,
+  cover_letters: LongName,
+  family_letters: LongName,
+  wider: Columns,
+) {
+  var farm = Wordy { ..wordy, years: 14, height: 0, has_warnings: true, has_floods: true }.farm()
+  (crop, cover) = (copy farm.crops[0].name, "R".repeat(cover_letters))
+  farm.crops.push(Crop { ..farm.crops[0], name: cover, feed: 0, is_cover: true })
+  farm.fields[0].lane.insert(1, :sow(cover))
+  farm.replace_family(0, Family { name: "F".repeat(family_letters), gap_months: 12 })
+
+  columns = each(80, wider)
+  var screen = screens.open(farm, size: (columns, 24))
+  shown = screen.press("{right}{right}xu").replace("│", "")  // The undo's message takes a row too.
+  row = shown.lines().first_where(line => line.contains("Held back: ")) else ""
+  expect row.contains(" from Jan 2028 to Feb 2028, by R") and row.contains(": 稲")
+  expect (row.contains(crop) and row.contains(cover))
+    or (row.contains("…") and text_width(row) >= columns - 4)
+
+  expect screen.highlighted().contains("Feb 2028 - Aug 2028")
+    and shown.contains("! too soon ≈ at risk")
+  expect shown.contains("Too soon: 0 months")
+    and screens.words(shown).contains(" is 12 Held back: ")
+  expect shown.contains("Bare in winter: Nov 2027 - Dec 2027") and shown.contains("Feb 2032")
+}
+
 // Returns the numbers on a screen, and the words that warn.
 fn figures(shown: Str) -> List<Text> {
   spaced = shown.replace("!", " ! ").replace("▏", " ").replace("┃", " ")
