@@ -1,12 +1,7 @@
 # Notes
 
 ## Open questions about the spec
-- What should happen if, without a cover, the next crop would be sown before the cover is, or in the
-  same month? The ticket gives both those dates, but a field can't carry both (rule 1), and the cover
-  has its own window (rule 2). For now the cover is sown, and the crop waits for the first month of
-  its windows after that. So Barley, Cover rye, Wheat gives the rye September alone, and the wheat
-  October. At worst the crop waits a year: from January, Cover rye and then Barley puts the barley
-  in the next year's March. The other choice is to leave such a cover unsown, with a warning.
+None.
 
 ## Rules that must always hold
 1. A field never carries two crops at once, counting past plantings.
@@ -20,7 +15,7 @@
 7. A trial flood never changes the saved plan, and no failure leaves that half written.
 8. A printout never takes the place of a plan.
 9. Moving the start later never changes a crop's dates, and never loses or repeats a crop. Every crop
-   still in a lane has just the warning it had.
+   still in a lane has just the "too soon" warning it had.
 10. Saving never overwrites a file that isn't a valid plan.
 11. Undo and then redo gives exactly the plan that the farmer had.
 12. No trial flood in a flood month, at or below the flood height, takes more from a year than the
@@ -30,6 +25,8 @@
 15. No bare month lies between a cover in a lane and a crop that's its next step.
 16. A plan with no covers has exactly the dates and the printout that it had before there were covers.
 17. Undo and then redo, straight after a change, leaves selected just what the change did.
+18. A crop is reported as held back exactly when the step just before it is a cover, and it would be
+    sown earlier with that one step taken out of the lane as it now stands. That changes no date.
 
 ## Other rules that a user would notice
 - Time goes in whole months. A crop has its field from its sowing month through its harvest month,
@@ -39,8 +36,13 @@
 - A short gap only warns. The crop keeps its dates.
 - A rest is bare. A green fallow is a crop that gives no feed.
 - A cover is sown as any crop is. If its next step is a crop, even another cover, that's sown when
-  it would have been without the cover (but see the open question), and the cover stays through the
-  month before. Before a rest, or at the end of its lane, it stays for its Months.
+  it would have been without the cover, and the cover stays through the month before. If the cover
+  isn't sown before then, the crop is held back to its first sowing month after the cover's. Before a
+  rest, or at the end of its lane, a cover stays for its Months.
+- A past planting neither gives nor gets "Held back", and moving the start can change or clear it.
+- A field's details have one "Held back" line, the selected crop's or else the first. It keeps to one
+  row, whose two names share what the dates leave. Beside it, a "Too soon" that would take more than
+  four rows has its names cut too. The printout has every such line whole, below any "Too soon".
 - A cover's last month counts as its harvest month. A past planting keeps its dates, cover or not.
 - Cover is yes or no, in capitals or not, and anything else is refused, even a blank. So is a cover
   with a Feed above 0, in the form or in a file. A crop that gives no feed needn't be a cover.

@@ -6,7 +6,9 @@ import ./app { App }
 import ./calendar
 import ./chart
 import ./cover
+import ./delays { Delay }
 import ./forms
+import ./gaps { Repeat }
 import ./picker
 import ./plan { Plan }
 import ./report
@@ -15,6 +17,10 @@ import ./schedule { Timeline }
 
 const warning = Style { color: :red, bold: true }
 const usual_name_width = 18
+
+// What a full chart leaves of 24 rows, beside one step, a crop that's held back and the bare
+// winters.
+const crowded_repeat_rows = 4
 
 pub fn show(edit state: App) {
   if state.farm.fields.is_empty() { return welcome(edit state) }
@@ -76,9 +82,8 @@ fn edit_selected(edit state: App) {
 
 fn details(farm: Plan, timeline: Timeline, field: Size, selected: Size, columns: Size) {
   about = ": {report.measures(timeline.field)} ({field + 1} of {farm.fields.size})"
-  title_room = columns - 4  // There's a corner and a space at each end.
-  title =
-    unicode.truncate(timeline.field.name, max(title_room - about.size, usual_name_width)) + about
+  room = columns - 4  // There's a border and a space at each end.
+  title = unicode.truncate(timeline.field.name, max(room - about.size, usual_name_width)) + about
   ui.panel(title, height: :fill, padding: (1, 0), () => {
     ui.with_size((inner_columns, rows) => {
       if timeline.slots.is_empty() { ui.label("Nothing is planned. Press a to add a crop.") }
@@ -87,13 +92,54 @@ fn details(farm: Plan, timeline: Timeline, field: Size, selected: Size, columns:
       slot_rows(lines, selected - first, inner_columns)
     })
 
+    delay = delay_to_show(farm, timeline, selected)
     if selected < timeline.slots.size
         and report.line(farm, timeline, selected).repeat is some(repeat) {
-      ui.text("Too soon: {repeat}", style: warning)
+      too_soon(repeat, room, is_crowded: delay is not none)
     }
 
+    if delay is some(found) { held_back(found, room) }
     winter_cover(farm, timeline)
   })
+}
+
+fn too_soon(take repeat: Repeat, columns: Int, is_crowded: Bool) {
+  if is_crowded
+      and tui.wrap([Run { text: "Too soon: {repeat}" }], max(columns, 1)).size
+        > crowded_repeat_rows {
+    name_width = max(columns / 2, usual_name_width)
+    repeat.earlier.name = unicode.truncate(repeat.earlier.name, name_width)
+    repeat.earlier.family = unicode.truncate(repeat.earlier.family, name_width)
+  }
+
+  ui.text("Too soon: {repeat}", style: warning)
+}
+
+// Returns the selected crop's delay, or else the field's first.
+fn delay_to_show(farm: Plan, timeline: Timeline, selected: Size) -> Delay? {
+  if selected < timeline.slots.size and delays.delay_at(farm, timeline, selected) is some(own) {
+    return own
+  }
+
+  for position in 0..timeline.slots.size {
+    if delays.delay_at(farm, timeline, position) is some(first) { return first }
+  }
+
+  none
+}
+
+// This keeps to one row. The names share what the dates leave, and each can have what the other
+// doesn't need.
+fn held_back(delay: Delay, columns: Int) {
+  room = max(columns - "Held back: {Delay { ..delay, crop: "", cover: "" }}".size, 2)
+  crop = unicode.truncate(delay.crop, max(room - unicode.display_width(delay.cover), room / 2))
+  cut = Delay {
+    ..delay,
+    crop,
+    cover: unicode.truncate(delay.cover, room - unicode.display_width(crop)),
+  }
+
+  ui.label("Held back: {cut}", style: warning)
 }
 
 fn slot_rows(lines: [report.Line], selected: Int, columns: Size) {

@@ -2,6 +2,7 @@
 import unicode
 import ./calendar
 import ./cover
+import ./delays
 import ./feed
 import ./gaps
 import ./outlook { Outlook }
@@ -140,6 +141,9 @@ fn plantings(farm: Plan, timeline: Timeline) -> Text {
   for position, row in table.lines() {
     out.add(if all[position].is_at_risk { "{row}  {risk_mark}\n" } else { "{row}\n" })
     if all[position].repeat is some(repeat) { out.add("      ! Too soon: {repeat}\n") }
+    if delays.delay_at(farm, timeline, position) is some(delay) {
+      out.add("      ! Held back: {delay}\n")
+    }
   }
 
   out + "\n"

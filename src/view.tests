@@ -254,13 +254,32 @@ test "a crop that's held back keeps its dates and every other warning, whatever 
   family_letters: LongName,
   wider: Columns,
 ) {
+  expect_every_warning(wordy, cover_letters, family_letters, each(80, wider))
+}
+
+test "a crop that's held back leaves the selected step a row, under a full chart and beside long names" {
+  wordy = Wordy {
+    field_letters: 1,
+    crop_letters: 1,
+    years: 1,
+    area: 1,
+    height: 0,
+    feed: 0,
+    has_warnings: true,
+    has_floods: true,
+    has_scroll_bars: true,
+  }
+
+  expect_every_warning(wordy, each(53, 300), each(73, 300), 80)
+}
+
+fn expect_every_warning(wordy: Wordy, cover_letters: Size, family_letters: Size, columns: Int) {
   var farm = Wordy { ..wordy, years: 14, height: 0, has_warnings: true, has_floods: true }.farm()
   (crop, cover) = (copy farm.crops[0].name, "R".repeat(cover_letters))
   farm.crops.push(Crop { ..farm.crops[0], name: cover, feed: 0, is_cover: true })
   farm.fields[0].lane.insert(1, :sow(cover))
   farm.replace_family(0, Family { name: "F".repeat(family_letters), gap_months: 12 })
 
-  columns = each(80, wider)
   var screen = screens.open(farm, size: (columns, 24))
   shown = screen.press("{right}{right}xu").replace("│", "")  // The undo's message takes a row too.
   row = shown.lines().first_where(line => line.contains("Held back: ")) else ""
@@ -272,7 +291,8 @@ test "a crop that's held back keeps its dates and every other warning, whatever 
     and shown.contains("! too soon ≈ at risk")
   expect shown.contains("Too soon: 0 months")
     and screens.words(shown).contains(" is 12 Held back: ")
-  expect shown.contains("Bare in winter: Nov 2027 - Dec 2027") and shown.contains("Feb 2032")
+  expect shown.contains("Bare in winter: Nov 2027 - Dec 2027")
+    and screens.words(shown).contains("Feb 2032")
 }
 
 // Returns the numbers on a screen, and the words that warn.
