@@ -1,7 +1,8 @@
 import ./diary
 import ./farms { Sketch }
 import ./sample
-import ./screens { clear, down, enter, set_cover }
+import ./screens { clear, down, enter, escape, set_cover }
+import ./season
 
 test "the fields are listed with their faults" {
   var screen = screens.open()
@@ -159,6 +160,37 @@ test "a crop that's refused doesn't leave its new family behind" {
   var screen = screens.open()
   expect screen.press(["3akale", "Greens", "Mar", "5", "3", ""].join(enter)).contains("Two crops")
   expect screen.state.farm.value == sample.farm(2027)
+}
+
+const asks_gap = "months from harvest to next sowing"
+const add_flax = "3aFlax\rLinen\rApr\r5\r0\r"
+
+test "Escape at a new family's gap drops the crop's edit too" {
+  var screen = screens.open()
+  expect screen.press(each("3e\t\x15Cereal\r", add_flax)).contains(asks_gap)
+  _ = screen.press(escape)
+  expect screen.state.dialog is none and screen.state.farm.value == sample.farm(2027)
+  expect not screen.state.can_undo() and screen.highlighted().contains("Wheat")
+  expect screens.words(screen.press("1")).contains("5 Wheat Sep 2030 - Jul 2031 48 t ! too soon")
+}
+
+test "a crop and its new family are undone and redone together" {
+  var screen = screens.open(), expected = sample.farm(2027)
+  expected.families.push(plan.Family { name: "Linen", gap_months: 60 })
+  expected.crops.push(plan.Crop {
+    name: "Flax",
+    family: "Linen",
+    windows: season.of("Apr"),
+    months: 5,
+    feed: 0,
+  })
+
+  _ = screen.press("{add_flax}60{enter}")
+  expect screen.state.farm.value == expected
+  _ = screen.press("u")
+  expect screen.state.farm.value == sample.farm(2027)
+  _ = screen.press("U")
+  expect screen.state.farm.value == expected and screen.highlighted().contains("Flax")
 }
 
 test "a family is added with its gap" {

@@ -98,6 +98,19 @@ test "a cover is saved, undone and redone, and has its dates in the next session
   })
 }
 
+test "a crop isn't saved until its new family's form is accepted" with scenarios {
+  with_farm(() => {
+    scenarios.write_file("farm.json", saved_sample.trim())  // Any save would add a newline.
+    process = open()
+    press(process, "3e\t{screens.clear}Cereal\r", "months from harvest")
+    expect read_file("farm.json") == saved_sample.trim()
+    press(process, "{screens.escape}1", "! too soon")
+    expect read_file("farm.json") == saved_sample.trim()
+    press(process, "3e\t{screens.clear}Grain\r60\r4", "60 months")
+    expect saved_plan().crop("Wheat").family == "Grain"
+  })
+}
+
 test "an undo on the Flood page can be redone after a trial, and each is saved" with scenarios {
   with_farm(() => {
     var smaller = sample.farm(2027)
