@@ -115,6 +115,10 @@ pub fn App.remove(edit self, edit_plan: fn(edit Plan) fails Refusal) {
 pub fn App.can_undo(self) -> Bool { not @earlier.is_empty() }
 pub fn App.can_redo(self) -> Bool { not @undone.is_empty() }
 
+pub spec fn App.has_same_work(self, other: App) -> Bool {
+  @farm == other.farm and @earlier == other.earlier and @undone == other.undone
+}
+
 pub fn App.undo(edit self) {
   version = @earlier.pop() else return
   @undone.push(Version { ..version, farm: @farm })

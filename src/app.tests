@@ -1,3 +1,4 @@
+import extra/term_ui as ui
 import ./edits { Action, selected }
 import ./sample
 import ./screens { clear, down, enter, set, set_cover, up }
@@ -109,4 +110,27 @@ test "undoing a change to a lane leaves the selected crop, family and year alone
   page = each(Page.crops, :families, :risk)
   _ = screen.press("x{page.key}{down}{each("u", "uU")}")
   expect selected(screen.state, page) == [1]
+}
+
+test "Escape, after any box of any edit, leaves the plan and its history as they were before it" (
+  actions: [(Page, Action); 4],
+) {
+  var screen = screens.open()
+  for number, (page, action) in actions { _ = screen.press("{page.key}{action.keys(number)}") }
+  _ = screen.press("u")
+  before = copy screen.state
+  entries = Action.change(each(edits.Edit.all))
+    .keys(actions.size)
+    .split('\r')
+    .map(typed => "{typed}{enter}")
+  for entry in entries[..entries.size - 1] {
+    _ = screen.press(entry)
+    if screen.state.dialog is none { break }
+
+    var canceled = screens.Screen { state: screen.state, session: ui.Session.new((80, 24)) }
+    _ = canceled.press(screens.escape)
+    App { dialog, farm, earlier, undone, .. } = canceled.state
+    expect dialog is none and farm == before.farm
+    expect earlier == before.earlier and undone == before.undone
+  }
 }

@@ -37,6 +37,9 @@ pub fn show(edit state: App, take shown: Form) {
 
 // Enter goes to the first box that needs a value, so that a new form can be filled in from the top.
 fn enter(edit state: App, filled: Form) {
+  // As long as there's a form to cancel, there's nothing to take back.
+  claim if state.dialog is not none { state.has_same_work(old state) }
+
   if filled.inputs.first_where(input => input.is_missing()) is some(empty) {
     return ui.focus(empty.label)
   }
