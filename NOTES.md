@@ -27,6 +27,8 @@ None.
 17. Undo and then redo, straight after a change, leaves selected just what the change did.
 18. A crop is reported as held back exactly when the step just before it is a cover, and it would be
     sown earlier with that one step taken out of the lane as it now stands. That changes no date.
+19. Canceling a form leaves the plan, its file and what can be undone or redone as they were before
+    the edit began.
 
 ## Other rules that a user would notice
 - Time goes in whole months. A crop has its field from its sowing month through its harvest month,
@@ -87,7 +89,9 @@ None.
   planting was sown before that.
 - A field that's exactly as high as a flood stays dry, and a crop survives exactly its own depth.
 - Names that differ only in case are the same. A crop or a family that's in use can't be removed.
-- A family that's first named in a crop's form has no gap until one is entered.
+- If a crop's form names a new family, the family's form follows. The two are one change, made only
+  when that's accepted, and Escape there drops both. The name can be corrected there, but not to that
+  of a family that exists.
 - The sample farm is offered only to a plan with no fields or families, and replaces its settings.
 - Numbers have two places at most, and go up to 100,000 ha, 1,000 t/ha, 10,000 m either side of the
   mark, 10,000 m of depth, a need of 10,000,000 t, 1,200 months and 100 years.

@@ -112,17 +112,13 @@ test "undoing a change to a lane leaves the selected crop, family and year alone
   expect selected(screen.state, page) == [1]
 }
 
-test "Escape, after any box of any edit, leaves the plan and its history as they were before it" (
-  actions: [(Page, Action); 4],
-) {
+test "Escape, after any box of any edit, leaves the plan and its history as they were before it" {
   var screen = screens.open()
-  for number, (page, action) in actions { _ = screen.press("{page.key}{action.keys(number)}") }
-  _ = screen.press("u")
+
+  // There's a change to undo and one to redo, and a past planting, a rest or a crop is selected.
+  _ = screen.press("r3\rr4\ru{each(screens.left, "", screens.right)}")
   before = copy screen.state
-  entries = Action.change(each(edits.Edit.all))
-    .keys(actions.size)
-    .split('\r')
-    .map(typed => "{typed}{enter}")
+  entries = Action.change(each(edits.Edit.all)).keys(0).split('\r').map(typed => "{typed}{enter}")
   for entry in entries[..entries.size - 1] {
     _ = screen.press(entry)
     if screen.state.dialog is none { break }

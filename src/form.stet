@@ -2,7 +2,7 @@
 import time { YearMonth }
 import unicode
 import ./calendar
-import ./plan { Hundredths, Name, Refusal }
+import ./plan { Crop, Hundredths, Name, Refusal }
 import ./report
 import ./season { Season }
 
@@ -13,6 +13,7 @@ pub type Subject =
   | field(Size?)
   | crop(Size?)
   | family(Size?)
+  | crop_and_family(Crop, Size?)  // a new family, and the crop that's waiting for it
   | settings
   | flood
 

@@ -131,6 +131,8 @@ pub fn submit(edit state: App, filled: Form) {
     :field(position) => submit_field(edit state, position, inputs)
     :crop(position) => submit_crop(edit state, position, inputs)
     :family(position) => submit_family(edit state, position, inputs)
+    :crop_and_family(waiting, position) =>
+      put_crop(edit state, position, waiting, read_family(inputs))
     :flood => state.trial = read_trial(state.farm.value, inputs)
     :settings => submit_settings(edit state, inputs)
   }
@@ -189,7 +191,7 @@ fn submit_field(edit state: App, position: Size?, inputs: [Input]) {
   }
 }
 
-// A family that doesn't exist yet is added with no gap, and its form opens to ask for one.
+// If the family doesn't exist yet, its form opens to ask for the gap, and the crop waits for that.
 fn submit_crop(edit state: App, position: Size?, inputs: [Input]) {
   (name, typed_family) = (inputs[0].name(), inputs[1].name())
   key = unicode.name_key(typed_family)
@@ -204,24 +206,37 @@ fn submit_crop(edit state: App, position: Size?, inputs: [Input]) {
     is_cover: inputs[6].yes_or_no(),
   }
 
+  if not known.is_empty() { return put_crop(edit state, position, entered, none) }
+
+  // Anything that's wrong with the crop has to be refused now, while it can be corrected.
+  var rehearsal = copy state
+  put_crop(edit rehearsal, position, entered, Family { name: typed_family, gap_months: 0 })
+
+  asks_gap = family(none, typed_family, none)
+  state.dialog =
+    :form(Form { ..asks_gap, subject: :crop_and_family(entered, position), opens_at: 1 })
+}
+
+fn put_crop(edit state: App, position: Size?, entered: Crop, new_family: Family?) {
+  // The family's name may have been corrected in its own form.
+  put = Crop { ..entered, family: new_family?.name else entered.family }
   state.change_and_select((farm, cursor) => {
-    if known.is_empty() {
-      farm.families.push(Family { name: typed_family, gap_months: 0 })
+    if new_family is some(added) {
+      farm.families.push(added)
       cursor.family = farm.families.size - 1
     }
 
-    if position is some(at) { farm.replace_crop(at, entered) } else { farm.crops.push(entered) }
+    if position is some(at) { farm.replace_crop(at, put) } else { farm.crops.push(put) }
     cursor.crop = position else (farm.crops.size - 1)
   })
+}
 
-  if known.is_empty() {
-    asks_gap = family(state.farm.families.size - 1, typed_family, none)
-    state.dialog = :form(Form { ..asks_gap, opens_at: 1 })
-  }
+fn read_family(inputs: [Input]) -> Family {
+  Family { name: inputs[0].name(), gap_months: inputs[1].whole_number(0, max_months) }
 }
 
 fn submit_family(edit state: App, position: Size?, inputs: [Input]) {
-  entered = Family { name: inputs[0].name(), gap_months: inputs[1].whole_number(0, max_months) }
+  entered = read_family(inputs)
   state.change_and_select((farm, cursor) => {
     if position is some(at) {
       farm.replace_family(at, entered)

@@ -171,7 +171,7 @@ test "Escape at a new family's gap drops the crop's edit too" {
   _ = screen.press(escape)
   expect screen.state.dialog is none and screen.state.farm.value == sample.farm(2027)
   expect not screen.state.can_undo() and screen.highlighted().contains("Wheat")
-  expect screens.words(screen.press("1")).contains("5 Wheat Sep 2030 - Jul 2031 48 t ! too soon")
+  expect screens.words(screen.press("1")).contains("5 Wheat Oct 2030 - Aug 2031 48 t ! too soon")
 }
 
 test "a crop and its new family are undone and redone together" {
@@ -191,6 +191,14 @@ test "a crop and its new family are undone and redone together" {
   expect screen.state.farm.value == sample.farm(2027)
   _ = screen.press("U")
   expect screen.state.farm.value == expected and screen.highlighted().contains("Flax")
+}
+
+test "a crop follows its new family's corrected name, which can't be another family's" {
+  var screen = screens.open()
+  expect screen.press("{add_flax}60\t{clear}cereals{enter}").contains("Two families can't both")
+  expect screen.state.farm.value == sample.farm(2027)
+  _ = screen.press("{clear}Flaxes{enter}4")
+  expect screens.words(screen.highlighted()).contains("Flaxes 60 months Flax")
 }
 
 test "a family is added with its gap" {
