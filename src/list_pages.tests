@@ -130,6 +130,13 @@ test "Cover is a crop's last box, and starts as no" {
   expect not screen.state.farm.crop("Mustard").is_cover
 }
 
+test "the Feed box says that 0 is for none, and that makes no cover" {
+  var screen = screens.open()
+  expect screens.words(screen.press("3a")).contains("Feed tonnes a hectare, or 0 for none │")
+  _ = screen.press("Vetch\rGrasses\rSep-Nov\r5\r0\r")
+  expect screen.state.dialog is none and not screen.state.farm.crop("Vetch").is_cover
+}
+
 test "a cover with feed is refused, and so is anything but yes or no" {
   (keys, problem) = each(
     (set_cover(7, "maybe"), "Cover: type yes or no."),
