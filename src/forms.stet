@@ -58,7 +58,7 @@ pub fn crop(farm: Plan, position: Size?) -> Form {
       Input { label: "Family", value: known?.family else "", hint: "one of yours, or a new one" },
       Input { label: "Sown in", value: windows, hint: "such as Mar-Apr, Sep" },
       Input { label: "Months", value: months, hint: "counting sowing and harvest" },
-      Input { label: "Feed", value: shown(known?.feed), hint: "tonnes a hectare, or 0 for cover" },
+      Input { label: "Feed", value: shown(known?.feed), hint: "tonnes a hectare, or 0 for none" },
       Input { label: "Survives", value: shown(known?.survives else 0), hint: "metres of water" },
       Input {
         label: "Cover",
