@@ -161,6 +161,27 @@ pub fn redo_reverses_undo(state: App) -> Bool {
   after.farm == state.farm and after.earlier == state.earlier and after.undone == state.undone
 }
 
+// Nor does anything call this, which makes any change, with any selection after it.
+pub fn redo_keeps_selection(state: App, changed: Plan, selected: Cursor) -> Bool {
+  require state.crop == nearest(state.crop, state.farm.crops.size)
+  require state.family == nearest(state.family, state.farm.families.size)
+  require state.year < state.farm.years
+
+  claim result
+
+  var made = copy state
+  made.change_and_select((farm, cursor) => (farm, cursor) = (changed, selected)) catch _ {
+    return true
+  }
+
+  if made.farm == state.farm { return true }
+
+  var redone = copy made
+  redone.undo()
+  redone.redo()
+  redone.cursor() == made.cursor() and redone.page == state.page
+}
+
 // Goes on from a plan that another copy has saved, on the same page and with the same things
 // selected. Returns true if what's selected on this page may not be what the farmer chose.
 pub fn App.adopt(edit self, farm: Plan) -> Bool {

@@ -1,7 +1,7 @@
 // Finds crops that are held back by the cover before them.
 import ./calendar { Month }
-import ./schedule { Timeline }
-import ./plan { Plan }
+import ./plan { Field, Plan }
+import ./schedule { Slot, Timeline }
 
 // `due` is when the crop would be sown if the cover were taken out of the lane.
 pub data Delay { crop: Text, cover: Text, due: Month, sown: Month }
@@ -9,7 +9,16 @@ pub data Delay { crop: Text, cover: Text, due: Month, sown: Month }
 pub fn delay_at(farm: Plan, timeline: Timeline, position: Size) -> Delay? {
   require position < timeline.slots.size
 
-  // Both have to be steps of the lane, and not past plantings.
+  // Only a crop whose step follows a cover's is reported. `is_exact` says which of those are.
+  claim if result is some(delay) {
+    position > timeline.field.past.size
+      and timeline.slots[position].crop is some(held)
+      and timeline.slots[position - 1].crop is some(before)
+      and before.is_cover
+      and delay.crop == held.name
+      and delay.cover == before.name
+  }
+
   if position <= timeline.field.past.size { return none }
   crop = try timeline.slots[position].crop
   cover = try timeline.slots[position - 1].crop
@@ -35,4 +44,25 @@ pub Delay is Shown {
   fn text(self) -> Text {
     "{@crop} from {calendar.name(@due)} to {calendar.name(@sown)}, by {@cover}"
   }
+}
+
+// The crop after a cover is reported exactly when it's sown earlier in the lane without that step,
+// and the report has its dates in the two lanes.
+pub proof fn is_exact(farm: Plan, covered: Timeline, without: Field, plain: [Slot], step: Size) {
+  require step + 1 < covered.field.lane.size and covered.field.lane[step + 1] is :sow(_)
+  require without.past == covered.field.past
+  require without.lane == covered.field.lane[..step] + covered.field.lane[step + 1..]
+  require covered.slots == schedule.fit(farm, covered.field)
+    and plain == schedule.fit(farm, without)
+  require covered.slots[without.past.size + step].crop is some(cover) and cover.is_cover
+
+  spec at = without.past.size + step
+  spec due = plain[at].period.start
+  spec sown = covered.slots[at + 1].period.start
+  claim match delay_at(farm, covered, at + 1) {
+    some(delay) => due < sown and delay.due == due and delay.sown == sown
+    none => due == sown
+  }
+
+  schedule.share_first_slots(covered.slots, plain, farm, covered.field, without, step, at - 1)
 }

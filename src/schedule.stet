@@ -187,7 +187,7 @@ pub proof fn next_crop_keeps_its_date(
 }
 
 // If two lanes share their first steps, all but the last of those get the same dates.
-proof fn share_first_slots(
+pub proof fn share_first_slots(
   a: [Slot],
   b: [Slot],
   farm: Plan,
