@@ -34,3 +34,9 @@ sed -e "s/\"crops\": \[/&$rye,/" -e 's/{"sow": "Oats"}/&,{"sow": "Rye"}/g' large
 test "$(grep -c 'Rye  *Sep .... - Feb ' covered.txt)" = 19800
 test "$(grep -c '^Bare: *Jan 2027 - Feb 2027, Nov 2126 - Dec 2126$' covered.txt)" = 200
 test "$(tail -n 1 covered.txt)" = "2126  20000000000 t"
+test "$(grep -c 'Held back' covered.txt)" = 0
+
+# With the rye sown in March too, it holds back every crop of oats but each field's first.
+sed 's/"windows": "Sep"/"windows": "Mar"/' covered.json > held.json
+"$PROGRAM" held.json --print > held.txt
+test "$(grep -c '! Held back: Oats from Mar .... to Mar ...., by Rye$' held.txt)" = 19800

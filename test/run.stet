@@ -44,7 +44,8 @@ fn main() {
     "3{"\x1b[B".repeat(7)}e\t\t\t\t\t\t\x15yes\r1",
     "Nov 2029 - Feb 2030",
   )
-  press(terminal, edit screen, "u", "Nov 2029 - Mar 2030")
+  press(terminal, edit screen, "\x1b[Bac\r", "Held back: Barley from Mar 2027 to Mar 2028")
+  press(terminal, edit screen, "uu", "Nov 2029 - Mar 2030")
 
   io.remove("farm.json")
   press(terminal, edit screen, "s\x15Jan 2028\r", "5 crops became past plantings.")
