@@ -1,7 +1,9 @@
 # Notes
 
 ## Open questions about the spec
-None.
+- Should undoing a change to a crop, a family or the settings leave the selected field alone? The
+  ticket speaks only of the change's own page. For now, every undo and redo goes back to the field
+  and row that were selected at the change, even if the farmer has since chosen another.
 
 ## Rules that must always hold
 1. A field never carries two crops at once, counting past plantings.
@@ -114,6 +116,7 @@ None.
   or a year on another page stays selected, unless the change itself moved that selection.
 - A new change to the plan drops what could be redone, and so does whatever drops the undo history.
   A trial flood doesn't, and nor does an edit that's refused, taken back or changes nothing.
-- `p` replaces floodplain.txt in the working folder, unless a plan is kept there, or this one is
-  going to be. The printout leaves out the trial flood.
+- `p` replaces floodplain.txt in the working folder, unless a valid plan is kept there, or this one
+  is going to be. It prints the plan on the screen, without looking at the file, and leaves out the
+  trial flood.
 - The printout ends with "Flood risk" only if there's a need or a flood height.

@@ -25,7 +25,13 @@ worst flood.
 
 A new plan is empty. Press `t` to try a sample farm, or enter your own on pages 2 and 3. Every change
 is saved at once. As the years go by, move the start on with `s`: the crops sown before it become
-past plantings, and every crop keeps its dates.
+past plantings, and every crop keeps its dates. Moving the start later can't be undone after you
+quit, so check the year that you type.
+
+On the page where a change was made, `u` selects what was selected just before it, and `U` what was
+selected just after it. If another copy has changed the file, your change is refused and that copy's
+plan is shown, with your page and selection kept. If what you had selected is gone, or its lane has
+changed, the message says "Check what's selected."
 
 If the file goes missing while you work, your next change makes it anew. If it's damaged, changes
 are taken back, and the screen has the only good copy: move the file away and make a change before
@@ -44,10 +50,12 @@ Crops page says "cover" in that column. If its next step is a crop, that's sown 
 been without the cover, and the cover stays through the month before, whatever its Months. Before a
 rest, or at the end of its lane, it stays for its Months. If the cover wouldn't be sown before the
 next crop is due, it's sown all the same, and that crop waits for its next sowing month, which may
-be a year on.
+be a year on. Its field's details and the printout then say so, as in "Held back: Barley from Mar
+2027 to Mar 2028, by Cover rye".
 
 A year's worst flood is the one flood, of your flood height and in one of your flood months, that
-takes most from its feed. A crop that any such flood within the plan would take is marked
+takes most from its feed. So a year's margin allows for one flood, though floods in two winters can
+both take from it. A crop that any such flood within the plan would take is marked
 "≈ at risk" in its field's details, the crop list and the printout. If there's a need or a flood
 height, the printout ends with the Risk page's table:
 
@@ -76,15 +84,18 @@ Dates:
   that date. Otherwise it waits for its first sowing month after the cover is sown, which can be a
   year later.
 - When the start moves later, each field has the same crops as before, in the same order and with
-  the same dates. Which crops become past, what's left of the rests, and that the lanes' warnings
-  stay the same, are only tested.
+  the same dates. Which crops become past, what's left of the rests, and that the lanes' "too soon"
+  warnings stay the same, are only tested.
 
 Warnings and feed:
 - A crop in a lane is marked "too soon" exactly when it's sown less than its family's gap after a
   harvest of that family on that field, past or planned. The warning gives the latest such crop, its
   month of harvest, the whole months between them and the gap. A rest or a past planting is never
   marked.
-- A field's bare spells are exactly the plan's months with no crop, and its bare winters are exactly
+- A crop is "held back" exactly when the step before it is a cover, and it would be sown earlier with
+  that step taken out. The warning has both names and both dates. A past planting neither gives nor
+  gets it. Which of a field's warnings the details show is only tested.
+ are exactly the plan's months with no crop, and its bare winters are exactly
   those of them in winter. Both are in order, with no month twice and no run split in two.
 - A harvest is its field's area times its crop's yield. A year's feed, for a field or the farm, is
   the sum of the harvests taken in that year, and "Later" has those after the plan's end. Together,
@@ -110,8 +121,15 @@ Changes to the plan:
 - The Flood page, its form and the Risk page never change the plan themselves. (`u`, `U` and `s` do,
   there as on any page.) A key that doesn't change the plan doesn't save it.
 - An edit or a form that's refused leaves the plan as it was, and what can be undone or redone.
+- So does a form that leads on to another, as a crop's does for a new family. That Escape then just
+  closes the form is only tested.
 - An undo and then a redo give exactly the plan that you had, and the same history. That an undo by
   itself brings back the plan from before the change is only tested.
+- Straight after a change, they leave selected what the change selected, provided that the crop,
+  family and year selected before it existed. That no edit moves the selection afterwards, and what
+  an undo or a redo selects at other times, are only tested.
+- Taking on another copy's plan keeps the page, and leaves nothing to undo or redo. What's then
+  selected, and the message, are only tested.
 
 The proofs start from the plan, and stop at the dates, warnings and amounts that are worked out from
 it. What lies on either side is only tested: that each key and box does the right thing, that a good
@@ -140,8 +158,8 @@ program saved and printed it (test/old_sample.json and test/old_sample.txt). The
 from before covers (test/sample_before_covers.json and .txt).
 
 Moving the start is tested against the same model, up to three times in a row. Undo and redo are
-tested against a list of the plans that there have been, and the columns of names with names of up
-to 90 columns, on screens of 80 to 200.
+tested against a list of the plans and selections that there have been, and the columns of names with
+names of up to 90 columns, on screens of 80 to 200.
 
 These are only tested too: reading dates and windows, the wording of dates and amounts, the other
 screens, what each edit does, and saving. The tests of saving include crashes, a failing disk, two
