@@ -154,7 +154,7 @@ one to four columns a month, and a year at a time. The Flood page's table is als
 36 years, and both pages' tables with any area and yield.
 
 That a file from before the Risk page opens and prints as it did is tested with the sample as that
-program saved and printed it (test/old_sample.json and test/old_sample.txt). The same goes for a file
+program saved and printed it (test/sample_before_risk.json and .txt). The same goes for a file
 from before covers (test/sample_before_covers.json and .txt).
 
 Moving the start is tested against the same model, up to three times in a row. Undo and redo are

@@ -138,9 +138,10 @@ pub fn covered_sample() -> Plan {
   farm
 }
 
-// The sample as it was saved and printed before plans had a need, a flood height or any depths.
-pub const old_file: [u8] = embed "../test/old_sample.json"
-pub const old_printout: [u8] = embed "../test/old_sample.txt"
+// The sample as it was saved and printed before the Risk page, when plans had no need, flood height
+// or depths.
+pub const file_before_risk: [u8] = embed "../test/sample_before_risk.json"
+pub const printout_before_risk: [u8] = embed "../test/sample_before_risk.txt"
 
 // The sample as it was saved and printed before any crop could be a cover.
 pub const file_before_covers: [u8] = embed "../test/sample_before_covers.json"

@@ -3,9 +3,7 @@ import ./farms { Sketch, Small }
 import ./sample
 import ./screens { clear, down, enter, left, right, up }
 
-fn rows(shown: Str) -> Text {
-  shown.lines().map(row => row.words().list().join(" ")).join("\n")
-}
+fn rows(shown: Str) -> Text { shown.lines().map(row => screens.words(row)).join("\n") }
 
 test "a flood shows each field's loss, and what's left of each year's feed" {
   var screen = screens.open(farms.tender_sample())
@@ -226,7 +224,7 @@ test "no trial changes the plan" (keys: List<Key>) {
       :lower => down
       :far_higher => "+"
       :far_lower => "-"
-      :typed => "e\t\x1510000\r"
+      :typed => "e\t{clear}10000{enter}"
       :other => "arhx<>"
     })
   }

@@ -100,8 +100,6 @@ fn without_risk(printout: Str) -> Text {
   printout.cut_text("\nFlood risk").0.replace("  ≈ at risk", "")
 }
 
-fn start_in(month: Str) -> Text { "s{clear}{month}{enter}" }
-
 // Returns the past plantings after the one that each of the sample's fields begins with.
 fn newly_past(farm: Plan) -> List<Text> {
   farm.fields.flat_map(field => {
@@ -111,7 +109,7 @@ fn newly_past(farm: Plan) -> List<Text> {
 
 test "moving the start on a year keeps what's been grown, and one u takes it all back" {
   var screen = screens.open()
-  shown = screens.words(screen.press(start_in("Jan 2028")))
+  shown = screens.words(screen.press(set(:start, "Jan 2028")))
   expect shown.contains("▏2028 ▏2029 ▏2030 ▏2031 Field")
   expect shown.contains("Feed ▏403 t ▏332 t ▏236 t ▏93 t ·")
   expect shown.contains("5 crops became past plantings.")
@@ -132,7 +130,7 @@ test "moving the start on a year keeps what's been grown, and one u takes it all
 
 test "a crop that's sown in the month of the new start stays in its lane" {
   var screen = screens.open()
-  shown = screens.words(screen.press(start_in("Apr 2027")))
+  shown = screens.words(screen.press(set(:start, "Apr 2027")))
   expect shown.contains("1 crop became a past planting.") and shown.contains("Feed ▏284.75 t")
   expect newly_past(screen.state.farm.value) == ["Church Piece: Barley, Mar 2027 - Aug 2027"]
   expect screens.words(screen.press(down + down)).contains(" 1 Maize Apr 2027 - Sep 2027")
@@ -140,7 +138,7 @@ test "a crop that's sown in the month of the new start stays in its lane" {
 
 test "a rest that's under way keeps its remaining months, and the start can't then go back" {
   var screen = screens.open()
-  expect screen.press(start_in("Nov 2028")).contains("9 crops became past plantings.")
+  expect screen.press(set(:start, "Nov 2028")).contains("9 crops became past plantings.")
   church_piece = screens.words(screen.press(down + right.repeat(3)))
   expect church_piece.contains("past Beans Oct 2028 - May 2029 18 t │")
   expect not church_piece.contains("Too soon: ")
@@ -149,13 +147,13 @@ test "a rest that's under way keeps its remaining months, and the start can't th
   expect long_meadow.contains(" 2 Fodder beet Apr 2029 - Oct 2029")
 
   moved = copy screen.state.farm
-  expect screen.press(start_in("Jan 2028")).contains("has to be sown before the plan starts")
+  expect screen.press(set(:start, "Jan 2028")).contains("has to be sown before the plan starts")
   expect screen.state.farm == moved and newly_past(moved.value).size == 9
 }
 
 test "a move is refused if a crop's dates couldn't be kept" {
   var screen = screens.open(sample.farm(9999))
-  expect screen.press(start_in("May 9999")).contains("Grass ley on River Ham is due after 9999")
+  expect screen.press(set(:start, "May 9999")).contains("Grass ley on River Ham is due after 9999")
   expect screen.state.farm.value == sample.farm(9999)
   expect screen.press(clear + "Apr 9999" + enter).contains("1 crop became a past planting.")
 }

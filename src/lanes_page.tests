@@ -46,7 +46,7 @@ test "the details have the diary's repeats, crops at risk and bare winters" (ske
   winters = diary.runs(field.bare_winter_months())
   covered = "Covered in winter up to Dec {farm.start.year + farm.years - 1}"
   last_words = if winters == "" { covered } else { "Bare in winter: {winters}" }
-  expect shown.replace("│", "").words().list().join(" ").contains("{last_words} ╰")
+  expect screens.words(shown.replace("│", "")).contains("{last_words} ╰")
 }
 
 test "a field that's bare just after the plan's end is only said to be covered up to then" {

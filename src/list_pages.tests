@@ -6,7 +6,7 @@ import ./season
 
 test "the fields are listed with their faults" {
   var screen = screens.open()
-  rows = screen.press("2").lines().map(row => row.words().list().join(" "))
+  rows = screen.press("2").lines().map(row => screens.words(row))
   expect rows.has("Church Piece 4.5 ha 9 m 1 crop 2 months")
   expect rows.has("Long Meadow 8 ha 3.2 m 8 months")
 }
@@ -174,7 +174,7 @@ const add_flax = "3aFlax\rLinen\rApr\r5\r0\r"
 
 test "Escape at a new family's gap drops the crop's edit too" {
   var screen = screens.open()
-  expect screen.press(each("3e\t\x15Cereal\r", add_flax)).contains(asks_gap)
+  expect screen.press(each("3e\t{clear}Cereal\r", add_flax)).contains(asks_gap)
   _ = screen.press(escape)
   expect screen.state.dialog is none and screen.state.farm.value == sample.farm(2027)
   expect not screen.state.can_undo() and screen.highlighted().contains("Wheat")

@@ -10,7 +10,7 @@ import ./app { Page }
 import ./edits { Action, Presses }
 import ./farms
 import ./sample
-import ./screens
+import ./screens { clear, down, escape, right, up }
 
 const saved_sample = store.encode(sample.farm(2027))
 
@@ -94,7 +94,7 @@ test "a cover is saved, undone and redone, and has its dates in the next session
     expect read_file("farm.json") == saved_sample
     press(process, "U", "Redone.")
     quit(process)
-    press(open(), screens.down.repeat(3), "Oct 2028 - Apr 2029")
+    press(open(), down.repeat(3), "Oct 2028 - Apr 2029")
   })
 }
 
@@ -102,11 +102,11 @@ test "a crop isn't saved until its new family's form is accepted" with scenarios
   with_farm(() => {
     scenarios.write_file("farm.json", saved_sample.trim())  // Any save would add a newline.
     process = open()
-    press(process, "3e\t{screens.clear}Cereal\r", "months from harvest")
+    press(process, "3e\t{clear}Cereal\r", "months from harvest")
     expect read_file("farm.json") == saved_sample.trim()
-    press(process, "{screens.escape}1", "! too soon")
+    press(process, "{escape}1", "! too soon")
     expect read_file("farm.json") == saved_sample.trim()
-    press(process, "3e\t{screens.clear}Grain\r60\r4", "60 months")
+    press(process, "3e\t{clear}Grain\r60\r4", "60 months")
     expect saved_plan().crop("Wheat").family == "Grain"
   })
 }
@@ -119,7 +119,7 @@ test "an undo on the Flood page can be redone after a trial, and each is saved" 
     press(process, "2x", "Removed.")
     press(process, "5u", "Undone. Press U to redo.")
     expect screen(process).contains("Top Field") and read_file("farm.json") == saved_sample
-    press(process, "{screens.up}U", "Redone.")
+    press(process, "{up}U", "Redone.")
     expect not screen(process).contains("Top Field") and saved_plan() == smaller
 
     process.type_text("U")
@@ -168,7 +168,7 @@ test "a redo can't erase another copy's work" with scenarios {
 test "of two copies that change the file at once, one wins and the other is told" with scenarios {
   with_farm(() => {
     copies = [open(), open()]
-    press(copies[1], "\x1b[B", "▸Church Piece")
+    press(copies[1], down, "▸Church Piece")
     if each(false, true) { scenarios.remove_file("farm.json") }
     for process in copies { process.type_text("x") }
 
@@ -186,7 +186,7 @@ test "a copy that was behind goes on from the other's plan" with scenarios {
     (first, second) = (open(), open())
     press(first, "x", "Removed.")
     press(second, "x", "something else has changed the file")
-    press(second, "\x1b[Bx", "Removed.")
+    press(second, "{down}x", "Removed.")
     expect saved_plan().fields.map(field => field.past.size) == [0, 0, 1, 1]
   })
 }
@@ -197,7 +197,7 @@ test "after a refused x, the next x removes the same field" with scenarios {
   with_farm(() => {
     (first, second) = (open(), open())
     press(first, screens.set(:years, "5"), "Dec 2031")
-    press(second, "2{screens.down.repeat(3)}x", "Can't save")
+    press(second, "2{down.repeat(3)}x", "Can't save")
     expect not screens.words(screen(second)).contains(check_selection)
     press(second, "x", "Removed.")
 
@@ -214,8 +214,8 @@ test "a refused x keeps its field, or says that it's gone and selects the first"
   )
   with_farm(() => {
     (first, second) = (open(), open())
-    press(first, "2{screens.down.repeat(removed)}x", "Removed.")
-    press(second, "2{screens.down.repeat(2)}x", "Can't save")
+    press(first, "2{down.repeat(removed)}x", "Removed.")
+    press(second, "2{down.repeat(2)}x", "Can't save")
     expect screens.words(screen(second)).contains(check_selection) == (removed == 2)
     press(second, "1", title)
   })
@@ -300,7 +300,7 @@ test "a name is found again in any place or capitals, and an empty list has none
 
   (page, position) = each((Page.fields, 2), (Page.crops, 6), (Page.families, 4))
   var screen = screens.open(), empty = screens.open(Plan { start: theirs.start })
-  _ = screen.press("{page.key}{screens.down}")
+  _ = screen.press("{page.key}{down}")
   _ = empty.press("{page.key}")
   for (mine, expected) in [(screen.state, position), (empty.state, 0)] {
     shown = refused_change(mine, theirs)
@@ -313,7 +313,7 @@ test "a file that's damaged meanwhile isn't overwritten" with scenarios {
     process = open()
     scenarios.write_file("farm.json", "half an edit")
     press(process, "x", "Can't save: ")
-    press(process, "x\x1b[B", "▸Church Piece")
+    press(process, "x{down}", "▸Church Piece")
     expect read_file("farm.json") == "half an edit"
   })
 }
@@ -430,7 +430,7 @@ test "a trial flood leaves the file as it was" with scenarios {
     // Any save would add a newline at the end, so this shows that nothing is written at all.
     scenarios.write_file("farm.json", saved_sample.trim())
     process = open()
-    press(process, "5++\x1b[C", "A flood to 4.8 m in Feb 2027 would take 100 t")
+    press(process, "5++{right}", "A flood to 4.8 m in Feb 2027 would take 100 t")
     quit(process)
     expect read_file("farm.json") == saved_sample.trim()
   })
@@ -440,19 +440,20 @@ test "trying a year's worst flood leaves the file as it was" with scenarios {
   with_farm(() => {
     scenarios.write_file("farm.json", saved_sample.trim())
     process = open()
-    press(process, "6{screens.down}{screens.down}\r+", "A flood to 5 m in Oct 2029")
+    press(process, "6{down}{down}\r+", "A flood to 5 m in Oct 2029")
     press(process, "6", "Flood height: 4 m")
     quit(process)
     expect read_file("farm.json") == saved_sample.trim()
   })
 }
 
-test "an old file prints and floods as it did, and is saved only once it's changed" with scenarios {
+test "a file from before the Risk page prints and floods as it did, and only a change saves it"
+    with scenarios {
   with_farm(() => {
-    scenarios.write_file("farm.json", farms.old_file)
-    expect run_command("farm.json --print").stdout.bytes == farms.old_printout
+    scenarios.write_file("farm.json", farms.file_before_risk)
+    expect run_command("farm.json --print").stdout.bytes == farms.printout_before_risk
     process = open()
-    press(process, screens.down.repeat(3), "River Ham: 10 ha")
+    press(process, down.repeat(3), "River Ham: 10 ha")
     expect not screen(process).contains("at risk")
     press(process, "5", "A flood to 2.8 m in Jan 2027 would take 100 t of feed.")
     press(process, "6", "Press s to set a flood height.")
@@ -460,7 +461,7 @@ test "an old file prints and floods as it did, and is saved only once it's chang
       "2027 284.75 t - - 284.75 t - 2028 403 t - - 403 t - 2029 332 t - - 332 t - "
         + "2030 236 t - - 236 t -"
     )
-    expect scenarios.read_file_bytes("farm.json") == farms.old_file
+    expect scenarios.read_file_bytes("farm.json") == farms.file_before_risk
 
     press(process, screens.set(:flood_height, "4"), "Flood height: 4 m")
     expect saved_plan() == Plan { ..farms.tender_sample(), need: 0 }

@@ -1,11 +1,8 @@
+import ./farms
 import ./sample
 
 fn past(crop: Name, sown: Str, harvested: Str) -> Past {
-  Past {
-    crop,
-    sown: calendar.parse_date(sown) else panic("that isn't a date"),
-    harvested: calendar.parse_date(harvested) else panic("that isn't a date"),
-  }
+  Past { crop, sown: farms.date(sown), harvested: farms.date(harvested) }
 }
 
 // Returns why the sample farm is refused after this change, or "" if it isn't.

@@ -1,6 +1,7 @@
 import ./diary { Diary }
 import ./farms { Sketch }
 import ./sample
+import ./screens
 
 test "the plan prints field by field, and then the totals" {
   var farm = Plan { ..sample.farm(2027), years: 2, need: 0, flood_height: none }
@@ -61,7 +62,7 @@ test "the sample's printout ends with its flood risk" {
 
 test "the flood risk is printed if there's a need or a flood height, even one of 0 m" {
   farm = Plan { ..sample.farm(2027), need: 0, flood_height: none }
-  expect text(farm).bytes == farms.old_printout
+  expect text(farm).bytes == farms.printout_before_risk
   expect text(Plan { ..farm, need: 0.01 }).contains("Flood risk")
   expect text(Plan { ..farm, flood_height: 0 }).contains("Flood risk")
 }
@@ -83,7 +84,7 @@ test "the printout says what the diary does" (sketch: Sketch) {
 
   // What a warning goes on to say is proved, so only its place is compared.
   rows = text(farm).lines().map(row => if row.contains("! Too soon: ") { "!" } else { row })
-  printed = rows.join(" ").replace("=", "").words().list().join(" ")
+  printed = screens.words(rows.join(" ").replace("=", ""))
   sections = diaries.map(field => expected_section(field, columns))
   totals = columns.map(column => "{column} {feed.amount(diaries.sum(field => field.feed(column)))}")
   expect printed.ends_with(

@@ -1,4 +1,3 @@
-import time { YearMonth }
 import ./cover
 import ./diary
 import ./farms { Sketch }
@@ -101,14 +100,14 @@ test "with no covers, the dates agree with a farmer who walks through the calend
 
   field = farm.fields[0]
   var today = farm.start, expected = List<Text>()
-  while field.past.any(past => past.harvested >= today) { today = after(today, 1) }
+  while field.past.any(past => past.harvested >= today) { today = diary.after(today, 1) }
   for step in sketch.fields[0].lane {
     months = match step {
       :rest(length) => length
       :sow(number) => {
         crop = sketch.crops[number]
         while today.month != crop.window + 1 and today.month != crop.other + 1 {
-          today = after(today, 1)
+          today = diary.after(today, 1)
         }
 
         crop.months
@@ -116,14 +115,10 @@ test "with no covers, the dates agree with a farmer who walks through the calend
     }
 
     expected.push(
-      "{Period { start: calendar.month(today), end: calendar.month(after(today, months)) }}"
+      "{Period { start: calendar.month(today), end: calendar.month(diary.after(today, months)) }}"
     )
-    today = after(today, months)
+    today = diary.after(today, months)
   }
 
   expect fit(farm, field)[field.past.size..].map(slot => "{slot.period}") == expected
-}
-
-fn after(date: YearMonth, months: Int) -> YearMonth {
-  date.plus_months(months) else panic("a generated lane isn't that long")
 }

@@ -5,14 +5,15 @@ test "a plan reads back as it was written" (sketch: Sketch) {
   expect decode(encode(sketch.farm())) == sketch.farm()
 }
 
-test "an old file opens with no need, no flood height and no crop that survives water" {
-  opened = decode(farms.old_file)
+test "a file from before the Risk page has no need, flood height or crop that survives water" {
+  opened = decode(farms.file_before_risk)
   expect opened == Plan { ..farms.tender_sample(), need: 0, flood_height: none }
   expect "{opened.floods_in}" == "Oct-Mar"
 }
 
-test "an old file opens with no covers" {
-  expect not decode(each(farms.old_file, farms.file_before_covers)).crops.any(crop => crop.is_cover)
+test "a file in either older format opens with no covers" {
+  expect not decode(each(farms.file_before_risk, farms.file_before_covers)).crops
+    .any(crop => crop.is_cover)
 }
 
 test "a file that breaks a rule is refused" {

@@ -161,9 +161,7 @@ test "every page and the printout show each date and figure whole, and apart fro
   expect has_words(report.text(farm), "Jan 2027 - Jul 2027 {harvest}")
 }
 
-fn has_words(shown: Str, words: Str) -> Bool {
-  " {shown.words().list().join(" ")} ".contains(" {words} ")
-}
+fn has_words(shown: Str, words: Str) -> Bool { " {screens.words(shown)} ".contains(" {words} ") }
 
 test "names that differ only at the end are whole where there's room" {
   (columns, keys, first, second) = each(
