@@ -41,6 +41,15 @@ test "u selects the year that a shorter plan took from the Risk page" {
   expect screen.press("{up.repeat(3)}U").contains("Lost from 2028")
 }
 
+test "u goes back to the field that was selected at a change of the settings" {
+  var screen = screens.open()
+  _ = screen.press("{set(:years, "5")}2{down.repeat(3)}")
+  expect screen.highlighted().contains("River Ham")
+  _ = screen.press("u")
+  expect screen.state.farm.years == 4 and screen.state.page == :fields
+  expect screen.highlighted().contains("Top Field")
+}
+
 data Made { page: Page, before: List<Size>, after: List<Size> }
 type Turn = act(Action) | undo | redo
 

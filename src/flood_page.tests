@@ -193,6 +193,15 @@ test "a month and a height can be typed" {
     .contains("A flood to 14.55 m in Dec 2030 would take 93 t of feed.")
 }
 
+test "the first trial is in the first winter, and Escape in its form leaves it as it was" {
+  first_trial = "A flood to 2.8 m in Dec 2027 would take no feed."
+  var screen = screens.open()
+  expect screen.press(screens.set(:winter, "Dec") + "5").contains(first_trial)
+  expect screen.press(enter).contains("Trial flood")
+  expect screen.press("{clear}Oct 2029{screens.escape}").contains(first_trial)
+  expect screen.press("+").contains("A flood to 3.8 m in Dec 2027 would take 64 t of feed.")
+}
+
 test "the flood stays within the plan, even if that's shortened" {
   var screen = screens.open()
   expect screen.press("5" + left).contains("in Jan 2027")

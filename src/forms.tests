@@ -158,6 +158,18 @@ test "a move is refused if a crop's dates couldn't be kept" {
   expect screen.press(clear + "Apr 9999" + enter).contains("1 crop became a past planting.")
 }
 
+test "a later start waits until the rest of the form is right" {
+  var screen = screens.open()
+  expect screen.press("s{clear}Jan 2028\t{clear}0{enter}")
+    .contains("Years: type a whole number from 1 to 100.")
+  expect screen.state.farm.value == sample.farm(2027)
+
+  shown = screens.words(screen.press("{clear}3{enter}"))
+  expect shown.contains("5 crops became past plantings.") and shown.contains("Jan 2028 - Dec 2030")
+  expect shown.contains("▏2028 ▏2029 ▏2030 ▏Later Field")
+  expect shown.contains("Feed ▏403 t ▏332 t ▏236 t ▏93 t ·")
+}
+
 type MonthsOn = Int where 0 <= it <= 48
 
 test "however far and often the start moves on, crops keep their dates and their warnings" (

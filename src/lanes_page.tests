@@ -2,7 +2,7 @@ import ./diary
 import ./farms { Sketch }
 import ./report
 import ./sample
-import ./screens { down, enter, left, right, set, set_cover, up }
+import ./screens { clear, down, enter, left, right, set, set_cover, up }
 import ./season
 
 test "the details give the selected field's dates and bare winters" {
@@ -148,7 +148,7 @@ test "a cover goes back to its own months once a rest follows it, or nothing doe
 
 test "a gap is counted from a cover's last month" {
   var screen = screens.open(farms.covered_sample())
-  _ = screen.press("4{down.repeat(5)}e\t{screens.clear}12{enter}")
+  _ = screen.press("4{down.repeat(5)}e\t{clear}12{enter}")
   shown = screens.words(screen.press("1{river_ham}{right.repeat(5)}eg{enter}"))
   expect shown.contains("5 Grass ley Mar 2030 - Feb 2031 100 t ! too soon")
   expect shown.contains("Too soon: 10 months after Cover rye (Apr 2029)")
@@ -203,6 +203,40 @@ test "moving the start changes what's held back, and then clears it" {
 
   // By October, the cover is a past planting.
   expect held_back_rows(screen.press(set(:start, each("May 2027", "Oct 2027")))).is_empty()
+}
+
+test "moving a cover along its lane holds back another crop, and then none" {
+  var screen = screens.open(farms.covered_sample())
+  expect held_back_rows(screen.press(down + add_rye + ">"))
+    == ["Held back: Grass ley from Sep 2027 to Mar 2028, by Cover rye"]
+
+  shown = screen.press(">")
+  expect screens.words(shown).contains("3 Cover rye Sep 2028 0 t")
+  expect screens.words(shown).contains("4 Beans Oct 2028 - May 2029")
+  expect held_back_rows(shown).is_empty()
+}
+
+// Returns the screen once a cover holds back Church Piece's first crop, and both are renamed.
+fn held_back_as(crop: Str, cover: Str) -> screens.Screen {
+  var screen = screens.open(farms.covered_sample())
+  _ = screen.press(down + add_rye)
+  _ = screen.press("3{down}e{clear}{crop}{enter}{down.repeat(6)}e{clear}{cover}{enter}1")
+  screen
+}
+
+test "a held-back crop and its cover share a row in the details, and are whole on paper" {
+  (crop, cover) = ("Spring malting barley, early sown", "Forage rye with winter vetch and clover")
+  var screen = held_back_as(crop, cover)
+  expect held_back_rows(screen.press(""))
+    == ["Held back: Spring malting b… from Mar 2027 to Mar 2028, by Forage rye with …"]
+  expect held_back_rows(report.text(screen.state.farm.value))
+    == ["! Held back: {crop} from Mar 2027 to Mar 2028, by {cover}"]
+}
+
+test "a cover's name gets the column that a crop's wide letters leave over" {
+  var screen = held_back_as("A" + "稲".repeat(20), "R".repeat(40))
+  expect held_back_rows(screen.press(""))
+    == ["Held back: A{"稲".repeat(7)}… from Mar 2027 to Mar 2028, by {"R".repeat(17)}…"]
 }
 
 test "a crop that's both too soon and held back has both lines, on the screen and on paper" {

@@ -230,6 +230,16 @@ test "a crop or a family that's in use can't be removed" {
   expect screen.state.farm.value == sample.farm(2027)
 }
 
+test "a crop that changes family has the new one's gap, and the old one can then be removed" {
+  var screen = screens.open()
+  expect screen.press("3{down.repeat(3)}e\t{clear}Beets{enter}1{screens.right.repeat(2)}")
+    .contains("Too soon: 3 months after Kale (Dec 2028); the gap for Beets is 24")
+  expect screens.words(screen.press("4")).contains("Brassicas 36 months Beets 24 months Kale,")
+  expect not screen.press(down + down + "x").contains("Brassicas")
+  _ = screen.press("uu")
+  expect screen.state.farm.value == sample.farm(2027)
+}
+
 test "saving a form as it opened changes nothing" {
   var screen = screens.open()
   _ = screen.press(each("1e", "2e", "3e", "4e", "s") + enter)

@@ -221,6 +221,19 @@ test "a refused x keeps its field, or says that it's gone and selects the first"
   })
 }
 
+test "a refused save keeps the trial flood, and tries it on the other copy's plan" with scenarios {
+  with_farm(() => {
+    (first, second) = (open(), open())
+    press(first, "2{down.repeat(3)}x", "Removed.")
+    press(second, "5e{clear}Oct 2029\t{clear}4\r", "would take 218 t of feed.")
+    press(second, screens.set(:need, "300"), "Can't save")
+
+    shown = screens.words(screen(second))
+    expect shown.contains("A flood to 4 m in Oct 2029 would take 128 t of feed.")
+    expect not shown.contains(check_selection) and saved_plan().need == 250
+  })
+}
+
 // Changes a setting after another copy has saved its plan, and returns the interface as that leaves
 // it.
 fn refused_change(mine: App, theirs: Plan) -> App {

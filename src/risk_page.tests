@@ -143,3 +143,13 @@ test "a long list of crops scrolls, and long names leave room for the tonnes" {
   expect listed(screen.press(page_up.repeat(6))) == first_page
   expect listed(screen.press(page_down + up))[0].starts_with("0 Meadow")
 }
+
+test "a field and a crop with long names share their row, here and on the Flood page" {
+  var screen = screens.open()
+  _ = screen.press("2{down.repeat(2)}e, between the weir and the old mill{enter}")
+  _ = screen.press("3{down.repeat(4)}e, lifted and clamped for the ewes{enter}")
+  expect listed(screen.press("6" + down + down))[0]
+    == "Long Meadow, between the weir a… Fodder beet, lifted and clamped… 128 t"
+  expect words(screen.press(enter))
+    .contains("Long Meadow, between… 3.2 m Fodder beet, li…, due Oct 2029 128 t lost")
+}
