@@ -1,5 +1,5 @@
 // A slow model for the tests of other modules: what a farmer would write down as he walked through
-// the calendar. It must not call the code that works out dates, gaps, cover, feed or floods.
+// the calendar. It must not call the code that works out dates, gaps, bare months, feed or floods.
 import time { YearMonth }
 import ./calendar
 import ./feed { Tonnes }
@@ -59,7 +59,7 @@ pub fn after(date: YearMonth, months: Int) -> YearMonth {
   date.plus_months(months) else panic("a generated lane isn't that long")
 }
 
-// The months that the plan covers.
+// The plan's months.
 pub fn months(farm: Plan) -> List<YearMonth> {
   farm.start.through(YearMonth { year: farm.start.year + farm.years - 1, month: 12 })
 }

@@ -26,12 +26,12 @@ pub fn Flood.moved(self, farm: Plan, months: Int = 0, metres: Hundredths = 0) ->
 }
 
 // A field that's level with the water stays dry.
-pub fn Flood.covers(self, field: Field) -> Bool { field.height < @height }
+pub fn Flood.reaches(self, field: Field) -> Bool { field.height < @height }
 
 pub fn Flood.drowns(self, field: Field, slot: Slot) -> Bool {
   claim result == is_taken(self, field, slot)
 
-  @covers(field)
+  @reaches(field)
     and slot.period.has(@month)
     and slot.crop is some(crop)
     and @height - field.height > crop.survives

@@ -76,7 +76,7 @@ fn yearly_totals(farm: Plan, timelines: [Timeline], trial: Flood) -> List<Total>
 fn fields_by_height(timelines: [Timeline], trial: Flood) {
   var order = List.filled_by(timelines.size, i => i)
   order.sort_by(i => -timelines[i].field.height.units)
-  dry = timelines.count(timeline => not trial.covers(timeline.field))
+  dry = timelines.count(timeline => not trial.reaches(timeline.field))
   rows = order.map(i => field_row(timelines[i], trial))
 
   ui.with_size((columns, _rows) => {
@@ -114,7 +114,7 @@ fn field_row(timeline: Timeline, trial: Flood) -> FieldRow {
   var row = FieldRow { field: field.name, level: level(field.height) }
   if standing is some(slot) and slot.crop is some(crop) {
     is_lost = trial.drowns(field, slot)
-    fate = if is_lost { "lost" } else if trial.covers(field) { "survives" } else { "safe" }
+    fate = if is_lost { "lost" } else if trial.reaches(field) { "survives" } else { "safe" }
     row.crop = crop.name
     row.due = ", due {calendar.name(slot.period.last())}"
     row.outcome = "{feed.amount(feed.harvest(field, slot))} {fate}"

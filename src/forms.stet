@@ -4,7 +4,7 @@ import ./app { App }
 import ./calendar
 import ./flood { Flood }
 import ./form { Form, Input }
-import ./history
+import ./plan_start
 import ./plan { Crop, Family, Field, Hundredths, Length, Name, Past, Plan, Refusal, max_months }
 import ./report
 
@@ -139,9 +139,9 @@ pub fn submit(edit state: App, filled: Form) {
 }
 
 fn submit_settings(edit state: App, inputs: [Input]) {
-  before = history.planting_count(state.farm.value)
+  before = plan_start.planting_count(state.farm.value)
   state.change(farm => {
-    history.move_start(edit farm, inputs[0].date())
+    plan_start.move(edit farm, inputs[0].date())
     farm.years = inputs[1].whole_number(1, plan.max_years)
     farm.winter = inputs[2].season()
     farm.need = inputs[3].number(0, plan.max_need)
@@ -149,7 +149,7 @@ fn submit_settings(edit state: App, inputs: [Input]) {
     farm.flood_height = inputs[5].optional_number(-plan.max_metres, plan.max_metres)
   })
 
-  grown = history.planting_count(state.farm.value) - before
+  grown = plan_start.planting_count(state.farm.value) - before
   if grown > 0 {
     summary = grown.with_noun("crop became a past planting", "crops became past plantings")
     state.notice = :done("{summary}. Press u to undo.")

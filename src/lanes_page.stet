@@ -5,7 +5,7 @@ import extra/tui { Run, Style }
 import ./app { App }
 import ./calendar
 import ./chart
-import ./cover
+import ./bare_ground
 import ./delays { Delay }
 import ./forms
 import ./gaps { Repeat }
@@ -99,7 +99,7 @@ fn details(farm: Plan, timeline: Timeline, field: Size, selected: Size, columns:
     }
 
     if delay is some(found) { held_back(found, room) }
-    winter_cover(farm, timeline)
+    bare_winters(farm, timeline)
   })
 }
 
@@ -158,8 +158,8 @@ fn slot_row(line: report.Line, name_width: Size, is_selected: Bool) -> List<Run>
     + chart.warnings(line.repeat is not none, line.is_at_risk)
 }
 
-fn winter_cover(farm: Plan, timeline: Timeline) {
-  spells = cover.bare_winters(farm, timeline.slots)
+fn bare_winters(farm: Plan, timeline: Timeline) {
+  spells = bare_ground.winters(farm, timeline.slots)
   if spells.is_empty() {
     last = calendar.name(farm.period().last())
     return ui.label("Covered in winter up to {last}", style: Style { color: :green })

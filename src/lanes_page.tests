@@ -44,8 +44,8 @@ test "the details have the diary's repeats, crops at risk and bare winters" (ske
   }
 
   winters = diary.runs(field.bare_winter_months())
-  covered = "Covered in winter up to Dec {farm.start.year + farm.years - 1}"
-  last_words = if winters == "" { covered } else { "Bare in winter: {winters}" }
+  never_bare = "Covered in winter up to Dec {farm.start.year + farm.years - 1}"
+  last_words = if winters == "" { never_bare } else { "Bare in winter: {winters}" }
   expect screens.words(shown.replace("│", "")).contains("{last_words} ╰")
 }
 
@@ -54,7 +54,7 @@ test "a field that's bare just after the plan's end is only said to be covered u
   expect screen.press(each("", down)).contains("│ Covered in winter up to Dec 2027 ")
 }
 
-test "cover is vouched for up to the last month that's checked, whatever the start and winter" (
+test "a field that's never bare is vouched for up to the plan's end, whatever its start and winter" (
   sketch: Sketch,
 ) {
   var farm = sketch.farm()

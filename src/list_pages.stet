@@ -3,7 +3,7 @@ import extra/term_ui as ui
 import extra/term_ui { TableColumn }
 import extra/tui { Style }
 import ./app { App }
-import ./cover
+import ./bare_ground
 import ./forms
 import ./plan { Plan }
 import ./report
@@ -68,7 +68,7 @@ pub fn fields(edit state: App) {
 fn field_cells(farm: Plan, timeline: Timeline) -> List<Text> {
   lines = report.lines(farm, timeline)
   repeats = lines.count(line => line.repeat is not none)
-  bare = cover.bare_winters(farm, timeline.slots).sum(spell => spell.length())
+  bare = bare_ground.winters(farm, timeline.slots).sum(spell => spell.length())
   [
     timeline.field.name,
     "{report.number(timeline.field.area)} ha",

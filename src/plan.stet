@@ -109,7 +109,7 @@ fn overlaps(a: Period, b: Period) -> Bool { a.start < b.end and b.start < a.end 
 
 pub fn Field.remove_past(edit self, position: Size) { @past.remove(position) }
 
-// The months that the plan covers. It ends with a December, so that its last year is a whole one.
+// The plan's months. It ends with a December, so that its last year is a whole one.
 pub fn Plan.period(self) -> Period {
   claim every at: Month {
     result.has(at) == (calendar.month(@start) <= at and calendar.year_of(at) < @start.year + @years)

@@ -1,7 +1,7 @@
 // The plan in words, field by field, for printing.
 import unicode
 import ./calendar
-import ./cover
+import ./bare_ground
 import ./delays
 import ./feed
 import ./gaps
@@ -76,8 +76,8 @@ pub fn text(farm: Plan) -> Text {
   var out = "Crop rotation, {farm.period()}\nWinter is {farm.winter}.\n"
   for timeline in timelines {
     out.add(underlined(heading(timeline.field)) + plantings(farm, timeline))
-    out.add(paragraph("Bare", cover.bare_spells(farm, timeline.slots).map(spell => "{spell}")))
-    winters = cover.bare_winters(farm, timeline.slots)
+    out.add(paragraph("Bare", bare_ground.spells(farm, timeline.slots).map(spell => "{spell}")))
+    winters = bare_ground.winters(farm, timeline.slots)
     out.add(paragraph("Bare in winter", winters.map(spell => "{spell}")))
     out.add(
       paragraph(

@@ -1,6 +1,6 @@
 import ./diary
 import ./farms { Sketch }
-import ./history
+import ./plan_start
 import ./sample
 import ./schedule
 import ./season
@@ -52,7 +52,7 @@ test "only flood months within the plan put a crop at risk, whenever it's sown o
   expect crops_at_risk(Plan { ..sample.farm(2027), years: 1 }) == ["Long Meadow: Wheat"]
 
   var farm = sample.farm(2027)
-  history.move_start(edit farm, farms.date("Nov 2029"))
+  plan_start.move(edit farm, farms.date("Nov 2029"))
   expect crops_at_risk(farm) == ["Long Meadow: Cover rye", "River Ham: Kale", "River Ham: Barley"]
 }
 

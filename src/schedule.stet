@@ -1,4 +1,4 @@
-// Gives dates to the steps of a field's lane.
+// Gives dates to the steps of a field's lane, cover crops included.
 import ./calendar { Month, Period }
 import ./plan { Crop, Field, Plan, Step }
 

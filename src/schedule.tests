@@ -1,4 +1,4 @@
-import ./cover
+import ./bare_ground
 import ./diary
 import ./farms { Sketch }
 import ./sample
@@ -77,7 +77,7 @@ test "a cover leaves no bare month before the next crop, and delays none that co
   for at in field.past.size..slots.size - 1 {
     if slots[at].crop?.is_cover != true or slots[at + 1].crop is none { continue }
     for month in slots[at].period.start..slots[at + 1].period.start {
-      expect not cover.is_bare(slots, month)
+      expect not bare_ground.is_bare(slots, month)
     }
 
     var without = copy field

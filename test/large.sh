@@ -20,7 +20,7 @@ awk 'BEGIN {
 test "$(grep -c 'Too soon: 6 months after Oats' large.txt)" = 19800
 test "$(tail -n 1 large.txt)" = "2126  20000000000 t"
 
-# The same plan with the largest need, and a flood that covers all but the highest field.
+# The same plan with the largest need, and a flood that reaches all but the highest field.
 sed 's/^{/{"need": 10000000, "flood_height": 200,/' large.json > flooded.json
 "$PROGRAM" flooded.json --print > flooded.txt
 test "$(grep -c 'at risk' flooded.txt)" = 19900

@@ -7,7 +7,7 @@ fn bare(lane: List<Step>, winter: Literal = "Nov-Feb") -> (Text, Text) {
   var farm = Plan { ..sample.farm(2027), years: 2, winter: season.of(winter) }
   farm.fields[1].lane = lane
   slots = schedule.fit(farm, farm.fields[1])
-  (listed(bare_spells(farm, slots)), listed(bare_winters(farm, slots)))
+  (listed(spells(farm, slots)), listed(winters(farm, slots)))
 }
 
 fn listed(periods: [Period]) -> Text { periods.map(period => "{period}").join(", ") }
@@ -17,7 +17,7 @@ test "an empty lane is bare throughout" {
     == ("Jan 2027 - Dec 2028", "Jan 2027 - Feb 2027, Nov 2027 - Feb 2028, Nov 2028 - Dec 2028")
 }
 
-test "a crop covers the ground from sowing through harvest" {
+test "the ground isn't bare from a crop's sowing through its harvest" {
   expect bare([:sow("Beans"), :sow("Wheat"), :sow("Cover rye")]) == ("Jan 2027", "Jan 2027")
 }
 
@@ -29,7 +29,7 @@ test "a rest is as bare as the wait that follows it" {
 test "every month of the plan is either bare or under one crop" (sketch: Sketch) {
   farm = sketch.farm()
   slots = schedule.fit(farm, farm.fields[0])
-  found = bare_spells(farm, slots)
+  found = spells(farm, slots)
   for at in farm.period().start..farm.period().end {
     crops = slots.count(slot => slot.crop is not none and slot.period.start <= at < slot.period.end)
     expect crops + found.count(spell => spell.start <= at < spell.end) == 1

@@ -14,18 +14,18 @@ pub fn is_bare(slots: [Slot], at: Month) -> Bool {
 }
 
 // Returns each run of bare months in the plan.
-pub fn bare_spells(farm: Plan, slots: [Slot]) -> List<Period> {
+pub fn spells(farm: Plan, slots: [Slot]) -> List<Period> {
   claim every at: Month {
     result.any(spell => spell.has(at)) == (farm.period().has(at) and is_bare(slots, at))
   }
 
   claim are_whole_runs(result)
 
-  spells(slots, farm.period(), season.all_year)
+  runs(slots, farm.period(), season.all_year)
 }
 
 // Returns each run of bare winter months in the plan.
-pub fn bare_winters(farm: Plan, slots: [Slot]) -> List<Period> {
+pub fn winters(farm: Plan, slots: [Slot]) -> List<Period> {
   claim every at: Month {
     result.any(spell => spell.has(at))
       == (farm.period().has(at) and farm.winter.has(at) and is_bare(slots, at))
@@ -33,10 +33,10 @@ pub fn bare_winters(farm: Plan, slots: [Slot]) -> List<Period> {
 
   claim are_whole_runs(result)
 
-  spells(slots, farm.period(), farm.winter)
+  runs(slots, farm.period(), farm.winter)
 }
 
-fn spells(slots: [Slot], period: Period, during: Season) -> List<Period> {
+fn runs(slots: [Slot], period: Period, during: Season) -> List<Period> {
   claim every at: Month {
     result.any(spell => spell.has(at)) == (period.has(at) and during.has(at) and is_bare(slots, at))
   }

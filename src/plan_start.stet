@@ -6,7 +6,7 @@ import ./schedule { Slot }
 
 // A later start leaves every crop its dates. An earlier one changes no field, so the lanes are
 // fitted from there.
-pub fn move_start(edit farm: Plan, start: YearMonth) {
+pub fn move(edit farm: Plan, start: YearMonth) {
   // With a later start, no crop is lost, repeated or given other dates.
   claim farm.fields.size == (old farm).fields.size
   claim if succeeds and start >= (old farm).start {
