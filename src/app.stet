@@ -18,13 +18,7 @@ pub table Page | key: Char | title: Str {
 pub type App {
   pub readonly farm: Frozen<Plan>,
   pub page: Page = :lanes,
-  // The selected field, and the selected slot of its timeline. Each is 0 if there are none.
-  pub readonly field: Size = 0,
-  pub readonly slot: Size = 0,
-  // The selected rows of the Crops, Families and Risk pages, whose lists keep them in range.
-  pub crop: Size = 0,
-  pub family: Size = 0,
-  pub year: Size = 0,
+  pub readonly cursor: Cursor = Cursor {},
   // The chart shows the years around this month.
   pub in_view: Month,
   // The flood that was last tried. It isn't part of the plan, and is never saved.
@@ -46,8 +40,14 @@ pub type Purpose = add | replace(Size) | past
 // A message that's shown until the next key.
 pub type Notice = done(Text) | problem(Text)
 
-// What's selected on every page.
-pub data Cursor { field: Size, slot: Size, crop: Size, family: Size, year: Size }
+// What's selected on every page. Each is a position in a list, or 0 if that's empty.
+pub data Cursor {
+  field: Size = 0,
+  slot: Size = 0,  // in the field's timeline
+  crop: Size = 0,
+  family: Size = 0,
+  year: Size = 0,  // on the Risk page
+}
 
 // The plan on the other side of a change, with the page where that was made, and what was selected
 // just before and just after it.
@@ -57,26 +57,30 @@ pub fn App.new(farm: Plan) -> App { App { farm: Frozen.of(farm), in_view: farm.p
 
 // Moves the selection, which stops at the first and last field, and at the ends of the lane.
 pub fn App.select(edit self, field: Int, slot: Int) {
-  @field = nearest(field, @farm.fields.size)
-  slots = if @farm.fields.get(@field) is some(chosen) {
+  @cursor.field = nearest(field, @farm.fields.size)
+  slots = if @farm.fields.get(@cursor.field) is some(chosen) {
     schedule.fit(@farm.value, chosen)
   } else {
     []
   }
 
-  @slot = nearest(slot, slots.size)
-  if slots.get(@slot) is some(chosen) { @in_view = chosen.period.start }
+  @cursor.slot = nearest(slot, slots.size)
+  if slots.get(@cursor.slot) is some(chosen) { @in_view = chosen.period.start }
 }
 
-fn App.cursor(self) -> Cursor {
-  Cursor { field: @field, slot: @slot, crop: @crop, family: @family, year: @year }
+pub fn App.select_crop(edit self, row: Size) { @cursor.crop = nearest(row, @farm.crops.size) }
+
+pub fn App.select_family(edit self, row: Size) {
+  @cursor.family = nearest(row, @farm.families.size)
 }
 
-fn App.move_to(edit self, cursor: Cursor) {
-  @select(cursor.field, cursor.slot)
-  @crop = nearest(cursor.crop, @farm.crops.size)
-  @family = nearest(cursor.family, @farm.families.size)
-  @year = nearest(cursor.year, @farm.years)
+pub fn App.select_year(edit self, row: Size) { @cursor.year = nearest(row, @farm.years) }
+
+fn App.move_to(edit self, wanted: Cursor) {
+  @select(wanted.field, wanted.slot)
+  @select_crop(wanted.crop)
+  @select_family(wanted.family)
+  @select_year(wanted.year)
 }
 
 // Every edit goes through here. If it's refused, or leaves a plan whose parts don't agree, nothing
@@ -84,7 +88,7 @@ fn App.move_to(edit self, cursor: Cursor) {
 pub fn App.change_and_select(edit self, edit_both: fn(edit Plan, edit Cursor) fails Refusal) {
   claim if fails { identical(self, old self) }
 
-  before = @cursor()
+  before = copy @cursor
   var changed = copy @farm.value, cursor = copy before
   edit_both(edit changed, edit cursor)
   changed.check()
@@ -96,7 +100,7 @@ pub fn App.change_and_select(edit self, edit_both: fn(edit Plan, edit Cursor) fa
 
   farm = replace(edit @farm, Frozen.of(changed))
   @move_to(cursor)
-  @earlier.push(Version { farm, page: @page, before, after: @cursor() })
+  @earlier.push(Version { farm, page: @page, before, after: @cursor })
   @undone.clear()
 }
 
@@ -139,13 +143,13 @@ fn App.restore(edit self, version: Version, wanted: Cursor) {
   @farm = farm
   @move_to(Cursor {
     ..wanted,
-    crop: if page == :crops or before.crop != after.crop { wanted.crop } else { @crop },
+    crop: if page == :crops or before.crop != after.crop { wanted.crop } else { @cursor.crop },
     family: if page == :families or before.family != after.family {
       wanted.family
     } else {
-      @family
+      @cursor.family
     },
-    year: if page == :risk or before.year != after.year { wanted.year } else { @year },
+    year: if page == :risk or before.year != after.year { wanted.year } else { @cursor.year },
   })
 }
 
@@ -163,9 +167,9 @@ pub fn redo_reverses_undo(state: App) -> Bool {
 
 // Nor does anything call this, which makes any change, with any selection after it.
 pub fn redo_keeps_selection(state: App, changed: Plan, selected: Cursor) -> Bool {
-  require state.crop == nearest(state.crop, state.farm.crops.size)
-  require state.family == nearest(state.family, state.farm.families.size)
-  require state.year < state.farm.years
+  require state.cursor.crop == nearest(state.cursor.crop, state.farm.crops.size)
+  require state.cursor.family == nearest(state.cursor.family, state.farm.families.size)
+  require state.cursor.year < state.farm.years
 
   claim result
 
@@ -179,7 +183,7 @@ pub fn redo_keeps_selection(state: App, changed: Plan, selected: Cursor) -> Bool
   var redone = copy made
   redone.undo()
   redone.redo()
-  redone.cursor() == made.cursor() and redone.page == state.page
+  redone.cursor == made.cursor and redone.page == state.page
 }
 
 // Goes on from a plan that another copy has saved, on the same page and with the same things
@@ -193,17 +197,17 @@ pub fn App.adopt(edit self, farm: Plan) -> Bool {
   // Going back would erase the other copy's work, and a dialog holds positions in the old plan.
   (@earlier, @undone, @dialog) = ([], [], none)
 
-  field = find_again(was.fields, @field, farm.fields, each => each.name)
-  crop = find_again(was.crops, @crop, farm.crops, each => each.name)
-  family = find_again(was.families, @family, farm.families, each => each.name)
-  years_in = was.start.year + @year - farm.start.year
+  field = find_again(was.fields, @cursor.field, farm.fields, each => each.name)
+  crop = find_again(was.crops, @cursor.crop, farm.crops, each => each.name)
+  family = find_again(was.families, @cursor.family, farm.families, each => each.name)
+  years_in = was.start.year + @cursor.year - farm.start.year
   year = if years_in < farm.years { Size.of(years_in) } else { none }
 
   var slot = 0, has_lane_changed = false
-  if was.fields.get(@field) is some(before) and field is some(found) {
+  if was.fields.get(@cursor.field) is some(before) and field is some(found) {
     after = farm.fields[found]
     has_lane_changed = after.past != before.past or after.lane != before.lane
-    if @slot < after.past.size + after.lane.size { slot = @slot }
+    if @cursor.slot < after.past.size + after.lane.size { slot = @cursor.slot }
   }
 
   @move_to(Cursor {
@@ -244,9 +248,9 @@ pub fn App.current_trial(self) -> Flood {
 pub type Selection = nothing | past(Size) | step(Size)
 
 pub fn App.selection(self) -> Selection {
-  field = @farm.fields.get(@field) else return :nothing
-  if @slot < field.past.size { return :past(@slot) }
-  if field.lane.is_empty() { :nothing } else { :step(@slot - field.past.size) }
+  field = @farm.fields.get(@cursor.field) else return :nothing
+  if @cursor.slot < field.past.size { return :past(@cursor.slot) }
+  if field.lane.is_empty() { :nothing } else { :step(@cursor.slot - field.past.size) }
 }
 
 // A new step goes after the selected one, or first in the lane if a past planting is selected.
@@ -255,7 +259,7 @@ pub fn App.insertion_point(self) -> Size {
 }
 
 pub fn App.add_step(edit self, step: Step) {
-  field = @field
+  field = @cursor.field
   position = @insertion_point()
   @change_and_select((farm, cursor) => {
     farm.fields[field].lane.insert(position, step)
@@ -264,13 +268,13 @@ pub fn App.add_step(edit self, step: Step) {
 }
 
 pub fn App.replace_step(edit self, position: Size, step: Step) {
-  field = @field
+  field = @cursor.field
   @change(farm => farm.fields[field].lane[position] = step)
 }
 
 // Records a past planting, in place of the one at `position` if that's given.
 pub fn App.put_past(edit self, position: Size?, planting: Past) {
-  field = @field
+  field = @cursor.field
   @change_and_select((farm, cursor) => {
     if position is some(replaced) { farm.fields[field].remove_past(replaced) }
     cursor.slot = farm.fields[field].add_past(planting)
@@ -280,7 +284,7 @@ pub fn App.put_past(edit self, position: Size?, planting: Past) {
 // Swaps the selected step with the one that's this far from it, if there is one.
 pub fn App.move_step(edit self, by: Int) {
   :step(position) = @selection() else return
-  field = @field
+  field = @cursor.field
   if not 0 <= position + by < @farm.fields[field].lane.size { return }
   @change_and_select((farm, cursor) => {
     farm.fields[field].lane.swap(position, position + by)
@@ -289,7 +293,7 @@ pub fn App.move_step(edit self, by: Int) {
 }
 
 pub fn App.remove_slot(edit self) {
-  field = @field
+  field = @cursor.field
   match @selection() {
     :nothing => {}
     :past(position) => @remove(farm => farm.fields[field].remove_past(position))

@@ -109,9 +109,9 @@ test "u and U straight after a change leave every page's selection as the change
 test "the selection goes with a step that's moved past its twin, though that's no change" {
   var screen = screens.open()
   _ = screen.press("r3\rr3\r<")
-  expect screen.state.slot == 1
+  expect screen.state.cursor.slot == 1
   _ = screen.press("uU")
-  expect screen.state.slot == 2
+  expect screen.state.cursor.slot == 2
 }
 
 test "undoing a change to a lane leaves the selected crop, family and year alone" {

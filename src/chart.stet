@@ -41,9 +41,9 @@ pub fn show(edit state: App, timelines: [Timeline], columns: Size, field_rows: S
   window = window_for(farm, timelines, state.in_view, columns)
   axis(farm, window)
 
-  (first, end) = page(state.field, timelines.size, field_rows)
+  (first, end) = page(state.cursor.field, timelines.size, field_rows)
   for position in first..end {
-    selected = if position == state.field { some(state.slot) } else { none }
+    selected = if position == state.cursor.field { some(state.cursor.slot) } else { none }
     row(
       label(timelines[position].field, window.label_width, selected is not none)
         + lane(farm, timelines[position], window, selected)

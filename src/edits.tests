@@ -38,11 +38,11 @@ pub fn Action.keys(self, turn: Size) -> Text {
 // The positions that are selected on a page.
 pub fn selected(state: App, page: Page) -> List<Size> {
   match page {
-    :lanes => [state.field, state.slot]
-    :fields => [state.field]
-    :crops => [state.crop]
-    :families => [state.family]
+    :lanes => [state.cursor.field, state.cursor.slot]
+    :fields => [state.cursor.field]
+    :crops => [state.cursor.crop]
+    :families => [state.cursor.family]
     :flood => []
-    :risk => [state.year]
+    :risk => [state.cursor.year]
   }
 }

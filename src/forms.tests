@@ -24,7 +24,8 @@ test "a form that's refused stays open, and can be canceled" {
 test "a past planting is recorded, and the lane is checked against it" {
   var screen = screens.open()
   shown = screen.press("hk" + enter + "Jun 2025" + enter + "2025-12" + enter)
-  expect shown.contains("past  Kale               Jun 2025 - Dec 2025") and screen.state.slot == 0
+  expect shown.contains("past  Kale               Jun 2025 - Dec 2025")
+    and screen.state.cursor.slot == 0
   expect screen.press(right + right).contains("Too soon: 28 months after Kale (Dec 2025)")
 }
 

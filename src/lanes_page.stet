@@ -2,7 +2,7 @@
 import unicode
 import extra/term_ui as ui
 import extra/tui { Run, Style }
-import ./app { App }
+import ./app { App, Cursor }
 import ./calendar
 import ./chart
 import ./bare_ground
@@ -31,14 +31,14 @@ pub fn show(edit state: App) {
 
     // The chart gets up to half of the rows, and the details get the rest.
     chart.show(edit state, timelines, columns, max(rows / 2 - chart.frame_rows, 1))
-    details(farm.value, timelines[state.field], state.field, state.slot, columns)
+    details(farm.value, timelines[state.cursor.field], state.cursor, columns)
   })
 
   ui.label("↑↓ field  ←→ step  < > reorder  [ ] other years", style: Style { dim: true })
-  if ui.is_pressed(:up) { state.select(state.field - 1, state.slot) }
-  if ui.is_pressed(:down) { state.select(state.field + 1, state.slot) }
-  if ui.is_pressed(:left) { state.select(state.field, state.slot - 1) }
-  if ui.is_pressed(:right) { state.select(state.field, state.slot + 1) }
+  if ui.is_pressed(:up) { move_cursor(edit state, fields: -1) }
+  if ui.is_pressed(:down) { move_cursor(edit state, fields: 1) }
+  if ui.is_pressed(:left) { move_cursor(edit state, slots: -1) }
+  if ui.is_pressed(:right) { move_cursor(edit state, slots: 1) }
   if ui.is_pressed(:char('a'), help: "crop") { picker.open(edit state, :add) }
   if ui.is_pressed(:char('r'), help: "rest") { state.dialog = :form(forms.rest(none, none)) }
   if ui.is_pressed(:char('h'), help: "past") { picker.open(edit state, :past) }
@@ -46,6 +46,10 @@ pub fn show(edit state: App) {
   if ui.is_pressed(:char('<')) { state.attempt(app => app.move_step(-1)) }
   if ui.is_pressed(:char('>')) { state.attempt(app => app.move_step(1)) }
   if ui.is_pressed(:char('x'), help: "remove") { state.attempt(app => app.remove_slot()) }
+}
+
+fn move_cursor(edit state: App, fields: Int = 0, slots: Int = 0) {
+  state.select(state.cursor.field + fields, state.cursor.slot + slots)
 }
 
 fn welcome(edit state: App) {
@@ -66,7 +70,7 @@ fn welcome(edit state: App) {
 }
 
 fn edit_selected(edit state: App) {
-  field = copy state.farm.fields[state.field]
+  field = copy state.farm.fields[state.cursor.field]
   match state.selection() {
     :nothing => {}
     :past(position) => {
@@ -80,8 +84,9 @@ fn edit_selected(edit state: App) {
   }
 }
 
-fn details(farm: Plan, timeline: Timeline, field: Size, selected: Size, columns: Size) {
-  about = ": {report.measures(timeline.field)} ({field + 1} of {farm.fields.size})"
+fn details(farm: Plan, timeline: Timeline, cursor: Cursor, columns: Size) {
+  selected = cursor.slot
+  about = ": {report.measures(timeline.field)} ({cursor.field + 1} of {farm.fields.size})"
   room = columns - 4  // There's a border and a space at each end.
   title = unicode.truncate(timeline.field.name, max(room - about.size, usual_name_width)) + about
   ui.panel(title, height: :fill, padding: (1, 0), () => {

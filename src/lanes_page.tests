@@ -73,17 +73,17 @@ test "a list of bare winters that doesn't fit shows that there are more" {
 test "the selection stops at the edges" {
   var screen = screens.open()
   _ = screen.press(up + left)
-  expect (screen.state.field, screen.state.slot) == (0, 0)
+  expect (screen.state.cursor.field, screen.state.cursor.slot) == (0, 0)
   _ = screen.press(down.repeat(9) + right.repeat(9))
-  expect (screen.state.field, screen.state.slot) == (3, 5)
+  expect (screen.state.cursor.field, screen.state.cursor.slot) == (3, 5)
 }
 
 test "moving a step refits the dates, and the selection goes with it" {
   var screen = screens.open()
   expect screen.press(right + right + "<").contains("   1  Fodder beet        Apr 2028 - Oct 2028")
-  expect screen.lane()[..2] == [:sow("Fodder beet"), :sow("Kale")] and screen.state.slot == 1
+  expect screen.lane()[..2] == [:sow("Fodder beet"), :sow("Kale")] and screen.state.cursor.slot == 1
   _ = screen.press(">".repeat(9))
-  expect screen.lane()[4] == :sow("Fodder beet") and screen.state.slot == 5
+  expect screen.lane()[4] == :sow("Fodder beet") and screen.state.cursor.slot == 5
 }
 
 test "a step can't be moved into the past, nor a past planting out of it" {
@@ -98,7 +98,7 @@ test "whatever is removed can be put back" {
   expect screen.press("x".repeat(9)).contains("Nothing is planned.")
   expect not screen.press(down).contains("Removed.")
   _ = screen.press("u".repeat(6))
-  expect screen.state.farm.value == sample.farm(2027) and screen.state.field == 0
+  expect screen.state.farm.value == sample.farm(2027) and screen.state.cursor.field == 0
 }
 
 test "the keys are listed in two rows of a standard terminal" {

@@ -51,12 +51,12 @@ const field_columns = [
 pub fn fields(edit state: App) {
   farm = copy state.farm
   note = "Measure every height, and every flood, from the same mark, such as the river's gauge."
-  selected = list("fields", field_columns, note, farm.fields.size, state.field, row => {
+  selected = list("fields", field_columns, note, farm.fields.size, state.cursor.field, row => {
     field = farm.fields[row]
     field_cells(farm.value, Timeline { field, slots: schedule.fit(farm.value, field) })
   })
 
-  if selected != state.field { state.select(selected, 0) }
+  if selected != state.cursor.field { state.select(selected, 0) }
   asked = request(not farm.fields.is_empty()) else return
   match asked {
     :add => state.dialog = :form(forms.field(farm.value, none))
@@ -93,7 +93,7 @@ pub fn crops(edit state: App) {
     "A crop is sown in the first of its months in which the field is free, and harvested once. "
       + "For a ley that lasts several years, add a year of it several times. Each step is a new "
       + "sowing, so its family's gap applies."
-  selected = list("crops", crop_columns, note, farm.crops.size, state.crop, row => {
+  selected = list("crops", crop_columns, note, farm.crops.size, state.cursor.crop, row => {
     crop = farm.crops[row]
     [
       crop.name,
@@ -105,7 +105,7 @@ pub fn crops(edit state: App) {
     ]
   })
 
-  state.crop = selected
+  state.select_crop(selected)
   asked = request(not farm.crops.is_empty()) else return
   match asked {
     :add => state.dialog = :form(forms.crop(farm.value, none))
@@ -124,13 +124,20 @@ pub fn families(edit state: App) {
   farm = copy state.farm
   note = "A crop is marked if it's sown within its family's gap of a related crop's harvest on the "
     + "same field, whether that was planned or past."
-  selected = list("families", family_columns, note, farm.families.size, state.family, row => {
-    family = farm.families[row]
-    members = farm.crops.filter(crop => crop.family == family.name).map(crop => "{crop.name}")
-    [family.name, family.gap_months.with_noun("month", "months"), members.join(", ")]
-  })
+  selected = list(
+    "families",
+    family_columns,
+    note,
+    farm.families.size,
+    state.cursor.family,
+    row => {
+      family = farm.families[row]
+      members = farm.crops.filter(crop => crop.family == family.name).map(crop => "{crop.name}")
+      [family.name, family.gap_months.with_noun("month", "months"), members.join(", ")]
+    },
+  )
 
-  state.family = selected
+  state.select_family(selected)
   asked = request(not farm.families.is_empty()) else return
   match asked {
     :add => state.dialog = :form(forms.family(none, "", none))

@@ -288,11 +288,11 @@ test "whatever another copy has done, what was selected stays so, or the farmer 
       if list == page { needs_check = found is none }
     }
 
-    (before, after) = (was.fields[mine.field], now.fields.get(shown.field))
+    (before, after) = (was.fields[mine.cursor.field], now.fields.get(shown.cursor.field))
     has_row = after is some(field)
       and field.name == before.name
-      and mine.slot < field.past.size + field.lane.size
-    expect shown.slot == if has_row { mine.slot } else { 0 }
+      and mine.cursor.slot < field.past.size + field.lane.size
+    expect shown.cursor.slot == if has_row { mine.cursor.slot } else { 0 }
     if page == :lanes {
       needs_check = not has_row or after?.past != before.past or after?.lane != before.lane
     }

@@ -32,7 +32,7 @@ pub fn open(edit state: App, purpose: Purpose, current: Str = "") {
 
 pub fn show(edit state: App, pick: Pick) {
   farm = copy state.farm
-  field = farm.fields[state.field].name
+  field = farm.fields[state.cursor.field].name
   title = if pick.purpose is :past { "Past planting on {field}" } else { "Crop for {field}" }
   longest = chart.widest(farm.crops.map(crop => "{crop.name}"))
   windows_width = width_for_windows(farm.value, longest)
@@ -91,8 +91,8 @@ fn crop_notes(state: App, purpose: Purpose, crop: Crop, windows_width: Size) -> 
     :past => return runs
   }
 
-  next = state.farm.fields[state.field].lane.get(following)
-  runs + preview(state.farm.value, state.field, position, crop, next)
+  next = state.farm.fields[state.cursor.field].lane.get(following)
+  runs + preview(state.farm.value, state.cursor.field, position, crop, next)
 }
 
 // A step's dates depend only on the steps before it and the next, so the others are left out.

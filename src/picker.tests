@@ -58,7 +58,7 @@ test "whichever crop is added or swapped in, it gets the dates and marks that we
 
   choose(edit state, purpose, crop)
   field = diary.of(state.farm.value, state.farm.fields[0])
-  entry = field.entries[state.slot]
+  entry = field.entries[state.cursor.slot]
   expect runs[1].text.trim() == diary.dates(entry.first, entry.last)
   expect runs[2].text == if entry.is_too_soon { " ! too soon" } else { "" }
   expect runs[3].text == if field.is_at_risk(entry) { " ≈ at risk" } else { "" }

@@ -47,7 +47,7 @@ pub fn Screen.press(edit self, keys: Str) -> Text {
 
 pub fn Screen.highlighted(edit self) -> Text { ui.highlighted_text(@render()) }
 
-pub fn Screen.lane(self) -> List<Step> { @state.farm.fields[@state.field].lane }
+pub fn Screen.lane(self) -> List<Step> { @state.farm.fields[@state.cursor.field].lane }
 
 // Returns the text with one space between its words, however it was padded or wrapped.
 pub fn words(shown: Str) -> Text { shown.words().list().join(" ") }

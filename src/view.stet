@@ -64,8 +64,8 @@ fn trial_flood(edit state: App) {
 fn flood_risk(edit state: App) {
   claim state.farm == (old state).farm
 
-  (year, outlook) = risk_page.show(state.farm.value, state.year)
-  state.year = year
+  (year, outlook) = risk_page.show(state.farm.value, state.cursor.year)
+  state.select_year(year)
   if outlook.worst is some(worst) and ui.is_pressed(:enter, help: "try this flood") {
     (state.trial, state.page) = (worst, :flood)
   }

@@ -64,7 +64,7 @@ test "whatever is typed, the plan stays valid and undo leads back to the start" 
     _ = screen.press(moves[choice % moves.size])
     farm = screen.state.farm.value
     expect farm.check() succeeds
-    expect farm.fields.is_empty() or screen.state.field < farm.fields.size
+    expect farm.fields.is_empty() or screen.state.cursor.field < farm.fields.size
   }
 
   while screen.state.can_undo() { screen.state.undo() }
