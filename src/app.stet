@@ -1,19 +1,14 @@
 // The state of the interface, and what the user can do to it. It uses no ports.
+part undo_claims
+
 import unicode
 import ./calendar { Month }
 import ./flood { Flood }
 import ./form { Form }
 import ./plan { Field, Name, Past, Plan, Refusal, Step }
 import ./schedule
-
-pub table Page | key: Char | title: Str {
-  lanes        | '1'       | "Lanes"
-  fields       | '2'       | "Fields"
-  crops        | '3'       | "Crops"
-  families     | '4'       | "Families"
-  flood        | '5'       | "Flood"
-  risk         | '6'       | "Risk"
-}
+import ./selection { Cursor, Page, nearest }
+import ./undo { History, Version }
 
 pub type App {
   pub readonly farm: Frozen<Plan>,
@@ -25,10 +20,7 @@ pub type App {
   pub trial: Flood? = none,
   pub dialog: Dialog? = none,
   pub notice: Notice? = none,
-  // The plan as it was before each change, for undo.
-  earlier: List<Version> = [],
-  // The plan as it was before each undo since the last change, for redo.
-  undone: List<Version> = [],
+  pub readonly history: History = History.new(),
 }
 
 pub type Dialog = pick(Pick) | form(Form)
@@ -39,19 +31,6 @@ pub type Purpose = add | replace(Size) | past
 
 // A message that's shown until the next key.
 pub type Notice = done(Text) | problem(Text)
-
-// What's selected on every page. Each is a position in a list, or 0 if that's empty.
-pub data Cursor {
-  field: Size = 0,
-  slot: Size = 0,  // in the field's timeline
-  crop: Size = 0,
-  family: Size = 0,
-  year: Size = 0,  // on the Risk page
-}
-
-// The plan on the other side of a change, with the page where that was made, and what was selected
-// just before and just after it.
-data Version { farm: Frozen<Plan>, page: Page, before: Cursor, after: Cursor }
 
 pub fn App.new(farm: Plan) -> App { App { farm: Frozen.of(farm), in_view: farm.period().start } }
 
@@ -100,8 +79,7 @@ pub fn App.change_and_select(edit self, edit_both: fn(edit Plan, edit Cursor) fa
 
   farm = replace(edit @farm, Frozen.of(changed))
   @move_to(cursor)
-  @earlier.push(Version { farm, page: @page, before, after: @cursor })
-  @undone.clear()
+  @history.record(Version { farm, page: @page, before, after: @cursor })
 }
 
 pub fn App.change(edit self, edit_plan: fn(edit Plan) fails Refusal) {
@@ -116,74 +94,28 @@ pub fn App.remove(edit self, edit_plan: fn(edit Plan) fails Refusal) {
   @notice = :done("Removed. Press u to undo.")
 }
 
-pub fn App.can_undo(self) -> Bool { not @earlier.is_empty() }
-pub fn App.can_redo(self) -> Bool { not @undone.is_empty() }
+pub fn App.can_undo(self) -> Bool { @history.can_undo() }
+pub fn App.can_redo(self) -> Bool { @history.can_redo() }
 
 pub spec fn App.has_same_work(self, other: App) -> Bool {
-  @farm == other.farm and @earlier == other.earlier and @undone == other.undone
+  @farm == other.farm and @history == other.history
 }
 
 pub fn App.undo(edit self) {
-  version = @earlier.pop() else return
-  @undone.push(Version { ..version, farm: @farm })
+  version = @history.undo(@farm) else return
   @restore(version, version.before)
   @notice = :done("Undone. Press U to redo.")
 }
 
 pub fn App.redo(edit self) {
-  version = @undone.pop() else return
-  @earlier.push(Version { ..version, farm: @farm })
+  version = @history.redo(@farm) else return
   @restore(version, version.after)
   @notice = :done("Redone.")
 }
 
-// The Crops, Families and Risk pages follow only a change that was made there, or moved their row.
 fn App.restore(edit self, version: Version, wanted: Cursor) {
-  Version { farm, page, before, after } = version
-  @farm = farm
-  @move_to(Cursor {
-    ..wanted,
-    crop: if page == :crops or before.crop != after.crop { wanted.crop } else { @cursor.crop },
-    family: if page == :families or before.family != after.family {
-      wanted.family
-    } else {
-      @cursor.family
-    },
-    year: if page == :risk or before.year != after.year { wanted.year } else { @cursor.year },
-  })
-}
-
-// Nothing calls this. It's here for its claim, since a claim can't make calls that edit.
-pub fn redo_reverses_undo(state: App) -> Bool {
-  require state.can_undo()
-
-  claim result
-
-  var after = copy state
-  after.undo()
-  after.redo()
-  after.farm == state.farm and after.earlier == state.earlier and after.undone == state.undone
-}
-
-// Nor does anything call this, which makes any change, with any selection after it.
-pub fn redo_keeps_selection(state: App, changed: Plan, selected: Cursor) -> Bool {
-  require state.cursor.crop == nearest(state.cursor.crop, state.farm.crops.size)
-  require state.cursor.family == nearest(state.cursor.family, state.farm.families.size)
-  require state.cursor.year < state.farm.years
-
-  claim result
-
-  var made = copy state
-  made.change_and_select((farm, cursor) => (farm, cursor) = (changed, selected)) catch _ {
-    return true
-  }
-
-  if made.farm == state.farm { return true }
-
-  var redone = copy made
-  redone.undo()
-  redone.redo()
-  redone.cursor == made.cursor and redone.page == state.page
+  @farm = version.farm
+  @move_to(version.cursor_to_restore(wanted, @cursor))
 }
 
 // Goes on from a plan that another copy has saved, on the same page and with the same things
@@ -195,7 +127,7 @@ pub fn App.adopt(edit self, farm: Plan) -> Bool {
   was = replace(edit @farm, Frozen.of(farm))
 
   // Going back would erase the other copy's work, and a dialog holds positions in the old plan.
-  (@earlier, @undone, @dialog) = ([], [], none)
+  (@history, @dialog) = (History.new(), none)
 
   field = find_again(was.fields, @cursor.field, farm.fields, each => each.name)
   crop = find_again(was.crops, @cursor.crop, farm.crops, each => each.name)
@@ -300,6 +232,3 @@ pub fn App.remove_slot(edit self) {
     :step(position) => @remove(farm => _ = farm.fields[field].lane.remove(position))
   }
 }
-
-// Returns the nearest position in a list of this size, or 0 if it's empty.
-pub fn nearest(position: Int, size: Size) -> Size { max(min(position, size - 1), 0) }

@@ -134,8 +134,7 @@ test "Escape, after any box of any edit, leaves the plan and its history as they
 
     var canceled = screens.Screen { state: screen.state, session: ui.Session.new((80, 24)) }
     _ = canceled.press(screens.escape)
-    App { dialog, farm, earlier, undone, .. } = canceled.state
-    expect dialog is none and farm == before.farm
-    expect earlier == before.earlier and undone == before.undone
+    App { dialog, farm, history, .. } = canceled.state
+    expect dialog is none and farm == before.farm and history == before.history
   }
 }

@@ -2,12 +2,13 @@
 import unicode
 import extra/term_ui as ui
 import extra/tui { Color, Run, Style }
-import ./app { App, nearest }
+import ./app { App }
 import ./calendar { Month, Period }
 import ./feed { Year }
 import ./plan { Crop, Field, Plan }
 import ./report
 import ./schedule { Timeline }
+import ./selection { nearest }
 
 const min_label_width = 18
 

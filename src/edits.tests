@@ -1,6 +1,7 @@
 // Things that a farmer does, for the tests that draw whole sessions on the sample farm.
-import ./app { App, Page }
+import ./app { App }
 import ./screens { down, left, right, up }
+import ./selection { Page }
 
 // A # stands for a number that's new each time. An edit with no page's key is made on any page.
 // Some are refused, or change nothing, depending on what's selected.

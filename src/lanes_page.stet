@@ -2,7 +2,7 @@
 import unicode
 import extra/term_ui as ui
 import extra/tui { Run, Style }
-import ./app { App, Cursor }
+import ./app { App }
 import ./calendar
 import ./chart
 import ./bare_ground
@@ -14,6 +14,7 @@ import ./plan { Plan }
 import ./report
 import ./sample
 import ./schedule { Timeline }
+import ./selection { Cursor }
 
 const warning = Style { color: :red, bold: true }
 const usual_name_width = 18

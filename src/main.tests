@@ -6,11 +6,11 @@ import extra/tui
 import server/scenarios {
   CommandResult, HostProcess, becomes_true, read_file, run_command, start_command,
 }
-import ./app { Page }
 import ./edits { Action, Presses }
 import ./farms
 import ./sample
 import ./screens { clear, down, escape, right, up }
+import ./selection { Page }
 
 const saved_sample = store.encode(sample.farm(2027))
 

@@ -1,13 +1,13 @@
 // The page that shows whether the stock is fed in each year, after that year's worst flood.
 import extra/term_ui as ui
 import extra/tui { Style }
-import ./app
 import ./chart
 import ./feed
 import ./outlook { Loss, Outlook }
 import ./plan { Plan }
 import ./report
 import ./schedule
+import ./selection
 
 const dim = Style { dim: true }
 const shortage = Style { color: :red, bold: true }
@@ -16,7 +16,7 @@ const shortage = Style { color: :red, bold: true }
 pub fn show(farm: Plan, selected: Size) -> (Size, Outlook) {
   timelines = schedule.timelines(farm)
   outlooks = outlook.by_year(farm, timelines)
-  var chosen = app.nearest(selected, outlooks.size)
+  var chosen = selection.nearest(selected, outlooks.size)
 
   // These come first, or the list of years would take them.
   if ui.is_pressed(:page_up) { scroll_crops(outlooks[chosen].year, pages: -1) }

@@ -1,7 +1,7 @@
 // The frame around every page, and the keys that work on all of them.
 import extra/term_ui as ui
 import extra/tui { Run, Style }
-import ./app { App, Page }
+import ./app { App }
 import ./chart
 import ./flood_page
 import ./form_dialog
@@ -10,6 +10,7 @@ import ./lanes_page
 import ./list_pages
 import ./picker
 import ./risk_page
+import ./selection { Page }
 
 // This runs again after every key, so the state may change only inside a handler.
 pub fn show(edit state: App) {
