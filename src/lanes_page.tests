@@ -86,6 +86,14 @@ test "moving a step refits the dates, and the selection goes with it" {
   expect screen.lane()[4] == :sow("Fodder beet") and screen.state.cursor.slot == 5
 }
 
+test "the selection goes with a step that's moved past its twin, though that's no change" {
+  var screen = screens.open()
+  _ = screen.press("r3\rr3\r<")
+  expect screen.state.cursor.slot == 1
+  _ = screen.press("uU")
+  expect screen.state.cursor.slot == 2
+}
+
 test "a step can't be moved into the past, nor a past planting out of it" {
   var screen = screens.open()
   _ = screen.press(">" + right + "<")

@@ -52,13 +52,6 @@ test "every field can be removed" {
   expect screen.state.farm.fields.is_empty() and screen.state.dialog is none
 }
 
-test "a new change drops what could be redone" {
-  var screen = screens.open()
-  _ = screen.press("2xu" + down.repeat(3) + "xU")
-  expect screen.state.farm.fields.map(field => field.name)
-    == ["Top Field", "Church Piece", "Long Meadow"]
-}
-
 test "the settings move the plan's start, its end and the winter" {
   var screen = screens.open()
   shown = screen.press("s" + clear + "Sep 2027\t" + clear + "2\t" + clear + "Dec" + enter)

@@ -3,114 +3,8 @@ import ./farms { Sketch }
 import ./feed
 import ./plan { Crop, Family, Field, Hectares, Metres, Plan, TonnesPerHectare }
 import ./report
-import ./sample
 import ./season
-import ./screens { clear, down, enter, escape, left, right, up }
-
-// Single keys, and whole answers to the forms, which random letters would never spell.
-const moves: List<Text> = [
-  "1",
-  "1",
-  "2",
-  "3",
-  "4",
-  "5",
-  "6",
-  "a",
-  "r",
-  "h",
-  "e",
-  "x",
-  "s",
-  "u",
-  "U",
-  "t",
-  "<",
-  ">",
-  "[",
-  "]",
-  "+",
-  "-",
-  up,
-  down,
-  left,
-  right,
-  enter,
-  enter,
-  escape,
-  "\t",
-  clear,
-  "7\r",
-  "1200\r",
-  "Jan 2026\r",
-  "Dec 9999\r",
-  "Jan 0000\r",
-  "Nov-Feb\r",
-  "Crop 1\r",
-  "Family 2\r",
-  "稲田\r",
-  "h\rMar 2020\rJun 2020\r",
-  "2aHam\r100000\r-10000\r",
-  "3aOats\rGrain\rMar\r1200\r1000\r0\r",
-]
-
-test "whatever is typed, the plan stays valid and undo leads back to the start" (
-  sketch: Sketch,
-  choices: [u8; 30],
-  is_small: Bool,
-) {
-  var screen = screens.open(sketch.farm(), size: if is_small { (20, 6) } else { (80, 24) })
-  for choice in choices {
-    _ = screen.press(moves[choice % moves.size])
-    farm = screen.state.farm.value
-    expect farm.check() succeeds
-    expect farm.fields.is_empty() or screen.state.cursor.field < farm.fields.size
-  }
-
-  while screen.state.can_undo() { screen.state.undo() }
-  expect screen.state.farm.value == sketch.farm()
-}
-
-// Some of these change the plan, and some are refused or leave it as it is.
-table Errand    | keys: Str {
-  add_rest      | "1r3\r"
-  remove_step   | "1x"
-  remove_field  | "2x"
-  move_start    | "s\x15Mar 2028\r"
-  remove_crop   | "3x"
-  refused_form  | "1r0\r\x1b"
-  same_settings | "s\r"
-  try_flood     | "5+e\r"
-}
-
-type Turn = run(Errand) | undo(Page) | redo(Page)
-
-test "u and U walk back and forth through the plans that there have been" (turns: [Turn; 16]) {
-  var screen = screens.open(), plans: List<Plan> = [sample.farm(2027)], at = 0
-  for turn in turns {
-    match turn {
-      :run(errand) => {
-        _ = screen.press(errand.keys)
-        _ = screen.press(escape)
-        if screen.state.farm.value != plans[at] {
-          at += 1
-          plans = plans[..at] + [screen.state.farm.value]
-        }
-      }
-      :undo(page) => {
-        expect screen.press("{page.key}u").contains("Undone. Press U to redo.") == (at > 0)
-        if at > 0 { at -= 1 }
-      }
-      :redo(page) => {
-        expect screen.press("{page.key}U").contains("Redone.") == (at + 1 < plans.size)
-        if at + 1 < plans.size { at += 1 }
-      }
-    }
-
-    expect screen.state.farm.value == plans[at]
-    expect screen.state.can_redo() == (at + 1 < plans.size)
-  }
-}
+import ./screens { down, escape, right }
 
 test "the top row has every page and the dates, and the program's name if there's room" {
   columns = each(80..=90)

@@ -1,7 +1,53 @@
-import extra/term_ui as ui
-import ./edits { Action, selected }
+import ./edits { Action, Edit, NonEdit, selected }
+import ./farms { Sketch }
 import ./sample
-import ./screens { clear, down, enter, set, set_cover, up }
+import ./screens { clear, down, enter, escape, left, right, set, set_cover, up }
+
+test "a new change drops what could be redone" {
+  var screen = screens.open()
+  _ = screen.press("2xu" + down.repeat(3) + "xU")
+  expect screen.state.farm.fields.map(field => field.name)
+    == ["Top Field", "Church Piece", "Long Meadow"]
+}
+
+type Turn<T> = act(T) | undo | redo
+
+// A removal is an Edit too, but each page has its own, so it's drawn more often.
+type Attempt = change(Edit) | remove | leave(NonEdit)
+
+test "u and U walk back and forth through the plans that there have been" (
+  turns: [(Page, Turn<Attempt>); 16],
+) {
+  var screen = screens.open(), plans: List<Plan> = [sample.farm(2027)], at = 0
+  for number, (page, turn) in turns {
+    _ = screen.press("{page.key}")
+    match turn {
+      :act(attempt) => {
+        _ = screen.press(match attempt {
+          :change(made) => Action.change(made).keys(number)
+          :remove => Edit.remove.keys
+          :leave(tried) => tried.keys
+        })
+
+        if screen.state.farm.value != plans[at] {
+          at += 1
+          plans = plans[..at] + [screen.state.farm.value]
+        }
+      }
+      :undo => {
+        expect screen.press("u").contains("Undone. Press U to redo.") == (at > 0)
+        if at > 0 { at -= 1 }
+      }
+      :redo => {
+        expect screen.press("U").contains("Redone.") == (at + 1 < plans.size)
+        if at + 1 < plans.size { at += 1 }
+      }
+    }
+
+    expect screen.state.farm.value == plans[at]
+    expect screen.state.can_redo() == (at + 1 < plans.size)
+  }
+}
 
 test "after u and U, x removes what was just added" {
   var screen = screens.open()
@@ -51,11 +97,10 @@ test "u goes back to the field that was selected at a change of the settings" {
 }
 
 data Made { page: Page, before: List<Size>, after: List<Size> }
-type Turn = act(Action) | undo | redo
 
 test "on a change's page, u selects what was selected before it, and U what was after it" (
   actions: [(Page, Action); 8],
-  turns: [(Page, Turn); 16],
+  turns: [(Page, Turn<Action>); 16],
 ) {
   var screen = screens.open(), done = List<Made>(), undone = List<Made>()
   for number, (page, turn) in actions.map(((on, action)) => (on, Turn.act(action))) + turns[..] {
@@ -106,14 +151,6 @@ test "u and U straight after a change leave every page's selection as the change
   }
 }
 
-test "the selection goes with a step that's moved past its twin, though that's no change" {
-  var screen = screens.open()
-  _ = screen.press("r3\rr3\r<")
-  expect screen.state.cursor.slot == 1
-  _ = screen.press("uU")
-  expect screen.state.cursor.slot == 2
-}
-
 test "undoing a change to a lane leaves the selected crop, family and year alone" {
   var screen = screens.open()
   page = each(Page.crops, :families, :risk)
@@ -121,20 +158,66 @@ test "undoing a change to a lane leaves the selected crop, family and year alone
   expect selected(screen.state, page) == [1]
 }
 
-test "Escape, after any box of any edit, leaves the plan and its history as they were before it" {
-  var screen = screens.open()
+// Single keys, and whole answers to the forms, which random letters would never spell.
+const moves: List<Text> = [
+  "1",
+  "1",
+  "2",
+  "3",
+  "4",
+  "5",
+  "6",
+  "a",
+  "r",
+  "h",
+  "e",
+  "x",
+  "s",
+  "u",
+  "U",
+  "t",
+  "<",
+  ">",
+  "[",
+  "]",
+  "+",
+  "-",
+  up,
+  down,
+  left,
+  right,
+  enter,
+  enter,
+  escape,
+  "\t",
+  clear,
+  "7\r",
+  "1200\r",
+  "Jan 2026\r",
+  "Dec 9999\r",
+  "Jan 0000\r",
+  "Nov-Feb\r",
+  "Crop 1\r",
+  "Family 2\r",
+  "稲田\r",
+  "h\rMar 2020\rJun 2020\r",
+  "2aHam\r100000\r-10000\r",
+  "3aOats\rGrain\rMar\r1200\r1000\r0\r",
+]
 
-  // There's a change to undo and one to redo, and a past planting, a rest or a crop is selected.
-  _ = screen.press("r3\rr4\ru{each(screens.left, "", screens.right)}")
-  before = copy screen.state
-  entries = Action.change(each(edits.Edit.all)).keys(0).split('\r').map(typed => "{typed}{enter}")
-  for entry in entries[..entries.size - 1] {
-    _ = screen.press(entry)
-    if screen.state.dialog is none { break }
-
-    var canceled = screens.Screen { state: screen.state, session: ui.Session.new((80, 24)) }
-    _ = canceled.press(screens.escape)
-    App { dialog, farm, history, .. } = canceled.state
-    expect dialog is none and farm == before.farm and history == before.history
+test "whatever is typed, the plan stays valid and undo leads back to the start" (
+  sketch: Sketch,
+  choices: [u8; 30],
+  is_small: Bool,
+) {
+  var screen = screens.open(sketch.farm(), size: if is_small { (20, 6) } else { (80, 24) })
+  for choice in choices {
+    _ = screen.press(moves[choice % moves.size])
+    farm = screen.state.farm.value
+    expect farm.check() succeeds
+    expect farm.fields.is_empty() or screen.state.cursor.field < farm.fields.size
   }
+
+  while screen.state.can_undo() { screen.state.undo() }
+  expect screen.state.farm.value == sketch.farm()
 }
