@@ -4,6 +4,7 @@ import ./app { App }
 import ./calendar
 import ./flood { Flood }
 import ./form { Form, Input }
+import ./lane_edits
 import ./plan_start
 import ./plan { Crop, Family, Field, Hundredths, Length, Name, Past, Plan, Refusal, max_months }
 import ./report
@@ -125,9 +126,13 @@ pub fn submit(edit state: App, filled: Form) {
   match filled.subject {
     :rest(position) => {
       step = plan.Step.rest(inputs[0].whole_number(1, max_months))
-      if position is some(at) { state.replace_step(at, step) } else { state.add_step(step) }
+      if position is some(at) {
+        lane_edits.replace_step(edit state, at, step)
+      } else {
+        lane_edits.add_step(edit state, step)
+      }
     }
-    :past(crop, position) => state.put_past(position, read_past(crop, inputs))
+    :past(crop, position) => lane_edits.put_past(edit state, position, read_past(crop, inputs))
     :field(position) => submit_field(edit state, position, inputs)
     :crop(position) => submit_crop(edit state, position, inputs)
     :family(position) => submit_family(edit state, position, inputs)

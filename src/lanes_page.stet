@@ -9,6 +9,7 @@ import ./bare_ground
 import ./delays { Delay }
 import ./forms
 import ./gaps { Repeat }
+import ./lane_edits
 import ./picker
 import ./plan { Plan }
 import ./report
@@ -44,9 +45,11 @@ pub fn show(edit state: App) {
   if ui.is_pressed(:char('r'), help: "rest") { state.dialog = :form(forms.rest(none, none)) }
   if ui.is_pressed(:char('h'), help: "past") { picker.open(edit state, :past) }
   if ui.is_pressed(:char('e'), help: "edit") or ui.is_pressed(:enter) { edit_selected(edit state) }
-  if ui.is_pressed(:char('<')) { state.attempt(app => app.move_step(-1)) }
-  if ui.is_pressed(:char('>')) { state.attempt(app => app.move_step(1)) }
-  if ui.is_pressed(:char('x'), help: "remove") { state.attempt(app => app.remove_slot()) }
+  if ui.is_pressed(:char('<')) { state.attempt(app => lane_edits.move_step(edit app, -1)) }
+  if ui.is_pressed(:char('>')) { state.attempt(app => lane_edits.move_step(edit app, 1)) }
+  if ui.is_pressed(:char('x'), help: "remove") {
+    state.attempt(app => lane_edits.remove_slot(edit app))
+  }
 }
 
 fn move_cursor(edit state: App, fields: Int = 0, slots: Int = 0) {
@@ -72,7 +75,7 @@ fn welcome(edit state: App) {
 
 fn edit_selected(edit state: App) {
   field = copy state.farm.fields[state.cursor.field]
-  match state.selection() {
+  match lane_edits.target(state) {
     :nothing => {}
     :past(position) => {
       planting = field.past[position]

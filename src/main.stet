@@ -11,6 +11,7 @@ import terminal
 import time
 import extra/term_ui as ui
 import ./app { App }
+import ./other_copy
 import ./plan { Plan, Refusal }
 import ./report
 import ./store
@@ -106,7 +107,7 @@ fn recover(path: Path, edit state: State, cause: io.Error) -> Text {
   }
 
   if found.plan is some(farm) {
-    needs_check = farm != state.app.farm.value and state.app.adopt(farm)
+    needs_check = farm != state.app.farm.value and other_copy.adopt(edit state.app, farm)
     state.stored = found
     if needs_check { return "{as_last_saved} Check what's selected." }
   } else if state.stored.plan is not none {

@@ -6,6 +6,7 @@ import ./app { App, Pick, Purpose }
 import ./chart
 import ./forms
 import ./gaps
+import ./lane_edits
 import ./plan { Crop, Plan, Step }
 import ./risk
 import ./schedule
@@ -67,8 +68,8 @@ pub fn show(edit state: App, pick: Pick) {
 
 fn choose(edit state: App, purpose: Purpose, crop: Crop) {
   match purpose {
-    :add => state.add_step(:sow(crop.name))
-    :replace(position) => state.replace_step(position, :sow(crop.name))
+    :add => lane_edits.add_step(edit state, :sow(crop.name))
+    :replace(position) => lane_edits.replace_step(edit state, position, :sow(crop.name))
     :past => state.dialog = :form(forms.past(crop.name, none, none))
   }
 }
@@ -86,7 +87,7 @@ fn crop_notes(state: App, purpose: Purpose, crop: Crop, windows_width: Size) -> 
   runs: List<Run> = [Run { text: " {windows} ", style: Style { dim: true } }]
 
   (position, following) = match purpose {
-    :add => (state.insertion_point(), state.insertion_point())
+    :add => (lane_edits.insertion_point(state), lane_edits.insertion_point(state))
     :replace(step) => (step, step + 1)
     :past => return runs
   }

@@ -47,7 +47,7 @@ test "whichever crop is added or swapped in, it gets the dates and marks that we
 ) {
   var state = App.new(sketch.farm())
   state.select(0, slot - 1)
-  purpose: Purpose = if not is_added and state.selection() is :step(position) {
+  purpose: Purpose = if not is_added and lane_edits.target(state) is :step(position) {
     :replace(position)
   } else {
     :add
@@ -94,7 +94,7 @@ test "a crop goes after the selected step, or first if a past planting is select
   var screen = screens.open()
   _ = screen.press("a" + down + enter + right + "am" + enter)
   expect screen.lane()[..4] == [:sow("Barley"), :sow("Kale"), :sow("Maize"), :sow("Fodder beet")]
-  expect screen.state.selection() == :step(2)
+  expect lane_edits.target(screen.state) == :step(2)
 }
 
 test "a letter goes to the next crop with that initial, and isn't a shortcut" {
