@@ -6,9 +6,10 @@ import ./app { App }
 import ./calendar { Month, Period }
 import ./feed { Year }
 import ./plan { Crop, Field, Plan }
-import ./report
 import ./schedule { Timeline }
 import ./selection { nearest }
+import ./slot_lines
+import ./wording
 
 const min_label_width = 18
 
@@ -120,7 +121,7 @@ fn under_years(texts: [Text], window: Window) -> List<Run> {
   ])
 }
 
-fn height(field: Field) -> Text { " {report.number(field.height)} ".pad_start(5) }
+fn height(field: Field) -> Text { " {wording.number(field.height)} ".pad_start(5) }
 
 fn label(field: Field, width: Size, is_selected: Bool) -> List<Run> {
   name = fitted(field.name, width - 1 - height(field).size)
@@ -137,7 +138,7 @@ fn lane(farm: Plan, timeline: Timeline, window: Window, selected: Size?) -> List
     is_selected = position is not none and position == selected
     if position is some(found) and timeline.slots[found].crop is some(crop) {
       end = min(timeline.slots[found].period.end, window.period.end)
-      is_repeat = report.line(farm, timeline, found).repeat is not none
+      is_repeat = slot_lines.marked_repeat(farm, timeline, found) is not none
       runs.push(block(farm, crop, (end - at) * window.month_width, is_repeat, is_selected))
       at = end
     } else {
@@ -199,7 +200,7 @@ pub fn warnings(is_too_soon: Bool, is_at_risk: Bool) -> List<Run> {
       style: Style { color: :red, bold: true },
     },
     Run {
-      text: if is_at_risk { " {report.risk_mark}" } else { "" },
+      text: if is_at_risk { " {slot_lines.risk_mark}" } else { "" },
       style: Style { color: :cyan, bold: true },
     },
   ]

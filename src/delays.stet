@@ -40,10 +40,11 @@ fn free_for_crop(farm: Plan, timeline: Timeline, position: Size) -> Month {
   if gives_way { before.period.start + 1 } else { max(before.period.end, farm.period().start) }
 }
 
-pub Delay is Shown {
-  fn text(self) -> Text {
-    "{@crop} from {calendar.name(@due)} to {calendar.name(@sown)}, by {@cover}"
-  }
+pub fn Delay.warning(self) -> Text { @warning_with_names(@crop, @cover) }
+
+// For a screen that has had to cut the names.
+pub fn Delay.warning_with_names(self, crop: Str, cover: Str) -> Text {
+  "Held back: {crop} from {calendar.name(@due)} to {calendar.name(@sown)}, by {cover}"
 }
 
 // The crop after a cover is reported exactly when it's sown earlier in the lane without that step,

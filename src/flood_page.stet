@@ -9,8 +9,8 @@ import ./feed { Tonnes, Year }
 import ./flood { Flood }
 import ./outlook
 import ./plan { Plan }
-import ./report
 import ./schedule { Timeline }
+import ./wording
 
 const water = Style { color: :cyan, bold: true }
 const loss = Style { color: :red, bold: true }
@@ -35,7 +35,7 @@ pub fn show(farm: Plan, trial: Flood) -> Flood {
 
   ui.column(height: :fill, gap: 1, padding: (1, 1), () => {
     ui.label(
-      "A flood to {report.number(trial.height)} m in {calendar.name(trial.month)} would take "
+      "A flood to {wording.number(trial.height)} m in {calendar.name(trial.month)} would take "
         + "{if lost == 0 { "no feed" } else { "{feed.amount(lost)} of feed" }}.",
       style: Style { bold: true },
     )
@@ -97,7 +97,7 @@ fn fields_by_height(timelines: [Timeline], trial: Flood) {
   if ui.after("level {dry}", 0s) { ui.scroll_to("fields", max(dry - 2, 0)) }
 }
 
-fn level(height: plan.Metres) -> Text { "{report.number(height)} m".pad_start(8) }
+fn level(height: plan.Metres) -> Text { "{wording.number(height)} m".pad_start(8) }
 
 data FieldRow {
   field: Text,

@@ -3,8 +3,8 @@ import time { YearMonth }
 import unicode
 import ./calendar
 import ./plan { Crop, Hundredths, Name, Refusal }
-import ./report
 import ./season { Season }
+import ./wording
 
 // What a form adds or changes. With a position, it changes the item that's there.
 pub type Subject =
@@ -47,7 +47,7 @@ pub fn Input.number(self, low: Hundredths, high: Hundredths) -> Hundredths {
 
   if Hundredths.read(@value.trim()) is some(number) and low <= number <= high { return number }
   fail @refusal(
-    "a number from {report.number(low)} to {report.number(high)}, to two places at most"
+    "a number from {wording.number(low)} to {wording.number(high)}, to two places at most"
   )
 }
 

@@ -7,7 +7,7 @@ import ./form { Form, Input }
 import ./lane_edits
 import ./plan_start
 import ./plan { Crop, Family, Field, Hundredths, Length, Name, Past, Plan, Refusal, max_months }
-import ./report
+import ./wording
 
 pub fn rest(position: Size?, months: Length?) -> Form {
   value = if months is some(length) { "{length}" } else { "" }
@@ -115,7 +115,7 @@ pub fn trial(current: Flood) -> Form {
   }
 }
 
-fn shown(value: Hundredths?) -> Text { value.map(number => report.number(number)) else "" }
+fn shown(value: Hundredths?) -> Text { value.map(number => wording.number(number)) else "" }
 
 // Makes the change that the form describes, or fails and changes nothing.
 pub fn submit(edit state: App, filled: Form) {

@@ -1,10 +1,12 @@
 import ./diary
 import ./farms { Sketch }
 import ./gaps
+import ./report
 import ./sample
 import ./schedule
 import ./screens { clear, down, enter, escape, right, set }
 import ./season
+import ./slot_lines
 
 test "a rest is added, and its length can be changed" {
   var screen = screens.open()
@@ -212,7 +214,7 @@ test "however far and often the start moves on, crops keep their dates and their
 }
 
 fn warnings(farm: Plan, field: Size) -> List<gaps.Repeat?> {
-  report.lines(farm, schedule.timelines(farm)[field]).map(line => line.repeat)
+  slot_lines.all(farm, schedule.timelines(farm)[field]).map(line => line.repeat)
 }
 
 test "moving the start earlier changes nothing else, unless a past planting forbids it" (

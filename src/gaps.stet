@@ -28,11 +28,12 @@ pub fn repeat_at(farm: Plan, slots: [Slot], position: Size) -> Repeat? {
   none
 }
 
-pub Repeat is Shown {
-  fn text(self) -> Text {
-    "{@months.with_noun("month", "months")} after {@earlier.name} ({calendar.name(@harvested)}); "
-      + "the gap for {@earlier.family} is {@wanted}"
-  }
+pub fn Repeat.warning(self) -> Text { @warning_with_names(@earlier.name, @earlier.family) }
+
+// For a screen that has had to cut the names.
+pub fn Repeat.warning_with_names(self, earlier: Str, family: Str) -> Text {
+  "Too soon: {@months.with_noun("month", "months")} after {earlier} ({calendar.name(@harvested)}); "
+    + "the gap for {family} is {@wanted}"
 }
 
 pub spec fn is_too_soon(farm: Plan, slots: [Slot], position: Int) -> Bool {

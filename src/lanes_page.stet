@@ -12,10 +12,11 @@ import ./gaps { Repeat }
 import ./lane_edits
 import ./picker
 import ./plan { Plan }
-import ./report
 import ./sample
 import ./schedule { Timeline }
 import ./selection { Cursor }
+import ./slot_lines { Line }
+import ./wording
 
 const warning = Style { color: :red, bold: true }
 const usual_name_width = 18
@@ -90,68 +91,53 @@ fn edit_selected(edit state: App) {
 
 fn details(farm: Plan, timeline: Timeline, cursor: Cursor, columns: Size) {
   selected = cursor.slot
-  about = ": {report.measures(timeline.field)} ({cursor.field + 1} of {farm.fields.size})"
+  about = ": {wording.measures(timeline.field)} ({cursor.field + 1} of {farm.fields.size})"
   room = columns - 4  // There's a border and a space at each end.
   title = unicode.truncate(timeline.field.name, max(room - about.size, usual_name_width)) + about
   ui.panel(title, height: :fill, padding: (1, 0), () => {
     ui.with_size((inner_columns, rows) => {
       if timeline.slots.is_empty() { ui.label("Nothing is planned. Press a to add a crop.") }
       (first, end) = chart.page(selected, timeline.slots.size, rows)
-      lines = List.filled_by(end - first, i => report.line(farm, timeline, first + i))
+      lines = List.filled_by(end - first, i => slot_lines.at(farm, timeline, first + i))
       slot_rows(lines, selected - first, inner_columns)
     })
 
-    delay = delay_to_show(farm, timeline, selected)
-    if selected < timeline.slots.size
-        and report.line(farm, timeline, selected).repeat is some(repeat) {
-      too_soon(repeat, room, is_crowded: delay is not none)
+    line = if selected < timeline.slots.size {
+      some(slot_lines.at(farm, timeline, selected))
+    } else {
+      none
     }
 
+    delay = line?.delay else slot_lines.first_held_back(farm, timeline)?.delay
+    if line?.repeat is some(repeat) { too_soon(repeat, room, is_crowded: delay is not none) }
     if delay is some(found) { held_back(found, room) }
     bare_winters(farm, timeline)
   })
 }
 
-fn too_soon(take repeat: Repeat, columns: Int, is_crowded: Bool) {
-  if is_crowded
-      and tui.wrap([Run { text: "Too soon: {repeat}" }], max(columns, 1)).size
-        > crowded_repeat_rows {
+fn too_soon(repeat: Repeat, columns: Int, is_crowded: Bool) {
+  var text = repeat.warning()
+  if is_crowded and tui.wrap([Run { text }], max(columns, 1)).size > crowded_repeat_rows {
     name_width = max(columns / 2, usual_name_width)
-    repeat.earlier.name = unicode.truncate(repeat.earlier.name, name_width)
-    repeat.earlier.family = unicode.truncate(repeat.earlier.family, name_width)
+    text = repeat.warning_with_names(
+      unicode.truncate(repeat.earlier.name, name_width),
+      unicode.truncate(repeat.earlier.family, name_width),
+    )
   }
 
-  ui.text("Too soon: {repeat}", style: warning)
-}
-
-// Returns the selected crop's delay, or else the field's first.
-fn delay_to_show(farm: Plan, timeline: Timeline, selected: Size) -> Delay? {
-  if selected < timeline.slots.size and delays.delay_at(farm, timeline, selected) is some(own) {
-    return own
-  }
-
-  for position in 0..timeline.slots.size {
-    if delays.delay_at(farm, timeline, position) is some(first) { return first }
-  }
-
-  none
+  ui.text(text, style: warning)
 }
 
 // This keeps to one row. The names share what the dates leave, and each can have what the other
 // doesn't need.
 fn held_back(delay: Delay, columns: Int) {
-  room = max(columns - "Held back: {Delay { ..delay, crop: "", cover: "" }}".size, 2)
+  room = max(columns - delay.warning_with_names("", "").size, 2)
   crop = unicode.truncate(delay.crop, max(room - unicode.display_width(delay.cover), room / 2))
-  cut = Delay {
-    ..delay,
-    crop,
-    cover: unicode.truncate(delay.cover, room - unicode.display_width(crop)),
-  }
-
-  ui.label("Held back: {cut}", style: warning)
+  cover = unicode.truncate(delay.cover, room - unicode.display_width(crop))
+  ui.label(delay.warning_with_names(crop, cover), style: warning)
 }
 
-fn slot_rows(lines: [report.Line], selected: Int, columns: Size) {
+fn slot_rows(lines: [Line], selected: Int, columns: Size) {
   taken = lines.map(line => chart.width_of(slot_row(line, 0, false))).max() else 0
   longest = chart.widest(lines.map(line => line.what))
   name_width = chart.crop_width(longest, usual_name_width, columns - taken)
@@ -160,7 +146,7 @@ fn slot_rows(lines: [report.Line], selected: Int, columns: Size) {
   }
 }
 
-fn slot_row(line: report.Line, name_width: Size, is_selected: Bool) -> List<Run> {
+fn slot_row(line: Line, name_width: Size, is_selected: Bool) -> List<Run> {
   text = "{line.number.pad_start(4)}  {chart.fitted(line.what, name_width)}"
     + " {line.dates.pad_end(19)} {unicode.pad_start(line.feed, 10)} "
   [Run { text, style: Style { reverse: is_selected } }]

@@ -6,8 +6,9 @@ import ./app { App }
 import ./bare_ground
 import ./forms
 import ./plan { Plan }
-import ./report
 import ./schedule { Timeline }
+import ./slot_lines
+import ./wording
 
 type Request = add | change | remove
 
@@ -66,13 +67,13 @@ pub fn fields(edit state: App) {
 }
 
 fn field_cells(farm: Plan, timeline: Timeline) -> List<Text> {
-  lines = report.lines(farm, timeline)
-  repeats = lines.count(line => line.repeat is not none)
+  marks = List.filled_by(timeline.slots.size, i => slot_lines.marked_repeat(farm, timeline, i))
+  repeats = marks.count(repeat => repeat is not none)
   bare = bare_ground.winters(farm, timeline.slots).sum(spell => spell.length())
   [
     timeline.field.name,
-    "{report.number(timeline.field.area)} ha",
-    "{report.number(timeline.field.height)} m",
+    "{wording.number(timeline.field.area)} ha",
+    "{wording.number(timeline.field.height)} m",
     if repeats == 0 { "" } else { repeats.with_noun("crop", "crops") },
     if bare == 0 { "" } else { bare.with_noun("month", "months") },
   ]
@@ -100,8 +101,8 @@ pub fn crops(edit state: App) {
       crop.family,
       "{crop.windows}",
       "{crop.months}",
-      if crop.is_cover { "cover" } else { "{report.number(crop.feed)} t/ha" },
-      "{report.number(crop.survives)} m",
+      if crop.is_cover { "cover" } else { "{wording.number(crop.feed)} t/ha" },
+      "{wording.number(crop.survives)} m",
     ]
   })
 

@@ -71,7 +71,7 @@ test "a past planting isn't blamed for its own gap" {
   var farm = sample.farm(2027)
   (sown, harvested) = (farms.date("Oct 2026"), farms.date("Dec 2026"))
   _ = farm.fields[1].add_past(plan.Past { crop: "Beans", sown, harvested })
-  expect line(farm, schedule.timelines(farm)[1], 1).repeat is none
+  expect slot_lines.at(farm, schedule.timelines(farm)[1], 1).repeat is none
 }
 
 test "long lists are broken to fit the page" (sketch: Sketch) {
@@ -94,8 +94,8 @@ test "the printout says what the diary does" (sketch: Sketch) {
 
 fn expected_risk(farm: Plan) -> Text {
   if farm.need == 0 and farm.flood_height is none { return "" }
-  height = farm.flood_height.map(metres => "{number(metres)} m") else "none"
-  " Flood risk Need: {number(farm.need)} t a year Floods in: {farm.floods_in} "
+  height = farm.flood_height.map(metres => "{wording.number(metres)} m") else "none"
+  " Flood risk Need: {wording.number(farm.need)} t a year Floods in: {farm.floods_in} "
     + "Flood height: {height} {diary.risk_table(farm)}"
 }
 

@@ -5,9 +5,9 @@ import ./chart
 import ./feed
 import ./outlook { Loss, Outlook }
 import ./plan { Plan }
-import ./report
 import ./schedule
 import ./selection
+import ./wording
 
 const dim = Style { dim: true }
 const shortage = Style { color: :red, bold: true }
@@ -24,7 +24,7 @@ pub fn show(farm: Plan, selected: Size) -> (Size, Outlook) {
 
   ui.column(height: :fill, gap: 1, padding: (1, 1), () => {
     ui.column(() => {
-      ui.text(report.risk_settings(farm).join("   "), style: Style { bold: true })
+      ui.text(wording.risk_settings(farm).join("   "), style: Style { bold: true })
       if farm.flood_height is none { ui.label("Press s to set a flood height.") }
     })
 
@@ -41,7 +41,7 @@ pub fn show(farm: Plan, selected: Size) -> (Size, Outlook) {
 // Shows the table, and returns the selected row.
 fn years(farm: Plan, outlooks: [Outlook], selected: Size, columns: Size, max_rows: Size) -> Size {
   // The list keeps a column for its scroll bar.
-  rows = lay_out(report.risk_table(farm, outlooks), columns - 1)
+  rows = lay_out(wording.risk_table(farm, outlooks), columns - 1)
   for line in rows[0] { ui.label(line, style: dim) }
   ui.list("years", outlooks.size, selected, takes_focus: false, height: :at_most(max_rows), i => {
     is_short = outlooks[i].margin(farm.need) is some(:short(_))

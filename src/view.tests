@@ -5,6 +5,7 @@ import ./plan { Crop, Family, Field, Hectares, Metres, Plan, TonnesPerHectare }
 import ./report
 import ./season
 import ./screens { down, escape, right }
+import ./wording
 
 test "the top row has every page and the dates, and the program's name if there's room" {
   columns = each(80..=90)
@@ -35,7 +36,7 @@ test "every page and the printout show each date and figure whole, and apart fro
   }
 
   harvest = feed.amount(feed.Tonnes.units(area.units * feed_per_hectare.units))
-  metres = report.number(height)
+  metres = wording.number(height)
   outcome = if height < plan.max_metres { "lost" } else { "safe" }
 
   // This is wide enough for the largest harvest that the limits allow.
@@ -44,8 +45,8 @@ test "every page and the printout show each date and figure whole, and apart fro
     ("1", "Jan 2027 - Jul 2027 {harvest}"),
     ("1", "{metres}"),
     ("a", "Jan Jan 2028 - Jul 2028"),
-    ("{escape}2", "{report.number(area)} ha {metres} m"),
-    ("3", "Jan 7 {report.number(feed_per_hectare)} t/ha"),
+    ("{escape}2", "{wording.number(area)} ha {metres} m"),
+    ("3", "Jan 7 {wording.number(feed_per_hectare)} t/ha"),
     ("5", "{metres} m"),
     ("5", "due Jul 2027 {harvest} {outcome}"),
   ] {
