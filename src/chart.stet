@@ -5,21 +5,19 @@ import extra/tui { Color, Run, Style }
 import ./app { App }
 import ./calendar { Month, Period }
 import ./feed { Year }
+import ./layout
 import ./plan { Crop, Field, Plan }
 import ./schedule { Timeline }
 import ./selection { nearest }
 import ./slot_lines
+import ./styles
 import ./wording
 
 const min_label_width = 18
 
-// What the widest figures and both warnings leave for a crop's name at 80 columns.
-const min_crop_width = 10
-
 // The rows that the chart needs besides its fields.
 pub const frame_rows = 4
 
-const dim = Style { dim: true }
 const bare_winter = Style { color: :yellow, bold: true }
 const too_soon = Style { color: :red, reverse: true, bold: true }
 
@@ -43,7 +41,7 @@ pub fn show(edit state: App, timelines: [Timeline], columns: Size, field_rows: S
   window = window_for(farm, timelines, state.in_view, columns)
   axis(farm, window)
 
-  (first, end) = page(state.cursor.field, timelines.size, field_rows)
+  (first, end) = layout.visible_range(state.cursor.field, timelines.size, field_rows)
   for position in first..end {
     selected = if position == state.cursor.field { some(state.cursor.slot) } else { none }
     row(
@@ -53,34 +51,26 @@ pub fn show(edit state: App, timelines: [Timeline], columns: Size, field_rows: S
   }
 
   totals = window.totals.map(amount => total(amount, window))
-  row([Run { text: fitted(" Feed", window.label_width) }] + under_years(totals, window))
+  row([Run { text: layout.fitted(" Feed", window.label_width) }] + under_years(totals, window))
   legend(window.label_width, columns)
 
   if ui.is_pressed(:char('[')) { state.in_view = window.period.start - 1 }
   if ui.is_pressed(:char(']')) { state.in_view = window.period.end }
 }
 
-// Returns the range of a list to show, so that it has the selected item and fills the room.
-pub fn page(selected: Size, size: Size, room: Int) -> (Size, Size) {
-  shown = min(max(room, 1), size)
-  if shown == 0 { return (0, 0) }
-  first = min(selected / shown * shown, size - shown)
-  (first, first + shown)
-}
-
 // The years and their totals get their room first, then the fields' names, and then wider months.
 fn window_for(farm: Plan, timelines: [Timeline], in_view: Month, columns: Size) -> Window {
   all_years = feed.years(farm, timelines)
   wanted = nearest(calendar.year_of(in_view) - farm.start.year, all_years.size)
-  (first, end) = page(wanted, all_years.size, (columns - min_label_width) / 12)
+  (first, end) = layout.visible_range(wanted, all_years.size, (columns - min_label_width) / 12)
   years = copy all_years[first..end]
   totals = years.map(year => feed.amount(feed.from_farm(farm, timelines, year)))
 
   months = 12 * years.size
-  digits = widest(totals.map(amount => without_unit(amount)))
+  digits = layout.widest(totals.map(amount => without_unit(amount)))
   least_month_width = min((digits + 1).ceil_div(12), max((columns - min_label_width) / months, 1))
-  longest = widest(farm.fields.map(field => " {field.name}{height(field)}"))
-  label_width = name_width(longest, min_label_width, columns - months * least_month_width)
+  longest = layout.widest(farm.fields.map(field => " {field.name}{height(field)}"))
+  label_width = layout.name_width(longest, min_label_width, columns - months * least_month_width)
 
   start = calendar.january(farm.start.year + first)
   Window {
@@ -96,12 +86,15 @@ fn axis(farm: Plan, window: Window) {
   margin = Run { text: " ".repeat(window.label_width) }
   row([margin] + under_years(window.years.map(year => "{year}"), window))
 
-  titles = fitted(" Field", window.label_width - 7) + "Height "
-  var months: List<Run> = [Run { text: titles, style: dim }]
+  titles = layout.fitted(" Field", window.label_width - 7) + "Height "
+  var months: List<Run> = [Run { text: titles, style: styles.dim }]
   for at in window.period.start..window.period.end {
     name = calendar.short_name(calendar.month_of_year(at))
     text = name.first_bytes(if window.month_width > 3 { 3 } else { 1 }).pad_end(window.month_width)
-    months.push(Run { text, style: if farm.winter.has(at) { Style { color: :cyan } } else { dim } })
+    months.push(Run {
+      text,
+      style: if farm.winter.has(at) { Style { color: :cyan } } else { styles.dim },
+    })
   }
 
   row(months)
@@ -116,18 +109,18 @@ fn without_unit(amount: Str) -> Text { amount.trim_suffix(" t") }
 
 fn under_years(texts: [Text], window: Window) -> List<Run> {
   texts.flat_map(text => [
-    Run { text: "▏", style: dim },
-    Run { text: fitted(text, window.year_width()), style: Style { bold: true } },
+    Run { text: "▏", style: styles.dim },
+    Run { text: layout.fitted(text, window.year_width()), style: Style { bold: true } },
   ])
 }
 
 fn height(field: Field) -> Text { " {wording.number(field.height)} ".pad_start(5) }
 
 fn label(field: Field, width: Size, is_selected: Bool) -> List<Run> {
-  name = fitted(field.name, width - 1 - height(field).size)
+  name = layout.fitted(field.name, width - 1 - height(field).size)
   [
     Run { text: "{if is_selected { "▸" } else { " " }}{name}", style: Style { bold: is_selected } },
-    Run { text: height(field), style: dim },
+    Run { text: height(field), style: styles.dim },
   ]
 }
 
@@ -172,53 +165,22 @@ fn bare_month(farm: Plan, at: Month, width: Size, is_rest: Bool, is_selected: Bo
   in_plan = farm.period().has(at)
   is_winter = in_plan and farm.winter.has(at)
   mark = if is_winter { "*" } else if is_rest { "z" } else if in_plan { "·" } else { " " }
-  style = if is_winter { bare_winter } else { dim }
+  style = if is_winter { bare_winter } else { styles.dim }
   Run { text: mark.repeat(width), style: Style { ..style, reverse: is_selected } }
 }
 
 // It begins under the lanes, unless that would push its end off the screen.
 fn legend(label_width: Size, columns: Size) {
   marks: List<Run> = [
-    Run { text: "· bare   z rest   ", style: dim },
+    Run { text: "· bare   z rest   ", style: styles.dim },
     Run { text: "*", style: bare_winter },
-    Run { text: " bare in winter   ", style: dim },
+    Run { text: " bare in winter   ", style: styles.dim },
     Run { text: "!", style: too_soon },
-    Run { text: " too soon", style: dim },
+    Run { text: " too soon", style: styles.dim },
   ]
 
-  spare = max(columns - width_of(marks), 0)
+  spare = max(columns - layout.width_of(marks), 0)
   row([Run { text: " ".repeat(min(label_width, spare)) }] + marks)
 }
 
 fn row(take runs: List<Run>) { ui.styled_text(runs, wraps: false) }
-
-// The warnings that end a crop's row, in a field's details and in the crop list.
-pub fn warnings(is_too_soon: Bool, is_at_risk: Bool) -> List<Run> {
-  [
-    Run {
-      text: if is_too_soon { " ! too soon" } else { "" },
-      style: Style { color: :red, bold: true },
-    },
-    Run {
-      text: if is_at_risk { " {slot_lines.risk_mark}" } else { "" },
-      style: Style { color: :cyan, bold: true },
-    },
-  ]
-}
-
-// Pads or shortens the text to exactly this many columns.
-pub fn fitted(text: Str, columns: Size) -> Text {
-  unicode.pad_end(unicode.truncate(text, columns), columns)
-}
-
-// A column of names grows from its least width to hold the longest, as far as there's room.
-pub fn name_width(longest: Size, least: Size, room: Int) -> Size { max(min(longest, room), least) }
-
-// A column of crops' names also gives up some of its usual width, if their warnings need the room.
-pub fn crop_width(longest: Size, usual: Size, room: Int) -> Size {
-  name_width(max(longest, usual), min_crop_width, room)
-}
-
-pub fn widest(texts: [Text]) -> Size { texts.map(text => unicode.display_width(text)).max() else 0 }
-
-pub fn width_of(runs: [Run]) -> Size { runs.sum(run => unicode.display_width(run.text)) }

@@ -4,16 +4,15 @@ import unicode
 import extra/term_ui as ui
 import extra/tui { Style }
 import ./calendar
-import ./chart
 import ./feed { Tonnes, Year }
 import ./flood { Flood }
+import ./layout
 import ./outlook
 import ./plan { Plan }
 import ./schedule { Timeline }
+import ./styles
 import ./wording
 
-const water = Style { color: :cyan, bold: true }
-const loss = Style { color: :red, bold: true }
 const label_width = 10
 const min_year_width = 13
 const usual_field_width = 19
@@ -45,7 +44,7 @@ pub fn show(farm: Plan, trial: Flood) -> Flood {
     })
   })
 
-  ui.label("←→ month  ↑↓ height  + - by a metre  PgUp PgDn scroll", style: Style { dim: true })
+  ui.label("←→ month  ↑↓ height  + - by a metre  PgUp PgDn scroll", style: styles.dim)
   if ui.is_pressed(:left) { return trial.moved(farm, months: -1) }
   if ui.is_pressed(:right) { return trial.moved(farm, months: 1) }
   if ui.is_pressed(:up) { return trial.moved(farm, metres: 0.1) }
@@ -85,7 +84,7 @@ fn fields_by_height(timelines: [Timeline], trial: Flood) {
     ui.scroll_list("fields", rows.size + 1, takes_focus: false, position => {
       if position == dry {
         (before, after) = ("≈".repeat(field_width), "≈".repeat(crop_width + 30))
-        ui.label("{before} {level(trial.height)} {after}", style: water)
+        ui.label("{before} {level(trial.height)} {after}", style: styles.water)
       } else {
         row = rows[if position < dry { position } else { position - 1 }]
         ui.label(row.text(field_width, crop_width), style: row.style)
@@ -105,7 +104,7 @@ data FieldRow {
   crop: Text = "Bare",
   due: Text = "",
   outcome: Text = "",
-  style: Style = Style { dim: true },
+  style: Style = styles.dim,
 }
 
 fn field_row(timeline: Timeline, trial: Flood) -> FieldRow {
@@ -118,7 +117,7 @@ fn field_row(timeline: Timeline, trial: Flood) -> FieldRow {
     row.crop = crop.name
     row.due = ", due {calendar.name(slot.period.last())}"
     row.outcome = "{feed.amount(feed.harvest(field, slot))} {fate}"
-    row.style = if is_lost { loss } else { Style {} }
+    row.style = if is_lost { styles.alert } else { Style {} }
   }
 
   row
@@ -127,20 +126,20 @@ fn field_row(timeline: Timeline, trial: Flood) -> FieldRow {
 fn FieldRow.text(self, field_width: Size, crop_width: Size) -> Text {
   due = @due.pad_end(14)
   growing = unicode.pad_end(unicode.truncate(@crop, crop_width) + due, crop_width + due.size)
-  "{chart.fitted(@field, field_width)} {@level}  {growing}" + " {@outcome}".pad_start(15)
+  "{layout.fitted(@field, field_width)} {@level}  {growing}" + " {@outcome}".pad_start(15)
 }
 
 // Returns the widths for the fields' names and the crops'. They share the spare room equally, and
 // each can have what the other doesn't need.
 fn name_widths(rows: [FieldRow], columns: Int) -> (Size, Size) {
-  longest_field = chart.widest(rows.map(row => row.field))
-  longest_crop = chart.widest(rows.map(row => row.crop))
+  longest_field = layout.widest(rows.map(row => row.field))
+  longest_crop = layout.widest(rows.map(row => row.crop))
   usual = usual_field_width + usual_crop_width
-  room = max(columns - chart.widest(rows.map(row => row.text(0, 0))), min_names_width)
+  room = max(columns - layout.widest(rows.map(row => row.text(0, 0))), min_names_width)
 
   field_share = min(longest_field, usual_field_width + (room - usual) / 2)
   field_width =
-    chart.name_width(max(longest_field, usual_field_width), field_share, room - longest_crop)
+    layout.name_width(max(longest_field, usual_field_width), field_share, room - longest_crop)
   (field_width, min(max(longest_crop, usual_crop_width), room - field_width))
 }
 
@@ -151,9 +150,9 @@ fn totals_table(totals: [Total], flood_column: Int, columns: Size) {
   shown = most_telling(totals, flood_column, max((columns - label_width) / width, 1))
 
   lost = shown.map(total => if total.lost == 0 { "-" } else { feed.amount(total.lost) })
-  totals_row("Feed", shown.map(total => "{total.year}"), width, Style { dim: true })
+  totals_row("Feed", shown.map(total => "{total.year}"), width, styles.dim)
   totals_row("Planned", shown.map(total => feed.amount(total.planned)), width, Style {})
-  totals_row("Lost", lost, width, loss)
+  totals_row("Lost", lost, width, styles.alert)
   totals_row("Left", shown.map(total => feed.amount(total.left())), width, Style { bold: true })
 }
 

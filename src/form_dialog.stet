@@ -4,6 +4,7 @@ import extra/tui { Style }
 import ./app { App }
 import ./form { Form }
 import ./forms
+import ./styles
 
 pub fn show(edit state: App, take shown: Form) {
   title = copy shown.title
@@ -14,20 +15,14 @@ pub fn show(edit state: App, take shown: Form) {
         style = Style { bold: ui.has_focus(input.label) }
         ui.label(input.label, style: style, align: :right, width: :fixed(14))
         if ui.text_input(input.label, edit input.value, width: :fixed(22)) { is_entered = true }
-        ui.label(input.hint, style: Style { dim: true })
+        ui.label(input.hint, style: styles.dim)
       })
     }
 
     ui.autofocus(shown.inputs[shown.opens_at].label)
-    if not shown.problem.is_empty() {
-      ui.text(shown.problem, style: Style { color: :red, bold: true })
-    }
+    if not shown.problem.is_empty() { ui.text(shown.problem, style: styles.alert) }
 
-    ui.label(
-      "Enter saves, Tab and ↑↓ move, Ctrl-U clears a box",
-      style: Style { dim: true },
-      align: :center,
-    )
+    ui.label("Enter saves, Tab and ↑↓ move, Ctrl-U clears a box", style: styles.dim, align: :center)
 
     state.dialog = :form(shown)
     if is_entered { enter(edit state, shown) }

@@ -10,15 +10,16 @@ import ./delays { Delay }
 import ./forms
 import ./gaps { Repeat }
 import ./lane_edits
+import ./layout
 import ./picker
 import ./plan { Plan }
 import ./sample
 import ./schedule { Timeline }
 import ./selection { Cursor }
 import ./slot_lines { Line }
+import ./styles
 import ./wording
 
-const warning = Style { color: :red, bold: true }
 const usual_name_width = 18
 
 // What a full chart leaves of 24 rows, beside one step, a crop that's held back and the bare
@@ -37,7 +38,7 @@ pub fn show(edit state: App) {
     details(farm.value, timelines[state.cursor.field], state.cursor, columns)
   })
 
-  ui.label("↑↓ field  ←→ step  < > reorder  [ ] other years", style: Style { dim: true })
+  ui.label("↑↓ field  ←→ step  < > reorder  [ ] other years", style: styles.dim)
   if ui.is_pressed(:up) { move_cursor(edit state, fields: -1) }
   if ui.is_pressed(:down) { move_cursor(edit state, fields: 1) }
   if ui.is_pressed(:left) { move_cursor(edit state, slots: -1) }
@@ -97,7 +98,7 @@ fn details(farm: Plan, timeline: Timeline, cursor: Cursor, columns: Size) {
   ui.panel(title, height: :fill, padding: (1, 0), () => {
     ui.with_size((inner_columns, rows) => {
       if timeline.slots.is_empty() { ui.label("Nothing is planned. Press a to add a crop.") }
-      (first, end) = chart.page(selected, timeline.slots.size, rows)
+      (first, end) = layout.visible_range(selected, timeline.slots.size, rows)
       lines = List.filled_by(end - first, i => slot_lines.at(farm, timeline, first + i))
       slot_rows(lines, selected - first, inner_columns)
     })
@@ -125,7 +126,7 @@ fn too_soon(repeat: Repeat, columns: Int, is_crowded: Bool) {
     )
   }
 
-  ui.text(text, style: warning)
+  ui.text(text, style: styles.alert)
 }
 
 // This keeps to one row. The names share what the dates leave, and each can have what the other
@@ -134,23 +135,23 @@ fn held_back(delay: Delay, columns: Int) {
   room = max(columns - delay.warning_with_names("", "").size, 2)
   crop = unicode.truncate(delay.crop, max(room - unicode.display_width(delay.cover), room / 2))
   cover = unicode.truncate(delay.cover, room - unicode.display_width(crop))
-  ui.label(delay.warning_with_names(crop, cover), style: warning)
+  ui.label(delay.warning_with_names(crop, cover), style: styles.alert)
 }
 
 fn slot_rows(lines: [Line], selected: Int, columns: Size) {
-  taken = lines.map(line => chart.width_of(slot_row(line, 0, false))).max() else 0
-  longest = chart.widest(lines.map(line => line.what))
-  name_width = chart.crop_width(longest, usual_name_width, columns - taken)
+  taken = lines.map(line => layout.width_of(slot_row(line, 0, false))).max() else 0
+  longest = layout.widest(lines.map(line => line.what))
+  name_width = layout.crop_width(longest, usual_name_width, columns - taken)
   for i, line in lines {
     ui.styled_text(slot_row(line, name_width, i == selected), wraps: false)
   }
 }
 
 fn slot_row(line: Line, name_width: Size, is_selected: Bool) -> List<Run> {
-  text = "{line.number.pad_start(4)}  {chart.fitted(line.what, name_width)}"
+  text = "{line.number.pad_start(4)}  {layout.fitted(line.what, name_width)}"
     + " {line.dates.pad_end(19)} {unicode.pad_start(line.feed, 10)} "
   [Run { text, style: Style { reverse: is_selected } }]
-    + chart.warnings(line.repeat is not none, line.is_at_risk)
+    + styles.warning_marks(line.repeat is not none, line.is_at_risk)
 }
 
 fn bare_winters(farm: Plan, timeline: Timeline) {

@@ -1,13 +1,13 @@
 // The pages that list the farm's fields, crops and families, for adding, editing and removing them.
 import extra/term_ui as ui
 import extra/term_ui { TableColumn }
-import extra/tui { Style }
 import ./app { App }
 import ./bare_ground
 import ./forms
 import ./plan { Plan }
 import ./schedule { Timeline }
 import ./slot_lines
+import ./styles
 import ./wording
 
 type Request = add | change | remove
@@ -35,7 +35,7 @@ fn list(
       ui.label(cells(row)[column], align: columns[column].align)
     })
 
-    ui.text(note, style: Style { dim: true })
+    ui.text(note, style: styles.dim)
   })
 
   chosen

@@ -1,15 +1,16 @@
 // The dialog for choosing a crop. Beside each one, it shows the dates that the crop would get.
 import unicode
 import extra/term_ui as ui
-import extra/tui { Run, Style }
+import extra/tui { Run }
 import ./app { App, Pick, Purpose }
-import ./chart
 import ./forms
 import ./gaps
 import ./lane_edits
+import ./layout
 import ./plan { Crop, Plan, Step }
 import ./risk
 import ./schedule
+import ./styles
 
 const min_width = 76
 const usual_name_width = 18
@@ -35,17 +36,17 @@ pub fn show(edit state: App, pick: Pick) {
   farm = copy state.farm
   field = farm.fields[state.cursor.field].name
   title = if pick.purpose is :past { "Past planting on {field}" } else { "Crop for {field}" }
-  longest = chart.widest(farm.crops.map(crop => "{crop.name}"))
+  longest = layout.widest(farm.crops.map(crop => "{crop.name}"))
   windows_width = width_for_windows(farm.value, longest)
   notes = farm.crops.map(crop => crop_notes(state, pick.purpose, crop, windows_width))
-  notes_width = notes.map(runs => chart.width_of(runs)).max() else 0
+  notes_width = notes.map(runs => layout.width_of(runs)).max() else 0
   content_width = max(1 + longest + notes_width, unicode.display_width(title))
   ui.dialog("pick", title, width: :fixed(max(content_width + frame_width, min_width)), () => {
     var selected = ui.list("crops", farm.crops.size, pick.selected, height: :at_most(12), i => {
       // The screen may be too narrow for the width that the dialog asked for.
       ui.with_size(height: :fixed(1), (columns, _rows) => {
-        name_width = chart.crop_width(longest, usual_name_width, columns - 1 - notes_width)
-        name = Run { text: " {chart.fitted(farm.crops[i].name, name_width)}" }
+        name_width = layout.crop_width(longest, usual_name_width, columns - 1 - notes_width)
+        name = Run { text: " {layout.fitted(farm.crops[i].name, name_width)}" }
         ui.styled_text([name] + notes[i], wraps: false)
       })
     })
@@ -78,13 +79,13 @@ fn choose(edit state: App, purpose: Purpose, crop: Crop) {
 fn width_for_windows(farm: Plan, longest_name: Size) -> Size {
   name_room = if farm.flood_height is none { usual_name_width } else { crowded_name_width }
   if longest_name <= name_room { return max_windows_width }
-  min(chart.widest(farm.crops.map(crop => "{crop.windows}")), max_windows_width)
+  min(layout.widest(farm.crops.map(crop => "{crop.windows}")), max_windows_width)
 }
 
 // Returns what the list says after a crop's name.
 fn crop_notes(state: App, purpose: Purpose, crop: Crop, windows_width: Size) -> List<Run> {
-  windows = chart.fitted("{crop.windows}", windows_width)
-  runs: List<Run> = [Run { text: " {windows} ", style: Style { dim: true } }]
+  windows = layout.fitted("{crop.windows}", windows_width)
+  runs: List<Run> = [Run { text: " {windows} ", style: styles.dim }]
 
   (position, following) = match purpose {
     :add => (lane_edits.insertion_point(state), lane_edits.insertion_point(state))
@@ -106,7 +107,7 @@ fn preview(farm: Plan, field: Size, position: Size, crop: Crop, next: Step?) -> 
   at = trial.past.size + position
   is_too_soon = gaps.repeat_at(farm, slots, at) is not none
   [Run { text: "{slots[at].period}".pad_end(19) }]
-    + chart.warnings(is_too_soon, risk.is_at_risk(farm, trial, slots[at]))
+    + styles.warning_marks(is_too_soon, risk.is_at_risk(farm, trial, slots[at]))
 }
 
 // Returns the next crop whose name begins with the letter, going round from the selected one.

@@ -1,16 +1,14 @@
 // The page that shows whether the stock is fed in each year, after that year's worst flood.
 import extra/term_ui as ui
 import extra/tui { Style }
-import ./chart
 import ./feed
+import ./layout
 import ./outlook { Loss, Outlook }
 import ./plan { Plan }
 import ./schedule
 import ./selection
+import ./styles
 import ./wording
-
-const dim = Style { dim: true }
-const shortage = Style { color: :red, bold: true }
 
 // Returns the chosen year's position and its outlook. The plan is only lent, so it can't change.
 pub fn show(farm: Plan, selected: Size) -> (Size, Outlook) {
@@ -34,7 +32,7 @@ pub fn show(farm: Plan, selected: Size) -> (Size, Outlook) {
     })
   })
 
-  ui.label("↑↓ year  PgUp PgDn scroll the crops", style: dim)
+  ui.label("↑↓ year  PgUp PgDn scroll the crops", style: styles.dim)
   (chosen, outlooks[chosen])
 }
 
@@ -42,18 +40,18 @@ pub fn show(farm: Plan, selected: Size) -> (Size, Outlook) {
 fn years(farm: Plan, outlooks: [Outlook], selected: Size, columns: Size, max_rows: Size) -> Size {
   // The list keeps a column for its scroll bar.
   rows = lay_out(wording.risk_table(farm, outlooks), columns - 1)
-  for line in rows[0] { ui.label(line, style: dim) }
+  for line in rows[0] { ui.label(line, style: styles.dim) }
   ui.list("years", outlooks.size, selected, takes_focus: false, height: :at_most(max_rows), i => {
     is_short = outlooks[i].margin(farm.need) is some(:short(_))
     for line in rows[i + 1] {
-      ui.label(line, style: if is_short { shortage } else { Style {} })
+      ui.label(line, style: if is_short { styles.alert } else { Style {} })
     }
   })
 }
 
 // Returns the lines of each row. So that no figure is cut, Left and Margin may go on a second.
 fn lay_out(rows: [List<Text>], room: Int) -> List<List<Text>> {
-  widths = List.filled_by(rows[0].size, i => chart.widest(rows.map(row => row[i])))
+  widths = List.filled_by(rows[0].size, i => layout.widest(rows.map(row => row[i])))
   spare = (room - widths.sum()) / (widths.size - 1)
   gap = " ".repeat(spare.clamp(1, 4))
   rows.map(row => {
@@ -65,9 +63,9 @@ fn lay_out(rows: [List<Text>], room: Int) -> List<List<Text>> {
 
 fn crops_lost(year: Int, losses: [Loss]) {
   amounts = losses.map(loss => feed.amount(loss.tonnes))
-  amount_width = chart.widest(amounts)
-  longest_field = chart.widest(losses.map(loss => loss.field))
-  longest_crop = chart.widest(losses.map(loss => loss.crop))
+  amount_width = layout.widest(amounts)
+  longest_field = layout.widest(losses.map(loss => loss.field))
+  longest_crop = layout.widest(losses.map(loss => loss.crop))
   ui.panel("Lost from {year}", height: :fill, padding: (1, 0), () => {
     if losses.is_empty() { return ui.label("Nothing is lost.") }
 
@@ -78,7 +76,7 @@ fn crops_lost(year: Int, losses: [Loss]) {
       crop_width = min(longest_crop, room - field_width)
       ui.scroll_list(list_name(year), losses.size, takes_focus: false, i => {
         ui.label(
-          "{chart.fitted(losses[i].field, field_width)}  {chart.fitted(losses[i].crop, crop_width)}"
+          "{layout.fitted(losses[i].field, field_width)}  {layout.fitted(losses[i].crop, crop_width)}"
             + "  {amounts[i].pad_start(amount_width)}"
         )
       })

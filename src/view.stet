@@ -2,15 +2,16 @@
 import extra/term_ui as ui
 import extra/tui { Run, Style }
 import ./app { App }
-import ./chart
 import ./flood_page
 import ./form_dialog
 import ./forms
 import ./lanes_page
+import ./layout
 import ./list_pages
 import ./picker
 import ./risk_page
 import ./selection { Page }
+import ./styles
 
 // This runs again after every key, so the state may change only inside a handler.
 pub fn show(edit state: App) {
@@ -40,7 +41,7 @@ pub fn show(edit state: App) {
   if ui.is_pressed(:char('q'), help: "quit") { ui.quit() }
   match state.notice {
     some(:done(message)) => ui.text(message, style: Style { color: :green })
-    some(:problem(message)) => ui.text(message, style: Style { color: :red, bold: true })
+    some(:problem(message)) => ui.text(message, style: styles.alert)
     none => {}
   }
 
@@ -86,8 +87,8 @@ fn page_titles(edit state: App) {
   // The program's name goes if the pages and the dates need its room.
   dates = "{state.farm.period()}"
   ui.with_size(height: :fixed(1), (columns, _rows) => ui.row(() => {
-    first = if chart.width_of(runs) + dates.size <= columns { 0 } else { 1 }
+    first = if layout.width_of(runs) + dates.size <= columns { 0 } else { 1 }
     ui.styled_text(runs[first..], wraps: false)
-    ui.label(dates, style: Style { dim: true }, align: :right, width: :fill)
+    ui.label(dates, style: styles.dim, align: :right, width: :fill)
   }))
 }
