@@ -13,7 +13,11 @@ import ./slot_lines
 import ./styles
 import ./wording
 
+// This leaves room for a new plan's four years and "Later", at 80 columns.
 const min_label_width = 18
+
+const min_height_width = " 1.8 ".size
+const height_title = "Height "
 
 // The rows that the chart needs besides its fields.
 pub const frame_rows = 4
@@ -86,7 +90,7 @@ fn axis(farm: Plan, window: Window) {
   margin = Run { text: " ".repeat(window.label_width) }
   row([margin] + under_years(window.years.map(year => "{year}"), window))
 
-  titles = layout.fitted(" Field", window.label_width - 7) + "Height "
+  titles = layout.fitted(" Field", window.label_width - height_title.size) + height_title
   var months: List<Run> = [Run { text: titles, style: styles.dim }]
   for at in window.period.start..window.period.end {
     name = calendar.short_name(calendar.month_of_year(at))
@@ -114,7 +118,9 @@ fn under_years(texts: [Text], window: Window) -> List<Run> {
   ])
 }
 
-fn height(field: Field) -> Text { " {wording.number(field.height)} ".pad_start(5) }
+fn height(field: Field) -> Text {
+  " {wording.number(field.height)} ".pad_start(min_height_width)
+}
 
 fn label(field: Field, width: Size, is_selected: Bool) -> List<Run> {
   name = layout.fitted(field.name, width - 1 - height(field).size)

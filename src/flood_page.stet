@@ -6,15 +6,23 @@ import extra/tui { Style }
 import ./calendar
 import ./feed { Tonnes, Year }
 import ./flood { Flood }
-import ./layout
+import ./layout { Names }
 import ./outlook
 import ./plan { Plan }
 import ./schedule { Timeline }
 import ./styles
 import ./wording
 
+// At 80 columns, the table of totals has room for its labels, a new plan's four years and "Later".
 const label_width = 10
 const min_year_width = 13
+
+// The columns of a field's row. A longer figure takes its room from the names.
+const level_width = "-12.34 m".size
+const due_width = ", due Mar 2027".size
+const outcome_width = " 100 t survives".size
+
+// Most names fit in these, so the figures seldom shift from one month to the next.
 const usual_field_width = 19
 const usual_crop_width = 14
 
@@ -83,7 +91,9 @@ fn fields_by_height(timelines: [Timeline], trial: Flood) {
     (field_width, crop_width) = name_widths(rows, columns - 1)
     ui.scroll_list("fields", rows.size + 1, takes_focus: false, position => {
       if position == dry {
-        (before, after) = ("≈".repeat(field_width), "≈".repeat(crop_width + 30))
+        // The water is as wide as a field's row, which has one more space after its level.
+        before = "≈".repeat(field_width)
+        after = "≈".repeat(1 + crop_width + due_width + outcome_width)
         ui.label("{before} {level(trial.height)} {after}", style: styles.water)
       } else {
         row = rows[if position < dry { position } else { position - 1 }]
@@ -96,7 +106,7 @@ fn fields_by_height(timelines: [Timeline], trial: Flood) {
   if ui.after("level {dry}", 0s) { ui.scroll_to("fields", max(dry - 2, 0)) }
 }
 
-fn level(height: plan.Metres) -> Text { "{wording.number(height)} m".pad_start(8) }
+fn level(height: plan.Metres) -> Text { "{wording.number(height)} m".pad_start(level_width) }
 
 data FieldRow {
   field: Text,
@@ -124,23 +134,19 @@ fn field_row(timeline: Timeline, trial: Flood) -> FieldRow {
 }
 
 fn FieldRow.text(self, field_width: Size, crop_width: Size) -> Text {
-  due = @due.pad_end(14)
+  due = @due.pad_end(due_width)
   growing = unicode.pad_end(unicode.truncate(@crop, crop_width) + due, crop_width + due.size)
-  "{layout.fitted(@field, field_width)} {@level}  {growing}" + " {@outcome}".pad_start(15)
+  "{layout.fitted(@field, field_width)} {@level}  {growing}"
+    + " {@outcome}".pad_start(outcome_width)
 }
 
-// Returns the widths for the fields' names and the crops'. They share the spare room equally, and
-// each can have what the other doesn't need.
+// Returns the widths for the fields' names and the crops'.
 fn name_widths(rows: [FieldRow], columns: Int) -> (Size, Size) {
-  longest_field = layout.widest(rows.map(row => row.field))
-  longest_crop = layout.widest(rows.map(row => row.crop))
-  usual = usual_field_width + usual_crop_width
-  room = max(columns - layout.widest(rows.map(row => row.text(0, 0))), min_names_width)
-
-  field_share = min(longest_field, usual_field_width + (room - usual) / 2)
-  field_width =
-    layout.name_width(max(longest_field, usual_field_width), field_share, room - longest_crop)
-  (field_width, min(max(longest_crop, usual_crop_width), room - field_width))
+  layout.share(
+    max(columns - layout.widest(rows.map(row => row.text(0, 0))), min_names_width),
+    Names { longest: layout.widest(rows.map(row => row.field)), usual: usual_field_width },
+    Names { longest: layout.widest(rows.map(row => row.crop)), usual: usual_crop_width },
+  )
 }
 
 fn totals_table(totals: [Total], flood_column: Int, columns: Size) {

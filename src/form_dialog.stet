@@ -4,17 +4,25 @@ import extra/tui { Style }
 import ./app { App }
 import ./form { Form }
 import ./forms
+import ./layout
 import ./styles
+
+// These hold the longest label, and leave the rest of the row for the longest hint.
+const label_width = 14
+const box_width = 22
 
 pub fn show(edit state: App, take shown: Form) {
   title = copy shown.title
-  ui.dialog("form {title}", title, width: :fixed(76), () => {
+  ui.dialog("form {title}", title, width: :fixed(layout.dialog_width), () => {
     var is_entered = false
     for edit input in shown.inputs {
       ui.row(gap: 1, () => {
         style = Style { bold: ui.has_focus(input.label) }
-        ui.label(input.label, style: style, align: :right, width: :fixed(14))
-        if ui.text_input(input.label, edit input.value, width: :fixed(22)) { is_entered = true }
+        ui.label(input.label, style: style, align: :right, width: :fixed(label_width))
+        if ui.text_input(input.label, edit input.value, width: :fixed(box_width)) {
+          is_entered = true
+        }
+
         ui.label(input.hint, style: styles.dim)
       })
     }

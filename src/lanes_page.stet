@@ -10,7 +10,7 @@ import ./delays { Delay }
 import ./forms
 import ./gaps { Repeat }
 import ./lane_edits
-import ./layout
+import ./layout { Names }
 import ./picker
 import ./plan { Plan }
 import ./sample
@@ -20,7 +20,11 @@ import ./slot_lines { Line }
 import ./styles
 import ./wording
 
-const usual_name_width = 18
+const number_width = "past".size
+const feed_width = "12345.67 t".size  // A longer harvest takes its room from the names.
+
+// However narrow the screen, this much is kept of a name in the title or in "Too soon".
+const min_name_width = 18
 
 // What a full chart leaves of 24 rows, beside one step, a crop that's held back and the bare
 // winters.
@@ -94,7 +98,7 @@ fn details(farm: Plan, timeline: Timeline, cursor: Cursor, columns: Size) {
   selected = cursor.slot
   about = ": {wording.measures(timeline.field)} ({cursor.field + 1} of {farm.fields.size})"
   room = columns - 4  // There's a border and a space at each end.
-  title = unicode.truncate(timeline.field.name, max(room - about.size, usual_name_width)) + about
+  title = unicode.truncate(timeline.field.name, max(room - about.size, min_name_width)) + about
   ui.panel(title, height: :fill, padding: (1, 0), () => {
     ui.with_size((inner_columns, rows) => {
       if timeline.slots.is_empty() { ui.label("Nothing is planned. Press a to add a crop.") }
@@ -119,7 +123,7 @@ fn details(farm: Plan, timeline: Timeline, cursor: Cursor, columns: Size) {
 fn too_soon(repeat: Repeat, columns: Int, is_crowded: Bool) {
   var text = repeat.warning()
   if is_crowded and tui.wrap([Run { text }], max(columns, 1)).size > crowded_repeat_rows {
-    name_width = max(columns / 2, usual_name_width)
+    name_width = max(columns / 2, min_name_width)
     text = repeat.warning_with_names(
       unicode.truncate(repeat.earlier.name, name_width),
       unicode.truncate(repeat.earlier.family, name_width),
@@ -129,11 +133,17 @@ fn too_soon(repeat: Repeat, columns: Int, is_crowded: Bool) {
   ui.text(text, style: styles.alert)
 }
 
-// This keeps to one row. The names share what the dates leave, and each can have what the other
-// doesn't need.
+// This keeps to one row, so the names share what the dates leave.
 fn held_back(delay: Delay, columns: Int) {
-  room = max(columns - delay.warning_with_names("", "").size, 2)
-  crop = unicode.truncate(delay.crop, max(room - unicode.display_width(delay.cover), room / 2))
+  room = max(columns - delay.warning_with_names("", "").size, 2)  // at least a "…" for each
+  (crop_width, _) = layout.share(
+    room,
+    Names { longest: unicode.display_width(delay.crop) },
+    Names { longest: unicode.display_width(delay.cover) },
+  )
+
+  // A name that's cut at a wide letter may leave a column over, and the cover gets that too.
+  crop = unicode.truncate(delay.crop, crop_width)
   cover = unicode.truncate(delay.cover, room - unicode.display_width(crop))
   ui.label(delay.warning_with_names(crop, cover), style: styles.alert)
 }
@@ -141,15 +151,15 @@ fn held_back(delay: Delay, columns: Int) {
 fn slot_rows(lines: [Line], selected: Int, columns: Size) {
   taken = lines.map(line => layout.width_of(slot_row(line, 0, false))).max() else 0
   longest = layout.widest(lines.map(line => line.what))
-  name_width = layout.crop_width(longest, usual_name_width, columns - taken)
+  name_width = layout.crop_width(longest, columns - taken)
   for i, line in lines {
     ui.styled_text(slot_row(line, name_width, i == selected), wraps: false)
   }
 }
 
 fn slot_row(line: Line, name_width: Size, is_selected: Bool) -> List<Run> {
-  text = "{line.number.pad_start(4)}  {layout.fitted(line.what, name_width)}"
-    + " {line.dates.pad_end(19)} {unicode.pad_start(line.feed, 10)} "
+  text = "{line.number.pad_start(number_width)}  {layout.fitted(line.what, name_width)}"
+    + " {line.dates.pad_end(layout.dates_width)} {unicode.pad_start(line.feed, feed_width)} "
   [Run { text, style: Style { reverse: is_selected } }]
     + styles.warning_marks(line.repeat is not none, line.is_at_risk)
 }

@@ -2,6 +2,14 @@
 import unicode
 import extra/tui { Run }
 
+// This leaves a margin of two on each side, at 80 columns.
+pub const dialog_width = 76
+
+pub const dates_width = "Mar 2027 - Aug 2027".size
+
+// Most crops' names fit in this, so the dates beside them seldom shift.
+pub const usual_crop_width = 18
+
 // What the widest figures and both warnings leave for a crop's name at 80 columns.
 const min_crop_width = 10
 
@@ -14,8 +22,20 @@ pub fn fitted(text: Str, columns: Size) -> Text {
 pub fn name_width(longest: Size, least: Size, room: Int) -> Size { max(min(longest, room), least) }
 
 // A column of crops' names also gives up some of its usual width, if their warnings need the room.
-pub fn crop_width(longest: Size, usual: Size, room: Int) -> Size {
-  name_width(max(longest, usual), min_crop_width, room)
+pub fn crop_width(longest: Size, room: Int) -> Size {
+  name_width(max(longest, usual_crop_width), min_crop_width, room)
+}
+
+// A column of names, which is padded to its usual width if there's room.
+pub data Names { longest: Size, usual: Size = 0 }
+
+// Returns the widths of two columns of names in one row. They go halves on whatever the room is
+// over or under their usual widths, and each can have what the other doesn't need.
+pub fn share(room: Size, first: Names, second: Names) -> (Size, Size) {
+  fair = first.usual + (room - first.usual - second.usual) / 2
+  first_width =
+    name_width(max(first.longest, first.usual), min(first.longest, fair), room - second.longest)
+  (first_width, min(max(second.longest, second.usual), room - first_width))
 }
 
 pub fn widest(texts: [Text]) -> Size { texts.map(text => unicode.display_width(text)).max() else 0 }

@@ -12,8 +12,7 @@ import ./risk
 import ./schedule
 import ./styles
 
-const min_width = 76
-const usual_name_width = 18
+// This holds two sowing windows, such as "Mar-Apr, Aug-Sep", and the "…" for any more.
 const max_windows_width = 17
 
 // What's left for a name at 80 columns, beside the widest windows and both warnings.
@@ -41,11 +40,12 @@ pub fn show(edit state: App, pick: Pick) {
   notes = farm.crops.map(crop => crop_notes(state, pick.purpose, crop, windows_width))
   notes_width = notes.map(runs => layout.width_of(runs)).max() else 0
   content_width = max(1 + longest + notes_width, unicode.display_width(title))
-  ui.dialog("pick", title, width: :fixed(max(content_width + frame_width, min_width)), () => {
+  width = max(content_width + frame_width, layout.dialog_width)
+  ui.dialog("pick", title, width: :fixed(width), () => {
     var selected = ui.list("crops", farm.crops.size, pick.selected, height: :at_most(12), i => {
       // The screen may be too narrow for the width that the dialog asked for.
       ui.with_size(height: :fixed(1), (columns, _rows) => {
-        name_width = layout.crop_width(longest, usual_name_width, columns - 1 - notes_width)
+        name_width = layout.crop_width(longest, columns - 1 - notes_width)
         name = Run { text: " {layout.fitted(farm.crops[i].name, name_width)}" }
         ui.styled_text([name] + notes[i], wraps: false)
       })
@@ -77,7 +77,7 @@ fn choose(edit state: App, purpose: Purpose, crop: Crop) {
 
 // Long names get the room that the sowing windows don't need.
 fn width_for_windows(farm: Plan, longest_name: Size) -> Size {
-  name_room = if farm.flood_height is none { usual_name_width } else { crowded_name_width }
+  name_room = if farm.flood_height is none { layout.usual_crop_width } else { crowded_name_width }
   if longest_name <= name_room { return max_windows_width }
   min(layout.widest(farm.crops.map(crop => "{crop.windows}")), max_windows_width)
 }
@@ -106,7 +106,7 @@ fn preview(farm: Plan, field: Size, position: Size, crop: Crop, next: Step?) -> 
   slots = schedule.fit(farm, trial)
   at = trial.past.size + position
   is_too_soon = gaps.repeat_at(farm, slots, at) is not none
-  [Run { text: "{slots[at].period}".pad_end(19) }]
+  [Run { text: "{slots[at].period}".pad_end(layout.dates_width) }]
     + styles.warning_marks(is_too_soon, risk.is_at_risk(farm, trial, slots[at]))
 }
 

@@ -2,7 +2,7 @@
 import extra/term_ui as ui
 import extra/tui { Style }
 import ./feed
-import ./layout
+import ./layout { Names }
 import ./outlook { Loss, Outlook }
 import ./plan { Plan }
 import ./schedule
@@ -64,16 +64,15 @@ fn lay_out(rows: [List<Text>], room: Int) -> List<List<Text>> {
 fn crops_lost(year: Int, losses: [Loss]) {
   amounts = losses.map(loss => feed.amount(loss.tonnes))
   amount_width = layout.widest(amounts)
-  longest_field = layout.widest(losses.map(loss => loss.field))
-  longest_crop = layout.widest(losses.map(loss => loss.crop))
+  fields = Names { longest: layout.widest(losses.map(loss => loss.field)) }
+  crops = Names { longest: layout.widest(losses.map(loss => loss.crop)) }
   ui.panel("Lost from {year}", height: :fill, padding: (1, 0), () => {
     if losses.is_empty() { return ui.label("Nothing is lost.") }
 
     ui.with_size((columns, _rows) => {
-      // The names share what's left by the amounts, two gaps and a scroll bar.
+      // The names share what's left by the amounts, two gaps of two columns and a scroll bar.
       room = max(columns - amount_width - 5, 0)
-      field_width = min(longest_field, max(room - longest_crop, room / 2))
-      crop_width = min(longest_crop, room - field_width)
+      (field_width, crop_width) = layout.share(room, fields, crops)
       ui.scroll_list(list_name(year), losses.size, takes_focus: false, i => {
         ui.label(
           "{layout.fitted(losses[i].field, field_width)}  {layout.fitted(losses[i].crop, crop_width)}"
