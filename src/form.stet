@@ -17,7 +17,30 @@ pub type Subject =
   | settings
   | flood
 
-pub data Input { label: Text, value: Text, hint: Text, is_optional: Bool = false }
+// A box is known by its label, so no form has the same one twice.
+pub table Label | text: Str {
+  area          | "Area"
+  cover         | "Cover"
+  family        | "Family"
+  feed          | "Feed"
+  flood_height  | "Flood height"
+  floods_in     | "Floods in"
+  gap           | "Gap"
+  harvested     | "Harvested"
+  height        | "Height"
+  month         | "Month"
+  months        | "Months"
+  name          | "Name"
+  need          | "Need"
+  sown          | "Sown"
+  sown_in       | "Sown in"
+  start         | "Start"
+  survives      | "Survives"
+  winter        | "Winter"
+  years         | "Years"
+}
+
+pub data Input { label: Label, value: Text, hint: Text, is_optional: Bool = false }
 
 pub data Form {
   subject: Subject,
@@ -27,9 +50,15 @@ pub data Form {
   problem: Text = "",
 }
 
+pub fn Form.input(self, label: Label) -> read Input {
+  @inputs.first_where(input => input.label == label) else panic("a form has every box that's read")
+}
+
 pub fn Input.is_missing(self) -> Bool { @value.is_blank() and not @is_optional }
 
-fn Input.refusal(self, wanted: Str) -> Refusal { Refusal { message: "{@label}: type {wanted}." } }
+fn Input.refusal(self, wanted: Str) -> Refusal {
+  Refusal { message: "{@label.text}: type {wanted}." }
+}
 
 pub fn Input.date(self) -> YearMonth {
   calendar.parse_date(@value) else fail @refusal("a month and a year, such as Mar 2027")

@@ -17,9 +17,9 @@ pub fn show(edit state: App, take shown: Form) {
     var is_entered = false
     for edit input in shown.inputs {
       ui.row(gap: 1, () => {
-        style = Style { bold: ui.has_focus(input.label) }
-        ui.label(input.label, style: style, align: :right, width: :fixed(label_width))
-        if ui.text_input(input.label, edit input.value, width: :fixed(box_width)) {
+        style = Style { bold: ui.has_focus(input.label.text) }
+        ui.label(input.label.text, style: style, align: :right, width: :fixed(label_width))
+        if ui.text_input(input.label.text, edit input.value, width: :fixed(box_width)) {
           is_entered = true
         }
 
@@ -27,7 +27,7 @@ pub fn show(edit state: App, take shown: Form) {
       })
     }
 
-    ui.autofocus(shown.inputs[shown.opens_at].label)
+    ui.autofocus(shown.inputs[shown.opens_at].label.text)
     if not shown.problem.is_empty() { ui.text(shown.problem, style: styles.alert) }
 
     ui.label("Enter saves, Tab and ↑↓ move, Ctrl-U clears a box", style: styles.dim, align: :center)
@@ -44,7 +44,7 @@ fn enter(edit state: App, filled: Form) {
   claim if state.dialog is not none { state.has_same_work(old state) }
 
   if filled.inputs.first_where(input => input.is_missing()) is some(empty) {
-    return ui.focus(empty.label)
+    return ui.focus(empty.label.text)
   }
 
   state.dialog = none

@@ -14,7 +14,7 @@ pub fn rest(position: Size?, months: Length?) -> Form {
   Form {
     subject: :rest(position),
     title: "Rest",
-    inputs: [Input { label: "Months", value, hint: "how long the ground is left bare" }],
+    inputs: [Input { label: :months, value, hint: "how long the ground is left bare" }],
   }
 }
 
@@ -29,8 +29,8 @@ pub fn past(crop: Name, position: Size?, planting: Past?) -> Form {
     subject: :past(crop, position),
     title: "Past planting of {crop}",
     inputs: [
-      Input { label: "Sown", value: sown, hint: "such as Oct 2025" },
-      Input { label: "Harvested", value: harvested, hint: "or when it's due" },
+      Input { label: :sown, value: sown, hint: "such as Oct 2025" },
+      Input { label: :harvested, value: harvested, hint: "or when it's due" },
     ],
   }
 }
@@ -41,9 +41,9 @@ pub fn field(farm: Plan, position: Size?) -> Form {
     subject: :field(position),
     title: "Field",
     inputs: [
-      Input { label: "Name", value: known?.name else "", hint: "" },
-      Input { label: "Area", value: shown(known?.area), hint: "hectares" },
-      Input { label: "Height", value: shown(known?.height), hint: "metres, at its lowest part" },
+      Input { label: :name, value: known?.name else "", hint: "" },
+      Input { label: :area, value: shown(known?.area), hint: "hectares" },
+      Input { label: :height, value: shown(known?.height), hint: "metres, at its lowest part" },
     ],
   }
 }
@@ -55,14 +55,14 @@ pub fn crop(farm: Plan, position: Size?) -> Form {
     subject: :crop(position),
     title: "Crop",
     inputs: [
-      Input { label: "Name", value: known?.name else "", hint: "" },
-      Input { label: "Family", value: known?.family else "", hint: "one of yours, or a new one" },
-      Input { label: "Sown in", value: windows, hint: "such as Mar-Apr, Sep" },
-      Input { label: "Months", value: months, hint: "counting sowing and harvest" },
-      Input { label: "Feed", value: shown(known?.feed), hint: "tonnes a hectare, or 0 for none" },
-      Input { label: "Survives", value: shown(known?.survives else 0), hint: "metres of water" },
+      Input { label: :name, value: known?.name else "", hint: "" },
+      Input { label: :family, value: known?.family else "", hint: "one of yours, or a new one" },
+      Input { label: :sown_in, value: windows, hint: "such as Mar-Apr, Sep" },
+      Input { label: :months, value: months, hint: "counting sowing and harvest" },
+      Input { label: :feed, value: shown(known?.feed), hint: "tonnes a hectare, or 0 for none" },
+      Input { label: :survives, value: shown(known?.survives else 0), hint: "metres of water" },
       Input {
-        label: "Cover",
+        label: :cover,
         value: if known?.is_cover else false { "yes" } else { "no" },
         hint: "yes to stay until the next crop",
         is_optional: true,  // so that a blank is submitted, and refused with the reason
@@ -77,8 +77,8 @@ pub fn family(position: Size?, name: Str, gap_months: Int?) -> Form {
     subject: :family(position),
     title: "Family",
     inputs: [
-      Input { label: "Name", value: name, hint: "" },
-      Input { label: "Gap", value: gap, hint: "months from harvest to next sowing" },
+      Input { label: :name, value: name, hint: "" },
+      Input { label: :gap, value: gap, hint: "months from harvest to next sowing" },
     ],
   }
 }
@@ -89,13 +89,13 @@ pub fn settings(farm: Plan) -> Form {
     subject: :settings,
     title: "Settings",
     inputs: [
-      Input { label: "Start", value: start, hint: "the month when every lane begins" },
-      Input { label: "Years", value: "{farm.years}", hint: "calendar years, with the first" },
-      Input { label: "Winter", value: "{farm.winter}", hint: "when the ground should be covered" },
-      Input { label: "Need", value: shown(farm.need), hint: "tonnes of feed a calendar year" },
-      Input { label: "Floods in", value: "{farm.floods_in}", hint: "the months when floods come" },
+      Input { label: :start, value: start, hint: "the month when every lane begins" },
+      Input { label: :years, value: "{farm.years}", hint: "calendar years, with the first" },
+      Input { label: :winter, value: "{farm.winter}", hint: "when the ground should be covered" },
+      Input { label: :need, value: shown(farm.need), hint: "tonnes of feed a calendar year" },
+      Input { label: :floods_in, value: "{farm.floods_in}", hint: "the months when floods come" },
       Input {
-        label: "Flood height",
+        label: :flood_height,
         value: shown(farm.flood_height),
         hint: "metres, or blank for none",
         is_optional: true,
@@ -109,8 +109,8 @@ pub fn trial(current: Flood) -> Form {
     subject: :flood,
     title: "Trial flood",
     inputs: [
-      Input { label: "Month", value: calendar.name(current.month), hint: "" },
-      Input { label: "Height", value: shown(current.height), hint: "metres" },
+      Input { label: :month, value: calendar.name(current.month), hint: "" },
+      Input { label: :height, value: shown(current.height), hint: "metres" },
     ],
   }
 }
@@ -122,36 +122,36 @@ pub fn submit(edit state: App, filled: Form) {
   claim if fails { identical(state, old state) }
   claim if filled.subject is :flood { state.farm == (old state).farm }
 
-  inputs = filled.inputs
   match filled.subject {
     :rest(position) => {
-      step = plan.Step.rest(inputs[0].whole_number(1, max_months))
+      step = plan.Step.rest(filled.input(:months).whole_number(1, max_months))
       if position is some(at) {
         lane_edits.replace_step(edit state, at, step)
       } else {
         lane_edits.add_step(edit state, step)
       }
     }
-    :past(crop, position) => lane_edits.put_past(edit state, position, read_past(crop, inputs))
-    :field(position) => submit_field(edit state, position, inputs)
-    :crop(position) => submit_crop(edit state, position, inputs)
-    :family(position) => submit_family(edit state, position, inputs)
+    :past(crop, position) => lane_edits.put_past(edit state, position, read_past(crop, filled))
+    :field(position) => submit_field(edit state, position, filled)
+    :crop(position) => submit_crop(edit state, position, filled)
+    :family(position) => submit_family(edit state, position, filled)
     :crop_and_family(waiting, position) =>
-      put_crop(edit state, position, waiting, read_family(inputs))
-    :flood => state.trial = read_trial(state.farm.value, inputs)
-    :settings => submit_settings(edit state, inputs)
+      put_crop(edit state, position, waiting, read_family(filled))
+    :flood => state.trial = read_trial(state.farm.value, filled)
+    :settings => submit_settings(edit state, filled)
   }
 }
 
-fn submit_settings(edit state: App, inputs: [Input]) {
+fn submit_settings(edit state: App, filled: Form) {
   before = plan_start.planting_count(state.farm.value)
   state.change(farm => {
-    plan_start.move(edit farm, inputs[0].date())
-    farm.years = inputs[1].whole_number(1, plan.max_years)
-    farm.winter = inputs[2].season()
-    farm.need = inputs[3].number(0, plan.max_need)
-    farm.floods_in = inputs[4].season()
-    farm.flood_height = inputs[5].optional_number(-plan.max_metres, plan.max_metres)
+    plan_start.move(edit farm, filled.input(:start).date())
+    farm.years = filled.input(:years).whole_number(1, plan.max_years)
+    farm.winter = filled.input(:winter).season()
+    farm.need = filled.input(:need).number(0, plan.max_need)
+    farm.floods_in = filled.input(:floods_in).season()
+    farm.flood_height =
+      filled.input(:flood_height).optional_number(-plan.max_metres, plan.max_metres)
   })
 
   grown = plan_start.planting_count(state.farm.value) - before
@@ -161,8 +161,8 @@ fn submit_settings(edit state: App, inputs: [Input]) {
   }
 }
 
-fn read_past(crop: Name, inputs: [Input]) -> Past {
-  (sown, harvested) = (inputs[0].date(), inputs[1].date())
+fn read_past(crop: Name, filled: Form) -> Past {
+  (sown, harvested) = (filled.input(:sown).date(), filled.input(:harvested).date())
   if harvested < sown {
     fail Refusal { message: "It can't be harvested before it's sown." }
   }
@@ -170,19 +170,19 @@ fn read_past(crop: Name, inputs: [Input]) -> Past {
   Past { crop, sown, harvested }
 }
 
-fn read_trial(farm: Plan, inputs: [Input]) -> Flood {
-  month = calendar.month(inputs[0].date())
+fn read_trial(farm: Plan, filled: Form) -> Flood {
+  month = calendar.month(filled.input(:month).date())
   if not farm.period().has(month) {
     fail Refusal { message: "Choose a month in the plan, {farm.period()}." }
   }
 
-  Flood { month, height: inputs[1].number(-plan.max_metres, plan.max_metres) }
+  Flood { month, height: filled.input(:height).number(-plan.max_metres, plan.max_metres) }
 }
 
-fn submit_field(edit state: App, position: Size?, inputs: [Input]) {
-  name = inputs[0].name()
-  area = inputs[1].number(0.01, plan.max_hectares)
-  height = inputs[2].number(-plan.max_metres, plan.max_metres)
+fn submit_field(edit state: App, position: Size?, filled: Form) {
+  name = filled.input(:name).name()
+  area = filled.input(:area).number(0.01, plan.max_hectares)
+  height = filled.input(:height).number(-plan.max_metres, plan.max_metres)
   if position is some(at) {
     state.change(farm => {
       edit changed = farm.fields[at]
@@ -197,18 +197,18 @@ fn submit_field(edit state: App, position: Size?, inputs: [Input]) {
 }
 
 // If the family doesn't exist yet, its form opens to ask for the gap, and the crop waits for that.
-fn submit_crop(edit state: App, position: Size?, inputs: [Input]) {
-  (name, typed_family) = (inputs[0].name(), inputs[1].name())
+fn submit_crop(edit state: App, position: Size?, filled: Form) {
+  (name, typed_family) = (filled.input(:name).name(), filled.input(:family).name())
   key = unicode.name_key(typed_family)
   known = state.farm.families.filter(each => unicode.name_key(each.name) == key)
   entered = Crop {
     name,
     family: known.first()?.name else typed_family,
-    windows: inputs[2].season(),
-    months: inputs[3].whole_number(1, max_months),
-    feed: inputs[4].number(0, plan.max_yield),
-    survives: inputs[5].number(0, plan.max_metres),
-    is_cover: inputs[6].yes_or_no(),
+    windows: filled.input(:sown_in).season(),
+    months: filled.input(:months).whole_number(1, max_months),
+    feed: filled.input(:feed).number(0, plan.max_yield),
+    survives: filled.input(:survives).number(0, plan.max_metres),
+    is_cover: filled.input(:cover).yes_or_no(),
   }
 
   if not known.is_empty() { return put_crop(edit state, position, entered, none) }
@@ -236,12 +236,15 @@ fn put_crop(edit state: App, position: Size?, entered: Crop, new_family: Family?
   })
 }
 
-fn read_family(inputs: [Input]) -> Family {
-  Family { name: inputs[0].name(), gap_months: inputs[1].whole_number(0, max_months) }
+fn read_family(filled: Form) -> Family {
+  Family {
+    name: filled.input(:name).name(),
+    gap_months: filled.input(:gap).whole_number(0, max_months),
+  }
 }
 
-fn submit_family(edit state: App, position: Size?, inputs: [Input]) {
-  entered = read_family(inputs)
+fn submit_family(edit state: App, position: Size?, filled: Form) {
+  entered = read_family(filled)
   state.change_and_select((farm, cursor) => {
     if position is some(at) {
       farm.replace_family(at, entered)

@@ -238,7 +238,7 @@ test "a box of the crop form speaks of a cover just if it can make one" {
     var state = App.new(sample.farm(2027)), filled = copy plain
     filled.inputs[box] = input
     submit(edit state, filled)
-    speaks_of_cover = "{input.label} {input.hint}".lower_ascii().contains("cover")
+    speaks_of_cover = "{input.label.text} {input.hint}".lower_ascii().contains("cover")
     expect speaks_of_cover == state.farm.crops[7].is_cover
   }
 }
