@@ -46,12 +46,17 @@ pub data Form {
   subject: Subject,
   title: Text,
   inputs: List<Input>,
-  opens_at: Size = 0,  // the input that has the cursor at first
+  opens_at: Label? = none,  // the box that's typed in first, if it isn't the top one
   problem: Text = "",
 }
 
 pub fn Form.input(self, label: Label) -> read Input {
   @inputs.first_where(input => input.label == label) else panic("a form has every box that's read")
+}
+
+// What a number's box starts with.
+pub fn number_or_blank(value: Hundredths?) -> Text {
+  value.map(number => wording.number(number)) else ""
 }
 
 pub fn Input.is_missing(self) -> Bool { @value.is_blank() and not @is_optional }

@@ -27,7 +27,7 @@ pub fn show(edit state: App, take shown: Form) {
       })
     }
 
-    ui.autofocus(shown.inputs[shown.opens_at].label.text)
+    ui.autofocus((shown.opens_at else shown.inputs[0].label).text)
     if not shown.problem.is_empty() { ui.text(shown.problem, style: styles.alert) }
 
     ui.label("Enter saves, Tab and ↑↓ move, Ctrl-U clears a box", style: styles.dim, align: :center)

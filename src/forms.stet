@@ -1,12 +1,12 @@
 // The planner's forms: what each starts with, and what it changes.
-import unicode
 import ./app { App }
 import ./calendar
+import ./crop_forms
 import ./flood { Flood }
-import ./form { Form, Input }
+import ./form { Form, Input, number_or_blank }
 import ./lane_edits
 import ./plan_start
-import ./plan { Crop, Family, Field, Hundredths, Length, Name, Past, Plan, Refusal, max_months }
+import ./plan { Field, Length, Name, Past, Plan, Refusal, max_months }
 import ./wording
 
 pub fn rest(position: Size?, months: Length?) -> Form {
@@ -42,43 +42,12 @@ pub fn field(farm: Plan, position: Size?) -> Form {
     title: "Field",
     inputs: [
       Input { label: :name, value: known?.name else "", hint: "" },
-      Input { label: :area, value: shown(known?.area), hint: "hectares" },
-      Input { label: :height, value: shown(known?.height), hint: "metres, at its lowest part" },
-    ],
-  }
-}
-
-pub fn crop(farm: Plan, position: Size?) -> Form {
-  known = position.map(at => copy farm.crops[at])
-  (windows, months) = if known is some(it) { ("{it.windows}", "{it.months}") } else { ("", "") }
-  Form {
-    subject: :crop(position),
-    title: "Crop",
-    inputs: [
-      Input { label: :name, value: known?.name else "", hint: "" },
-      Input { label: :family, value: known?.family else "", hint: "one of yours, or a new one" },
-      Input { label: :sown_in, value: windows, hint: "such as Mar-Apr, Sep" },
-      Input { label: :months, value: months, hint: "counting sowing and harvest" },
-      Input { label: :feed, value: shown(known?.feed), hint: "tonnes a hectare, or 0 for none" },
-      Input { label: :survives, value: shown(known?.survives else 0), hint: "metres of water" },
+      Input { label: :area, value: number_or_blank(known?.area), hint: "hectares" },
       Input {
-        label: :cover,
-        value: if known?.is_cover else false { "yes" } else { "no" },
-        hint: "yes to stay until the next crop",
-        is_optional: true,  // so that a blank is submitted, and refused with the reason
+        label: :height,
+        value: number_or_blank(known?.height),
+        hint: "metres, at its lowest part",
       },
-    ],
-  }
-}
-
-pub fn family(position: Size?, name: Str, gap_months: Int?) -> Form {
-  gap = if gap_months is some(months) { "{months}" } else { "" }
-  Form {
-    subject: :family(position),
-    title: "Family",
-    inputs: [
-      Input { label: :name, value: name, hint: "" },
-      Input { label: :gap, value: gap, hint: "months from harvest to next sowing" },
     ],
   }
 }
@@ -92,11 +61,15 @@ pub fn settings(farm: Plan) -> Form {
       Input { label: :start, value: start, hint: "the month when every lane begins" },
       Input { label: :years, value: "{farm.years}", hint: "calendar years, with the first" },
       Input { label: :winter, value: "{farm.winter}", hint: "when the ground should be covered" },
-      Input { label: :need, value: shown(farm.need), hint: "tonnes of feed a calendar year" },
+      Input {
+        label: :need,
+        value: number_or_blank(farm.need),
+        hint: "tonnes of feed a calendar year",
+      },
       Input { label: :floods_in, value: "{farm.floods_in}", hint: "the months when floods come" },
       Input {
         label: :flood_height,
-        value: shown(farm.flood_height),
+        value: number_or_blank(farm.flood_height),
         hint: "metres, or blank for none",
         is_optional: true,
       },
@@ -110,12 +83,10 @@ pub fn trial(current: Flood) -> Form {
     title: "Trial flood",
     inputs: [
       Input { label: :month, value: calendar.name(current.month), hint: "" },
-      Input { label: :height, value: shown(current.height), hint: "metres" },
+      Input { label: :height, value: number_or_blank(current.height), hint: "metres" },
     ],
   }
 }
-
-fn shown(value: Hundredths?) -> Text { value.map(number => wording.number(number)) else "" }
 
 // Makes the change that the form describes, or fails and changes nothing.
 pub fn submit(edit state: App, filled: Form) {
@@ -133,10 +104,10 @@ pub fn submit(edit state: App, filled: Form) {
     }
     :past(crop, position) => lane_edits.put_past(edit state, position, read_past(crop, filled))
     :field(position) => submit_field(edit state, position, filled)
-    :crop(position) => submit_crop(edit state, position, filled)
-    :family(position) => submit_family(edit state, position, filled)
+    :crop(position) => crop_forms.submit_crop(edit state, position, filled)
+    :family(position) => crop_forms.submit_family(edit state, position, filled)
     :crop_and_family(waiting, position) =>
-      put_crop(edit state, position, waiting, read_family(filled))
+      crop_forms.submit_crop_and_family(edit state, position, waiting, filled)
     :flood => state.trial = read_trial(state.farm.value, filled)
     :settings => submit_settings(edit state, filled)
   }
@@ -194,64 +165,4 @@ fn submit_field(edit state: App, position: Size?, filled: Form) {
       (cursor.field, cursor.slot) = (farm.fields.size - 1, 0)
     })
   }
-}
-
-// If the family doesn't exist yet, its form opens to ask for the gap, and the crop waits for that.
-fn submit_crop(edit state: App, position: Size?, filled: Form) {
-  (name, typed_family) = (filled.input(:name).name(), filled.input(:family).name())
-  key = unicode.name_key(typed_family)
-  known = state.farm.families.filter(each => unicode.name_key(each.name) == key)
-  entered = Crop {
-    name,
-    family: known.first()?.name else typed_family,
-    windows: filled.input(:sown_in).season(),
-    months: filled.input(:months).whole_number(1, max_months),
-    feed: filled.input(:feed).number(0, plan.max_yield),
-    survives: filled.input(:survives).number(0, plan.max_metres),
-    is_cover: filled.input(:cover).yes_or_no(),
-  }
-
-  if not known.is_empty() { return put_crop(edit state, position, entered, none) }
-
-  // Anything that's wrong with the crop has to be refused now, while it can be corrected.
-  var rehearsal = copy state
-  put_crop(edit rehearsal, position, entered, Family { name: typed_family, gap_months: 0 })
-
-  asks_gap = family(none, typed_family, none)
-  state.dialog =
-    :form(Form { ..asks_gap, subject: :crop_and_family(entered, position), opens_at: 1 })
-}
-
-fn put_crop(edit state: App, position: Size?, entered: Crop, new_family: Family?) {
-  // The family's name may have been corrected in its own form.
-  put = Crop { ..entered, family: new_family?.name else entered.family }
-  state.change_and_select((farm, cursor) => {
-    if new_family is some(added) {
-      farm.families.push(added)
-      cursor.family = farm.families.size - 1
-    }
-
-    if position is some(at) { farm.replace_crop(at, put) } else { farm.crops.push(put) }
-    cursor.crop = position else (farm.crops.size - 1)
-  })
-}
-
-fn read_family(filled: Form) -> Family {
-  Family {
-    name: filled.input(:name).name(),
-    gap_months: filled.input(:gap).whole_number(0, max_months),
-  }
-}
-
-fn submit_family(edit state: App, position: Size?, filled: Form) {
-  entered = read_family(filled)
-  state.change_and_select((farm, cursor) => {
-    if position is some(at) {
-      farm.replace_family(at, entered)
-    } else {
-      farm.families.push(entered)
-    }
-
-    cursor.family = position else (farm.families.size - 1)
-  })
 }

@@ -92,7 +92,7 @@ test "the need, the floods and a crop's depth change no dates or planned feed" (
 
   var state = App.new(farm)
   submit(edit state, settings(wanted))
-  submit(edit state, crop(wanted, 0))
+  submit(edit state, crop_forms.crop(wanted, 0))
   expect state.farm.value == wanted
 
   // The printout has every date and total.
@@ -233,7 +233,8 @@ test "moving the start earlier changes nothing else, unless a past planting forb
 }
 
 test "a box of the crop form speaks of a cover just if it can make one" {
-  (plain, covered) = (crop(sample.farm(2027), 7), crop(farms.covered_sample(), 7))
+  (plain, covered) =
+    (crop_forms.crop(sample.farm(2027), 7), crop_forms.crop(farms.covered_sample(), 7))
   for box, input in covered.inputs {
     var state = App.new(sample.farm(2027)), filled = copy plain
     filled.inputs[box] = input

@@ -3,6 +3,7 @@ import extra/term_ui as ui
 import extra/term_ui { TableColumn }
 import ./app { App }
 import ./bare_ground
+import ./crop_forms
 import ./forms
 import ./plan { Plan }
 import ./schedule { Timeline }
@@ -109,8 +110,8 @@ pub fn crops(edit state: App) {
   state.select_crop(selected)
   asked = request(not farm.crops.is_empty()) else return
   match asked {
-    :add => state.dialog = :form(forms.crop(farm.value, none))
-    :change => state.dialog = :form(forms.crop(farm.value, selected))
+    :add => state.dialog = :form(crop_forms.crop(farm.value, none))
+    :change => state.dialog = :form(crop_forms.crop(farm.value, selected))
     :remove => state.attempt(app => app.remove(changed => _ = changed.crops.remove(selected)))
   }
 }
@@ -141,11 +142,8 @@ pub fn families(edit state: App) {
   state.select_family(selected)
   asked = request(not farm.families.is_empty()) else return
   match asked {
-    :add => state.dialog = :form(forms.family(none, "", none))
-    :change => {
-      family = farm.families[selected]
-      state.dialog = :form(forms.family(selected, family.name, family.gap_months))
-    }
+    :add => state.dialog = :form(crop_forms.family(farm.value, none))
+    :change => state.dialog = :form(crop_forms.family(farm.value, selected))
     :remove => state.attempt(app => app.remove(changed => _ = changed.families.remove(selected)))
   }
 }
