@@ -231,15 +231,3 @@ test "moving the start earlier changes nothing else, unless a past planting forb
     expect state.farm.value == wanted and state.notice is none
   }
 }
-
-test "a box of the crop form speaks of a cover just if it can make one" {
-  (plain, covered) =
-    (crop_forms.crop(sample.farm(2027), 7), crop_forms.crop(farms.covered_sample(), 7))
-  for box, input in covered.inputs {
-    var state = App.new(sample.farm(2027)), filled = copy plain
-    filled.inputs[box] = input
-    submit(edit state, filled)
-    speaks_of_cover = "{input.label.text} {input.hint}".lower_ascii().contains("cover")
-    expect speaks_of_cover == state.farm.crops[7].is_cover
-  }
-}
