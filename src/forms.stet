@@ -5,8 +5,8 @@ import ./crop_forms
 import ./flood { Flood }
 import ./form { Form, Input, number_or_blank }
 import ./lane_edits
-import ./plan_start
 import ./plan { Field, Length, Name, Past, Plan, Refusal, max_months }
+import ./settings_form
 import ./wording
 
 pub fn rest(position: Size?, months: Length?) -> Form {
@@ -52,31 +52,6 @@ pub fn field(farm: Plan, position: Size?) -> Form {
   }
 }
 
-pub fn settings(farm: Plan) -> Form {
-  start = calendar.name(farm.period().start)
-  Form {
-    subject: :settings,
-    title: "Settings",
-    inputs: [
-      Input { label: :start, value: start, hint: "the month when every lane begins" },
-      Input { label: :years, value: "{farm.years}", hint: "calendar years, with the first" },
-      Input { label: :winter, value: "{farm.winter}", hint: "when the ground should be covered" },
-      Input {
-        label: :need,
-        value: number_or_blank(farm.need),
-        hint: "tonnes of feed a calendar year",
-      },
-      Input { label: :floods_in, value: "{farm.floods_in}", hint: "the months when floods come" },
-      Input {
-        label: :flood_height,
-        value: number_or_blank(farm.flood_height),
-        hint: "metres, or blank for none",
-        is_optional: true,
-      },
-    ],
-  }
-}
-
 pub fn trial(current: Flood) -> Form {
   Form {
     subject: :flood,
@@ -109,26 +84,7 @@ pub fn submit(edit state: App, filled: Form) {
     :crop_and_family(waiting, position) =>
       crop_forms.submit_crop_and_family(edit state, position, waiting, filled)
     :flood => state.trial = read_trial(state.farm.value, filled)
-    :settings => submit_settings(edit state, filled)
-  }
-}
-
-fn submit_settings(edit state: App, filled: Form) {
-  before = plan_start.planting_count(state.farm.value)
-  state.change(farm => {
-    plan_start.move(edit farm, filled.input(:start).date())
-    farm.years = filled.input(:years).whole_number(1, plan.max_years)
-    farm.winter = filled.input(:winter).season()
-    farm.need = filled.input(:need).number(0, plan.max_need)
-    farm.floods_in = filled.input(:floods_in).season()
-    farm.flood_height =
-      filled.input(:flood_height).optional_number(-plan.max_metres, plan.max_metres)
-  })
-
-  grown = plan_start.planting_count(state.farm.value) - before
-  if grown > 0 {
-    summary = grown.with_noun("crop became a past planting", "crops became past plantings")
-    state.notice = :done("{summary}. Press u to undo.")
+    :settings => settings_form.submit(edit state, filled)
   }
 }
 

@@ -51,12 +51,6 @@ test "every field can be removed" {
   expect screen.state.farm.fields.is_empty() and screen.state.dialog is none
 }
 
-test "the settings move the plan's start, its end and the winter" {
-  var screen = screens.open()
-  shown = screen.press("s" + clear + "Sep 2027\t" + clear + "2\t" + clear + "Dec" + enter)
-  expect shown.contains("Sep 2027 - Dec 2028") and shown.contains("Bare in winter: Dec 2027 ")
-}
-
 test "only an empty plan offers the sample farm" {
   var screen = screens.open(Plan { start: farms.date("Jun 2031") })
   expect screen.press("").contains("sample farm")

@@ -11,6 +11,7 @@ import ./list_pages
 import ./picker
 import ./risk_page
 import ./selection { Page }
+import ./settings_form
 import ./styles
 
 // This runs again after every key, so the state may change only inside a handler.
@@ -31,7 +32,7 @@ pub fn show(edit state: App) {
   }
 
   if ui.is_pressed(:char('s'), help: "settings") {
-    state.dialog = :form(forms.settings(state.farm.value))
+    state.dialog = :form(settings_form.of(state.farm.value))
   }
 
   if state.can_undo() and ui.is_pressed(:char('u'), help: "undo") { state.undo() }
