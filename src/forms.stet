@@ -1,4 +1,5 @@
-// The planner's forms: what each starts with, and what it changes.
+// The forms for a rest, a past planting, a field and a trial flood. `submit` takes any form,
+// including those of crop_forms.stet and settings_form.stet.
 import ./app { App }
 import ./calendar
 import ./crop_forms
@@ -15,6 +16,15 @@ pub fn rest(position: Size?, months: Length?) -> Form {
     subject: :rest(position),
     title: "Rest",
     inputs: [Input { label: :months, value, hint: "how long the ground is left bare" }],
+  }
+}
+
+fn submit_rest(edit state: App, position: Size?, filled: Form) {
+  step = plan.Step.rest(filled.input(:months).whole_number(1, max_months))
+  if position is some(at) {
+    lane_edits.replace_step(edit state, at, step)
+  } else {
+    lane_edits.add_step(edit state, step)
   }
 }
 
@@ -35,6 +45,15 @@ pub fn past(crop: Name, position: Size?, planting: Past?) -> Form {
   }
 }
 
+fn read_past(crop: Name, filled: Form) -> Past {
+  (sown, harvested) = (filled.input(:sown).date(), filled.input(:harvested).date())
+  if harvested < sown {
+    fail Refusal { message: "It can't be harvested before it's sown." }
+  }
+
+  Past { crop, sown, harvested }
+}
+
 pub fn field(farm: Plan, position: Size?) -> Form {
   known = position.map(at => copy farm.fields[at])
   Form {
@@ -52,60 +71,6 @@ pub fn field(farm: Plan, position: Size?) -> Form {
   }
 }
 
-pub fn trial(current: Flood) -> Form {
-  Form {
-    subject: :flood,
-    title: "Trial flood",
-    inputs: [
-      Input { label: :month, value: calendar.name(current.month), hint: "" },
-      Input { label: :height, value: number_or_blank(current.height), hint: "metres" },
-    ],
-  }
-}
-
-// Makes the change that the form describes, or fails and changes nothing.
-pub fn submit(edit state: App, filled: Form) {
-  claim if fails { identical(state, old state) }
-  claim if filled.subject is :flood { state.farm == (old state).farm }
-
-  match filled.subject {
-    :rest(position) => {
-      step = plan.Step.rest(filled.input(:months).whole_number(1, max_months))
-      if position is some(at) {
-        lane_edits.replace_step(edit state, at, step)
-      } else {
-        lane_edits.add_step(edit state, step)
-      }
-    }
-    :past(crop, position) => lane_edits.put_past(edit state, position, read_past(crop, filled))
-    :field(position) => submit_field(edit state, position, filled)
-    :crop(position) => crop_forms.submit_crop(edit state, position, filled)
-    :family(position) => crop_forms.submit_family(edit state, position, filled)
-    :crop_and_family(waiting, position) =>
-      crop_forms.submit_crop_and_family(edit state, position, waiting, filled)
-    :flood => state.trial = read_trial(state.farm.value, filled)
-    :settings => settings_form.submit(edit state, filled)
-  }
-}
-
-fn read_past(crop: Name, filled: Form) -> Past {
-  (sown, harvested) = (filled.input(:sown).date(), filled.input(:harvested).date())
-  if harvested < sown {
-    fail Refusal { message: "It can't be harvested before it's sown." }
-  }
-
-  Past { crop, sown, harvested }
-}
-
-fn read_trial(farm: Plan, filled: Form) -> Flood {
-  month = calendar.month(filled.input(:month).date())
-  if not farm.period().has(month) {
-    fail Refusal { message: "Choose a month in the plan, {farm.period()}." }
-  }
-
-  Flood { month, height: filled.input(:height).number(-plan.max_metres, plan.max_metres) }
-}
-
 fn submit_field(edit state: App, position: Size?, filled: Form) {
   name = filled.input(:name).name()
   area = filled.input(:area).number(0.01, plan.max_hectares)
@@ -120,5 +85,43 @@ fn submit_field(edit state: App, position: Size?, filled: Form) {
       farm.fields.push(Field.new(name, area, height))
       (cursor.field, cursor.slot) = (farm.fields.size - 1, 0)
     })
+  }
+}
+
+pub fn trial(current: Flood) -> Form {
+  Form {
+    subject: :flood,
+    title: "Trial flood",
+    inputs: [
+      Input { label: :month, value: calendar.name(current.month), hint: "" },
+      Input { label: :height, value: number_or_blank(current.height), hint: "metres" },
+    ],
+  }
+}
+
+fn read_trial(farm: Plan, filled: Form) -> Flood {
+  month = calendar.month(filled.input(:month).date())
+  if not farm.period().has(month) {
+    fail Refusal { message: "Choose a month in the plan, {farm.period()}." }
+  }
+
+  Flood { month, height: filled.input(:height).number(-plan.max_metres, plan.max_metres) }
+}
+
+// Makes the change that the form describes, or fails and changes nothing.
+pub fn submit(edit state: App, filled: Form) {
+  claim if fails { identical(state, old state) }
+  claim if filled.subject is :flood { state.farm == (old state).farm }
+
+  match filled.subject {
+    :rest(position) => submit_rest(edit state, position, filled)
+    :past(crop, position) => lane_edits.put_past(edit state, position, read_past(crop, filled))
+    :field(position) => submit_field(edit state, position, filled)
+    :crop(position) => crop_forms.submit_crop(edit state, position, filled)
+    :family(position) => crop_forms.submit_family(edit state, position, filled)
+    :crop_and_family(waiting, position) =>
+      crop_forms.submit_crop_and_family(edit state, position, waiting, filled)
+    :flood => state.trial = read_trial(state.farm.value, filled)
+    :settings => settings_form.submit(edit state, filled)
   }
 }

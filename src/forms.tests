@@ -41,3 +41,34 @@ test "a past planting with impossible dates is refused" {
   expect screen.press("h" + enter + sown + enter + harvested + enter).contains(problem)
   expect screen.state.farm.value == sample.farm(2027)
 }
+
+test "a field is added, and selected" {
+  var screen = screens.open()
+  _ = screen.press("2a Salt Marsh " + enter + "2.25" + enter + "-0.5" + enter)
+  expect screen.press("1").contains("Salt Marsh: 2.25 ha, -0.5 m high (5 of 5)")
+}
+
+test "an edited field keeps its lane and its past" {
+  var screen = screens.open(), expected = copy sample.farm(2027).fields[1]
+  _ = screen.press("2" + down + "e" + clear + "Glebe\t" + clear + "5" + enter)
+  (expected.name, expected.area) = ("Glebe", 5)
+  expect screen.state.farm.fields[1] == expected
+}
+
+test "a field's name, area and height are checked" {
+  (name, area, height, problem) = each(
+    ("river ham", "1", "1", "Two fields can't both be called river ham."),
+    ("Ham", "0", "1", "Area: type a number from 0.01 to 100000"),
+    ("Ham", "1.234", "1", "Area: type a number"),
+    ("Ham", "1", "low", "Height: type a number from -10000 to 10000"),
+  )
+  var screen = screens.open()
+  expect screen.press("2a" + [name, area, height, ""].join(enter)).contains(problem)
+  expect screen.state.farm.value == sample.farm(2027)
+}
+
+test "saving a form as it opened changes nothing" {
+  var screen = screens.open()
+  _ = screen.press(each("1e", "2e", "3e", "4e", "s") + enter)
+  expect screen.state.dialog is none and not screen.state.can_undo()
+}

@@ -5,6 +5,15 @@ import ./sample
 import ./screens { clear, down, enter, left, right, set, set_cover, up }
 import ./season
 
+test "only an empty plan offers the sample farm" {
+  var screen = screens.open(Plan { start: farms.date("Jun 2031") })
+  expect screen.press("").contains("sample farm")
+  _ = screen.press("t")
+  expect screen.state.farm.value == sample.farm(2031)
+  _ = screen.press("2xxxx1t")
+  expect screen.state.farm.fields.is_empty()
+}
+
 test "the details give the selected field's dates and bare winters" {
   var screen = screens.open()
   shown = screen.press(down + down)

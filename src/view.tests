@@ -4,8 +4,19 @@ import ./feed
 import ./plan { Crop, Family, Field, Hectares, Metres, Plan, TonnesPerHectare }
 import ./report
 import ./season
-import ./screens { down, escape, right }
+import ./screens { down, enter, escape, right }
 import ./wording
+
+test "a farm can be entered from nothing" {
+  var screen = screens.open(Plan { start: farms.date("Jan 2027") })
+  _ = screen.press(
+    ["2aHam", "2", "1.5", "3aOats", "Cereals", "Mar-Apr", "6", "4.5", ""].join(enter)
+  )
+  _ = screen.press("24" + enter)  // The new family's form asks for its gap.
+  shown = screen.press("1a" + enter + "a" + enter)
+  expect shown.contains("   2  Oats               Mar 2028 - Aug 2028        9 t  ! too soon")
+  expect shown.contains("6 months after Oats (Aug 2027); the gap for Cereals is 24")
+}
 
 test "the top row has every page and the dates, and the program's name if there's room" {
   columns = each(80..=90)
