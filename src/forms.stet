@@ -8,7 +8,6 @@ import ./form { Form, Input, number_or_blank }
 import ./lane_edits
 import ./plan { Field, Length, Name, Past, Plan, Refusal, max_months }
 import ./settings_form
-import ./wording
 
 pub fn rest(position: Size?, months: Length?) -> Form {
   value = if months is some(length) { "{length}" } else { "" }

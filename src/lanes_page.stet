@@ -3,9 +3,9 @@ import unicode
 import extra/term_ui as ui
 import extra/tui { Run, Style }
 import ./app { App }
+import ./bare_ground
 import ./calendar
 import ./chart
-import ./bare_ground
 import ./delays { Delay }
 import ./forms
 import ./gaps { Repeat }

@@ -15,9 +15,9 @@ pub fn redo_reverses_undo(state: App) -> Bool {
 }
 
 // This makes any change, with any selection after it.
-pub fn redo_keeps_selection(state: App, changed: Plan, selected: selection.Cursor) -> Bool {
-  require state.cursor.crop == selection.nearest(state.cursor.crop, state.farm.crops.size)
-  require state.cursor.family == selection.nearest(state.cursor.family, state.farm.families.size)
+pub fn redo_keeps_selection(state: App, changed: Plan, selected: Cursor) -> Bool {
+  require state.cursor.crop == nearest(state.cursor.crop, state.farm.crops.size)
+  require state.cursor.family == nearest(state.cursor.family, state.farm.families.size)
   require state.cursor.year < state.farm.years
 
   claim result

@@ -3,8 +3,8 @@ import ./farms { Sketch }
 import ./feed
 import ./plan { Crop, Family, Field, Hectares, Metres, Plan, TonnesPerHectare }
 import ./report
-import ./season
 import ./screens { down, enter, escape, right }
+import ./season
 import ./wording
 
 test "a farm can be entered from nothing" {
